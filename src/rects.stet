@@ -13,6 +13,8 @@ pub spec fn holds(rect: Rect, x: Int, y: Int) -> Bool {
 // How many of the rectangles hold the point.
 pub spec fn depth(rects: [Rect], x: Int, y: Int) -> Int { rects.count(rect => holds(rect, x, y)) }
 
+pub fn Rect.has(self, x: Int, y: Int) -> Bool { @left <= x < @right and @top <= y < @bottom }
+
 pub fn Rect.is_empty(self) -> Bool { @left >= @right or @top >= @bottom }
 
 pub fn Rect.intersection(self, other: Rect) -> Rect {
