@@ -1,0 +1,213 @@
+// Piles up weighted rectangles, and sweeps down their rows to find the highest point.
+//
+// A pile keeps only its rectangles' corners. Its height at a point is the sum of the corners that
+// are neither right of that point nor below it. So a rectangle costs the same however large it is,
+// and a row with no corners is the same as the one above it.
+import ./rects { AnyPoint, Rect, holds }
+
+data Corner { column: Size, change: Int }
+
+// Rows and columns count from the window's top left. There's one more of each than the window has,
+// for the corners on its far edges.
+pub type Pile { pub readonly window: Rect, rows: List<List<Corner>> }
+  claim @window.left < @window.right and @window.top < @window.bottom
+  claim @rows.size == @window.bottom - @window.top + 1
+
+pub data Peak { x: Int, y: Int, height: Int }
+
+// The highest point of one row.
+data RowPeak { column: Size, height: Int }
+
+spec fn row_total(row: [Corner], column: Int) -> Int {
+  row.sum(corner => if corner.column <= column { corner.change } else { 0 })
+}
+
+spec fn total(rows: [List<Corner>], column: Int) -> Int { rows.sum(row => row_total(row, column)) }
+
+// The total weight of the rectangles that hold this point of the window.
+pub spec fn height_at(pile: Pile, x: Int, y: Int) -> Int {
+  if not holds(pile.window, x, y) { return 0 }
+  total(pile.rows[..y - pile.window.top + 1], x - pile.window.left)
+}
+
+pub fn Pile.new(window: Rect) -> Pile {
+  require not window.is_empty()
+  claim result.window == window
+  claim every p: AnyPoint { height_at(result, p.x, p.y) == 0 }
+
+  Pile { window, rows: List.filled(window.bottom - window.top + 1, List<Corner>()) }
+}
+
+// Leaves out whatever is outside the window.
+pub fn Pile.add(edit self, rect: Rect, weight: Int) {
+  claim @window == old @window
+  claim every p: AnyPoint {
+    height_at(self, p.x, p.y)
+      == height_at(old self, p.x, p.y)
+        + if holds(@window, p.x, p.y) and holds(rect, p.x, p.y) { weight } else { 0 }
+  }
+
+  part = rect.intersection(@window)
+  if part.is_empty() { return }
+
+  (left, right) = (part.left - @window.left, part.right - @window.left)
+  add_edge(edit @rows, part.top - @window.top, left, right, weight)
+  add_edge(edit @rows, part.bottom - @window.top, left, right, -weight)
+}
+
+// Raises the columns from `left` up to `right`, in this row and all that are below it.
+fn add_edge(edit rows: List<List<Corner>>, row: Size, left: Size, right: Size, change: Int) {
+  require row < rows.size, left <= right
+  claim rows.size == old rows.size
+  claim every p: AnyPoint {
+    if 0 <= p.y < rows.size {
+      total(rows[..p.y + 1], p.x)
+        == total((old rows)[..p.y + 1], p.x)
+          + if row <= p.y and left <= p.x < right { change } else { 0 }
+    }
+  }
+
+  rows[row].push(Corner { column: left, change })
+  rows[row].push(Corner { column: right, change: -change })
+}
+
+// The highest point of `gains` where `blocks` has no height. Of equal ones, it's the nearest to the
+// middle of the window, and then the first in reading order.
+pub fn highest_free_point(gains: Pile, blocks: Pile) -> Peak? {
+  require gains.window == blocks.window
+  claim if result is some(peak) {
+    holds(gains.window, peak.x, peak.y)
+      and height_at(blocks, peak.x, peak.y) == 0
+      and height_at(gains, peak.x, peak.y) == peak.height
+  }
+
+  claim every p: AnyPoint {
+    if holds(gains.window, p.x, p.y) and height_at(blocks, p.x, p.y) == 0 {
+      result is some(peak) and height_at(gains, p.x, p.y) <= peak.height
+    }
+  }
+
+  window = gains.window
+  width = window.right - window.left
+  var gain_steps = List.filled(width + 1, 0), block_steps = List.filled(width + 1, 0)
+  var in_row: RowPeak? = none, best: Peak? = none
+  for row in 0..window.bottom - window.top {
+    invariant gain_steps.size == width + 1 and block_steps.size == width + 1
+    invariant are_steps_of(gain_steps, gains.rows[..row])
+      and are_steps_of(block_steps, blocks.rows[..row])
+    invariant row == 0 or is_row_peak(in_row, gain_steps, block_steps)
+    invariant if best is some(peak) {
+      holds(window, peak.x, peak.y)
+        and height_at(blocks, peak.x, peak.y) == 0
+        and height_at(gains, peak.x, peak.y) == peak.height
+    }
+
+    invariant every p: AnyPoint {
+      if holds(window, p.x, p.y) and p.y < window.top + row and height_at(blocks, p.x, p.y) == 0 {
+        best is some(peak) and height_at(gains, p.x, p.y) <= peak.height
+      }
+    }
+
+    if row == 0 or not gains.rows[row].is_empty() or not blocks.rows[row].is_empty() {
+      add_corners(edit gain_steps, gains.rows[row])
+      add_corners(edit block_steps, blocks.rows[row])
+      in_row = row_peak(gain_steps, block_steps)
+    }
+
+    prove is_row_peak(in_row, gain_steps, block_steps)
+    prove are_steps_of(gain_steps, gains.rows[..row + 1])
+    prove are_steps_of(block_steps, blocks.rows[..row + 1])
+    prove every p: AnyPoint {
+      if holds(window, p.x, p.y) and p.y == window.top + row {
+        height_at(gains, p.x, p.y) == level(gain_steps, p.x - window.left)
+          and height_at(blocks, p.x, p.y) == level(block_steps, p.x - window.left)
+      }
+    }
+
+    found = in_row else continue
+    peak = Peak { x: window.left + found.column, y: window.top + row, height: found.height }
+    if best is not some(rival) or peak.beats(rival, window) { best = peak }
+  }
+
+  best
+}
+
+fn Peak.beats(self, rival: Peak, window: Rect) -> Bool {
+  if @height != rival.height { return @height > rival.height }
+  @off_middle(window) < rival.off_middle(window)
+}
+
+// The square of the distance to the window's middle, in half pixels.
+fn Peak.off_middle(self, window: Rect) -> Int {
+  across = 2 * @x + 1 - window.left - window.right
+  down = 2 * @y + 1 - window.top - window.bottom
+  across * across + down * down
+}
+
+// A row is kept as steps, which say how much higher each column is than the one before it.
+spec fn level(steps: [Int], column: Int) -> Int {
+  if 0 <= column < steps.size { steps[..column + 1].sum() } else { 0 }
+}
+
+spec fn are_steps_of(steps: [Int], rows: [List<Corner>]) -> Bool {
+  every column in 0..steps.size { level(steps, column) == total(rows, column) }
+}
+
+spec fn is_row_peak(found: RowPeak?, gains: [Int], blocks: [Int]) -> Bool {
+  (found is not some(peak)
+      or (peak.column < gains.size - 1
+        and level(blocks, peak.column) == 0
+        and level(gains, peak.column) == peak.height))
+    and every column in 0..gains.size - 1 {
+      if level(blocks, column) == 0 { found is some(best) and level(gains, column) <= best.height }
+    }
+}
+
+fn add_corners(edit steps: List<Int>, row: [Corner]) {
+  claim steps.size == old steps.size
+  claim every column in 0..steps.size {
+    level(steps, column) == level(old steps, column) + row_total(row, column)
+  }
+
+  for at, corner in row {
+    invariant steps.size == old steps.size
+    invariant every column in 0..steps.size {
+      level(steps, column) == level(old steps, column) + row_total(row[..at], column)
+    }
+
+    steps[corner.column] += corner.change
+  }
+}
+
+fn row_peak(gains: [Int], blocks: [Int]) -> RowPeak? {
+  require gains.size == blocks.size, gains.size > 0
+  claim is_row_peak(result, gains, blocks)
+
+  width = gains.size - 1
+  var best: RowPeak? = none, height = 0, blocked = 0
+  for column in 0..width {
+    invariant height == gains[..column].sum() and blocked == blocks[..column].sum()
+    invariant if best is some(peak) {
+      peak.column < column
+        and level(blocks, peak.column) == 0
+        and level(gains, peak.column) == peak.height
+    }
+
+    invariant every done in 0..column {
+      if level(blocks, done) == 0 { best is some(peak) and level(gains, done) <= peak.height }
+    }
+
+    height += gains[column]
+    blocked += blocks[column]
+    if blocked != 0 { continue }
+
+    // Of two columns, the later is nearer the middle if the point halfway between is left of that.
+    if best is not some(rival)
+        or height > rival.height
+        or (height == rival.height and rival.column + column < width - 1) {
+      best = RowPeak { column, height }
+    }
+  }
+
+  best
+}
