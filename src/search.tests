@@ -1,0 +1,60 @@
+import random
+import ./model
+import ./samples { box, marker_at }
+
+fn place_at(x: Int, y: Int, weight: Weight) -> Place {
+  Place { name: "{x},{y}", marker: marker_at(x, y), weight }
+}
+
+fn scene_of(places: [Place], panels: [Rect] = [], zooms: [Zoom] = [10]) -> Scene {
+  Scene { screen: Screen(20, 10, panels), zooms, places }
+}
+
+const car = marker_at(100, 100)
+
+test "with no places, the car is in the middle at the closest zoom" {
+  expect best_view(scene_of([], zooms: [8, 10, 9]), [car])
+    == Scored { view: View { zoom: 10, x: 101, y: 101 }, score: 0 }
+}
+
+test "two light places together beat a heavier one" {
+  scene = scene_of([place_at(85, 100, 5), place_at(112, 100, 3), place_at(118, 100, 3)])
+  expect best_view(scene, [car]) == Scored { view: View { zoom: 10, x: 110, y: 101 }, score: 6 }
+}
+
+test "a place that would lose one pixel earns nothing" {
+  expect best_view(scene_of([place_at(119, 100, 7)]), [car])?.score == 0
+}
+
+test "it zooms out for a place" {
+  best = best_view(scene_of([place_at(130, 100, 7)], zooms: [8, 9, 10]), [car])
+  expect best?.score == 7 and best?.view.zoom == 9
+}
+
+test "no weight is worth covering the car" {
+  scene = scene_of([place_at(118, 100, 1_000_000_000)], [box(0, 0, 1, 10)])
+  expect best_view(scene, [car]) == Scored { view: View { zoom: 10, x: 101, y: 101 }, score: 0 }
+}
+
+test "it finds the one gap that the car fits" {
+  panels = [box(0, 0, 20, 3), box(0, 5, 20, 5), box(0, 0, 4, 10), box(6, 0, 14, 10)]
+  expect best_view(scene_of([], panels), [car])?.view == View { zoom: 10, x: 106, y: 102 }
+}
+
+test "impossible views" {
+  expect best_view(scene_of([]), [car, marker_at(119, 100)]) is none
+  expect best_view(scene_of([]), [marker_at(0, 0, 21, 1)]) is none
+  expect best_view(scene_of([], [box(1, 0, 18, 10)]), [car]) is none
+  expect best_view(scene_of([], zooms: []), [car]) is none
+}
+
+test "the search agrees with a look at every center" (seed: u32) {
+  var rng = random.new(seed)
+  scene = model.random_scene(edit rng)
+  required = List.filled_by(1 + rng.below(3), _ => model.random_marker(edit rng))
+  best = best_view(scene, required)
+  expect best.map(found => (found.score, Int(found.view.zoom))) == model.plain_best(scene, required)
+  if best is some(found) {
+    expect model.plain_score(scene, required, found.view) == found.score
+  }
+}
