@@ -1,0 +1,122 @@
+// Chooses a view for each step of a drive, and keeps the last one for as long as that's sensible.
+import parallel
+import ./rects { AnyPoint }
+import ./screens { Marker }
+import ./search { Scene, Scored, is_best, is_valid, score_of, shows_all }
+
+pub type Gain = Int where it >= 1
+
+// One step's markers. The search looks around them, so there's at least the car.
+pub type Required = List<Marker> where it.size > 0
+
+pub type Choice =
+  | first(Scored)  // Nothing was on the screen yet.
+  | kept(Scored)
+  | forced(Scored)    // The last view would hide a required marker.
+  | improved(Scored)  // The last view would do, but this one gains enough.
+  | impossible
+
+pub fn Choice.scored(self) -> Scored? {
+  match self {
+    :first(scored) | :kept(scored) | :forced(scored) | :improved(scored) => scored
+    :impossible => none
+  }
+}
+
+// The view that's on the screen after these choices. An impossible step doesn't change it.
+spec fn last_view(choices: [Choice]) -> Scored? {
+  latest = choices.last() else return none
+  latest.scored() else last_view(choices[..choices.size - 1])
+}
+
+// Every view that shows the required markers scores less than `limit`.
+spec fn all_score_under(scene: Scene, required: [Marker], limit: Int) -> Bool {
+  every zoom in scene.zooms {
+    every p: AnyPoint {
+      if shows_all(scene.screen, required, zoom, p.x, p.y) {
+        score_of(scene.screen, scene.places, zoom, p.x, p.y) < limit
+      }
+    }
+  }
+}
+
+spec fn is_right_choice(
+  scene: Scene,
+  required: [Marker],
+  min_gain: Gain,
+  last: Scored?,
+  choice: Choice,
+) -> Bool {
+  match choice {
+    :first(chosen) => last is none and is_best(scene, required, chosen)
+    :kept(kept) => last == kept
+      and is_valid(scene, required, kept)
+      and all_score_under(scene, required, kept.score + min_gain)
+    :forced(chosen) => is_best(scene, required, chosen)
+      and last is some(left)
+      and not shows_all(scene.screen, required, left.view.zoom, left.view.x, left.view.y)
+    :improved(chosen) => is_best(scene, required, chosen)
+      and last is some(left)
+      and is_valid(scene, required, left)
+      and chosen.score >= left.score + min_gain
+    :impossible => is_best(scene, required, none)
+  }
+}
+
+pub fn plan(scene: Scene, steps: [Required], min_gain: Gain) -> List<Choice> {
+  claim result.size == steps.size
+  claim every at in 0..steps.size {
+    is_right_choice(scene, steps[at], min_gain, last_view(result[..at]), result[at])
+  }
+
+  // The harms, whatever the rule above says: a driver who can't see the car, and a blank screen
+  // that could have shown it.
+  claim every at in 0..steps.size {
+    if result[at].scored() is some(shown) {
+      shows_all(scene.screen, steps[at], shown.view.zoom, shown.view.x, shown.view.y)
+    } else {
+      every zoom in scene.zooms {
+        every p: AnyPoint { not shows_all(scene.screen, steps[at], zoom, p.x, p.y) }
+      }
+    }
+  }
+
+  // A step's best view doesn't depend on the steps before it.
+  bests = parallel.map(steps, required => search.best_view(scene, required))
+  prove every at in 0..steps.size { is_best(scene, steps[at], bests[at]) }
+
+  var choices = List<Choice>(), last: Scored? = none
+  for at, required in steps {
+    invariant choices.size == at and last == last_view(choices)
+    invariant if last is some(held) { is_valid(scene, [], held) }
+    invariant every done in 0..at {
+      is_right_choice(scene, steps[done], min_gain, last_view(choices[..done]), choices[done])
+    }
+
+    choice = choose(scene, required, min_gain, last, bests[at])
+    choices.push(choice)
+    last = choice.scored() else last
+  }
+
+  choices
+}
+
+fn choose(
+  scene: Scene,
+  required: [Marker],
+  min_gain: Gain,
+  last: Scored?,
+  best: Scored?,
+) -> Choice {
+  proved require is_best(scene, required, best)
+  proved require if last is some(held) { is_valid(scene, [], held) }
+  claim is_right_choice(scene, required, min_gain, last, result)
+  claim if result.scored() is some(shown) { is_valid(scene, [], shown) }
+
+  chosen = best else return :impossible
+  held = last else return :first(chosen)
+  if not required.all(marker => scene.screen.shows(marker, held.view)) { return :forced(chosen) }
+
+  // Places don't move, so a view keeps its score from step to step.
+  if chosen.score - held.score >= min_gain { :improved(chosen) } else { :kept(held) }
+}

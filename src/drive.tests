@@ -1,0 +1,66 @@
+import random
+import ./model
+import ./samples { marker_at }
+import ./screens { Screen, View }
+import ./search { Place }
+
+// The screen is 20 pixels wide, so it can show the cafe once the car has reached 112.
+fn road() -> Scene {
+  cafe = Place { name: "cafe", marker: marker_at(130, 100), weight: 5 }
+  Scene { screen: Screen(20, 10, []), zooms: [10], places: [cafe] }
+}
+
+fn cars_at(xs: [Int]) -> List<Required> { xs.map(x => Required([marker_at(x, 100)])) }
+fn at(x: Int, score: Int) -> Scored { Scored { view: View { zoom: 10, x, y: 101 }, score } }
+
+test "the view stays until the car would be clipped" {
+  expect plan(road(), cars_at([50, 59, 60]), 1)
+    == [:first(at(51, 0)), :kept(at(51, 0)), :forced(at(61, 0))]
+}
+
+test "a gain of just min_gain is worthwhile, and less isn't" {
+  expect plan(road(), cars_at([105, 112]), 5) == [:first(at(106, 0)), :improved(at(122, 5))]
+  expect plan(road(), cars_at([105, 112]), 6) == [:first(at(106, 0)), :kept(at(106, 0))]
+  expect plan(road(), cars_at([105, 112]), Int.max_value())[1] == :kept(at(106, 0))
+}
+
+test "the last view outlasts an impossible step" {
+  far_turn: Required = [marker_at(50, 100), marker_at(90, 100)]
+  expect plan(road(), [far_turn, [marker_at(50, 100)], far_turn, [marker_at(53, 100)]], 1)
+    == [:impossible, :first(at(51, 0)), :impossible, :kept(at(51, 0))]
+}
+
+test "a drive with no steps has no views" { expect plan(road(), [], 1).is_empty() }
+
+test "a drive agrees with a look at every center" (seed: u32) {
+  var rng = random.new(seed)
+  scene = model.random_scene(edit rng)
+  min_gain = Gain(1 + rng.below(4))
+  steps = List.filled_by(
+    5,
+    _ => Required(List.filled_by(1 + rng.below(2), _ => model.random_marker(edit rng))),
+  )
+
+  var last: View? = none
+  for step, choice in plan(scene, steps, min_gain) {
+    (best, _) = model.plain_best(scene, steps[step]) else {
+      expect choice == :impossible
+      continue
+    }
+
+    shown = choice.scored() else panic("a view was possible")
+    expect model.plain_score(scene, steps[step], shown.view) == shown.score
+    if last is some(view) and model.plain_score(scene, steps[step], view) is some(score) {
+      if best - score < min_gain {
+        expect choice == :kept(Scored { view, score })
+      } else {
+        expect choice is :improved(_) and shown.score == best
+      }
+    } else {
+      expect choice == if last is none { :first(shown) } else { :forced(shown) }
+      expect shown.score == best
+    }
+
+    last = shown.view
+  }
+}
