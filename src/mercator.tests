@@ -1,0 +1,34 @@
+import ./screens { pixel }
+
+fn pixel_of(lat: Latitude, lon: Longitude, zoom: Zoom) -> (Int, Int) {
+  (pixel(fine_x(lon, lon), zoom), pixel(fine_y(lat), zoom))
+}
+
+test "the middle and the corners of the world" {
+  expect pixel_of(0.0, 0.0, 0) == (128, 128)
+  expect pixel_of(85.051129, -180.0, 10) == (0, 0)
+  expect pixel_of(-85.051129, 180.0, 10) == (262_144, 262_144)
+}
+
+test "the Brandenburg Gate is in its well-known tile" {
+  (x, y) = pixel_of(52.51628, 13.37770, 17)
+  expect (x / 256, y / 256) == (70_406, 42_987)
+}
+
+test "points across the 180th meridian are neighbors" {
+  expect pixel(fine_x(-179.0, near: 179.0), 8) - pixel(fine_x(179.0, near: 179.0), 8) == 364
+  expect pixel(fine_x(179.0, near: -179.0), 8) - pixel(fine_x(-179.0, near: -179.0), 8) == -364
+  expect fine_x(-180.0, near: 170.0) == fine_x(180.0, near: 170.0)
+}
+
+test "a center beyond the 180th meridian has an ordinary longitude" {
+  expect center_of(View { zoom: 0, x: 320, y: 128 }) == Degrees { lat: 0.0, lon: -90.0 }
+  expect center_of(View { zoom: 0, x: -64, y: 128 }) == Degrees { lat: 0.0, lon: 90.0 }
+}
+
+test "a center's degrees lead back to its pixel" (zoom: Zoom, x: u64, y: u64) {
+  size = u64(256 << zoom)
+  view = View { zoom, x: Int(x % size), y: Int(y % size) }
+  center = center_of(view)
+  expect pixel_of(center.lat, center.lon, zoom) == (view.x, view.y)
+}
