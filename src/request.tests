@@ -1,0 +1,85 @@
+import ./samples { box }
+
+const valid = """
+  \{
+    "screen": \{"width": 800, "height": 480},
+    "panels": [\{"x": -5, "y": 0, "width": 205, "height": 90}],
+    "zooms": [3, 4],
+    "markers": \{
+      "car": \{"width": 31, "height": 40},
+      "pin": \{"width": 20, "height": 30, "anchor": [10, 30]}
+    },
+    "places": [\{"name": "Cafe", "lat": 0, "lon": -180, "marker": "pin", "weight": 7}],
+    "required": [\{"lat": 0.0, "lon": 90, "marker": "car"}]
+  }
+  """
+
+test "a request becomes pixels and icons" {
+  request = parse(valid)
+  screen = request.scene.screen
+  expect (screen.width, screen.height) == (800, 480) and screen.panels == [box(-5, 0, 205, 90)]
+  expect request.scene.zooms == [3, 4]
+
+  // The cafe is east of the car, and not on the other side of the world.
+  pin = Icon { width: 20, height: 30, anchor_x: 10, anchor_y: 30 }
+  cafe = Place { name: "Cafe", marker: Marker { x: 1 << 40, y: 1 << 39, icon: pin }, weight: 7 }
+  expect request.scene.places == [cafe]
+
+  car = Icon { width: 31, height: 40, anchor_x: 15, anchor_y: 20 }
+  expect request.steps == [[Marker { x: 3 << 38, y: 1 << 39, icon: car }]]
+}
+
+const required = `"required": [{"lat": 0.0, "lon": 90, "marker": "car"}]`
+
+test "a drive has its own steps and gain" {
+  step = `[{"lat": 0, "lon": 1, "marker": "car"}]`
+  request =
+    parse(valid.replace(required, `"drive": {"min_gain": 4, "steps": [` + "{step}, {step}]}"))
+  expect request.steps.size == 2 and request.min_gain == 4
+}
+
+// The message for the valid request with one part replaced.
+fn complaint(part: Str, replacement: Str) -> Text {
+  _ = parse(valid.replace(part, replacement)) catch e { return e.message }
+  "none"
+}
+
+test "a mistake is reported with its place" {
+  expect complaint(`800`, `0`) == `"screen.width": must be 1 to 65535`
+  expect complaint(`205`, `0`) == `"panels[0].width": must be 1 to 65535`
+  expect complaint(`[3, 4]`, `[]`) == `"zooms": needs at least one zoom`
+  expect complaint(`[3, 4]`, `[31]`) == `"zooms[0]": must be 0 to 30`
+  expect complaint(`[3, 4]`, `[3.5]`) == `"zooms[0]": must be a whole number`
+  expect complaint(`: 7`, `: -1`) == `"places[0].weight": must be 0 to 1000000000`
+  expect complaint(`weight`, `wieght`).ends_with("wieght isn't allowed here. Did you mean weight?")
+  expect complaint(`"lat": 0,`, each(`"lat": 86,`, `"lat": "NaN",`))
+    == `"places[0].lat": must be -85.051129 to 85.051129`
+  expect complaint(`-180`, `-181`) == `"places[0].lon": must be -180 to 180`
+  expect complaint(`"lon": 90`, `"lon": 1e999`) == `"required[0].lon": is out of range`
+  expect complaint(`"marker": "car"`, `"marker": "van"`) == `"markers" has no "van"`
+}
+
+test "there has to be a car, and just one of required and drive" {
+  no_car = "needs at least one point, such as the car"
+  expect complaint(required, `"required": []`) == `"required": ` + no_car
+  expect complaint(required, `"drive": {"min_gain": 1, "steps": [[]]}`)
+    == `"drive.steps[0]": ` + no_car
+  expect complaint(required, `"drive": {"min_gain": 0, "steps": []}`)
+    == `"drive.min_gain": must be at least 1`
+
+  both = required + `, "drive": {"min_gain": 1, "steps": []}`
+  expect complaint(required, each(both, `"required": null`))
+    == `give either "required" or "drive", and not both`
+}
+
+test "damaged input is refused or read, and never panics" (position: u16, new_byte: u8?) {
+  var source = copy valid.bytes
+  at = Int(position) % source.size
+  if new_byte is some(byte) { source[at] = byte } else { source.truncate(at) }
+  request = parse(source) catch e {
+    expect not e.message.is_empty()
+    return
+  }
+
+  expect drive.plan(request.scene, request.steps, request.min_gain).size == 1
+}
