@@ -9,11 +9,7 @@ import ./search { Place, Scene, Weight }
 // A request for one view is a drive of one step.
 pub data Request { scene: Scene, steps: List<Required>, min_gain: Gain }
 
-pub type Invalid { message: Text }
-
-pub Invalid is Shown {
-  fn text(self) -> Text { @message }
-}
+pub data Invalid { message: Text }
 
 data Input is Json {
   screen: ScreenInput,

@@ -1,0 +1,90 @@
+// These tests run the real main on a simulated machine.
+import server/scenarios { CommandResult, run_command }
+
+fn with_tool(body: fn()) {
+  scenarios.run(main, autostart: false, files: [("view.json", one_view(point(0)))], body)
+}
+
+// At zoom 0, 45 degrees of longitude are 32 pixels. The panel leaves 80 pixels of the screen clear.
+const scene = `
+  "screen": {"width": 100, "height": 50},
+  "panels": [{"x": 0, "y": 0, "width": 20, "height": 50}],
+  "zooms": [0],
+  "markers": {"dot": {"width": 16, "height": 16}},
+  "places": [
+    {"name": "West", "lat": 0, "lon": -90, "marker": "dot", "weight": 3},
+    {"name": "\"East\"", "lat": 0, "lon": 90, "marker": "dot", "weight": 5}
+  ]
+  `
+
+fn point(lon: Int) -> Text { `{"lat": 0, "marker": "dot", "lon": ` + "{lon}}" }
+fn one_view(points: Str) -> Text { "\{{scene}, \"required\": [{points}]}" }
+
+fn whole_drive(steps: [Text]) -> Text {
+  list = steps.map(points => "[{points}]").join(", ")
+  "\{{scene}, \"drive\": \{\"min_gain\": 2, \"steps\": [{list}]}}"
+}
+
+// The two views that the tests' steps lead to.
+const east =
+  `"zoom":0,"center":{"lat":0,"lon":30.9375,"x":150,"y":128},"score":5,"shown":["\"East\""]}`
+
+const west = `"zoom":0,"center":{"lat":0,"lon":-59.0625,"x":86,"y":128},"score":3,"shown":["West"]}`
+
+fn line(step: Int, status: Str, view: Str) -> Text {
+  "\{\"step\":{step},\"status\":\"{status}\",{view}\n"
+}
+
+test "one view, from a file or standard input" with scenarios {
+  with_tool(() => {
+    expected = CommandResult { stdout: line(1, "first", east) }
+    expect run_command("view.json") == expected
+    expect run_command("", input: one_view(point(0))) == expected
+    expect run_command("-", input: one_view(point(0))) == expected
+  })
+}
+
+test "an impossible view is reported" with scenarios {
+  with_tool(() => {
+    expect run_command("", input: one_view("{point(0)}, {point(92)}")) == CommandResult {
+      exit_code: 1,
+      stdout: `{"step":1,"status":"impossible"}` + "\n",
+      stderr: "best-view: no view keeps the required markers clear at step 1\n",
+    }
+  })
+}
+
+test "a drive goes on past its impossible steps" with scenarios {
+  apart = "{point(0)}, {point(92)}"
+  steps = [point(0), point(45), apart, "{point(0)}, {point(-90)}", apart, point(0)]
+  with_tool(() => {
+    expect run_command("", input: whole_drive(steps)) == CommandResult {
+      exit_code: 1,
+      stdout: [
+        line(1, "first", east),
+        line(2, "kept", east),
+        `{"step":3,"status":"impossible"}` + "\n",
+        line(4, "forced", west),
+        `{"step":5,"status":"impossible"}` + "\n",
+        line(6, "improved", east),
+      ].join(""),
+      stderr: "best-view: no view keeps the required markers clear at step 3 and 1 more\n",
+    }
+
+    expect run_command("", input: whole_drive([])) == CommandResult {}
+  })
+}
+
+test "a wrong request prints no view" with scenarios {
+  with_tool(() => {
+    expect run_command("x")
+      == CommandResult { exit_code: 2, stderr: "best-view: \"x\": no such file or folder\n" }
+    expect run_command("", input: whole_drive([point(0), point(200)])) == CommandResult {
+      exit_code: 2,
+      stderr: "best-view: \"drive.steps[1][0].lon\": must be -180 to 180\n",
+    }
+
+    expect run_command("--nope").exit_code == 2
+    expect run_command("--help").stdout.contains("usage")
+  })
+}
