@@ -8,7 +8,7 @@ fn with_tool(body: fn()) {
 // At zoom 0, 45 degrees of longitude are 32 pixels. The panel leaves 80 pixels of the screen clear.
 const scene = `
   "screen": {"width": 100, "height": 50},
-  "panels": [{"x": 0, "y": 0, "width": 20, "height": 50}],
+  "panels": [{"shape": "rectangle", "x": 0, "y": 0, "width": 20, "height": 50}],
   "zooms": [0],
   "markers": {"dot": {"width": 16, "height": 16}},
   "places": [

@@ -2,9 +2,9 @@
 import json { Json }
 import ./drive { Gain, Required }
 import ./mercator { Latitude, Longitude }
-import ./rects { Rect }
 import ./screens { Icon, Marker, Offset, Screen, Side, Zoom }
 import ./search { Place, Scene, Weight }
+import ./shapes { Shape }
 
 // A request for one view is a drive of one step.
 pub data Request { scene: Scene, steps: List<Required>, min_gain: Gain }
@@ -13,7 +13,7 @@ pub data Invalid { message: Text }
 
 data Input is Json {
   screen: ScreenInput,
-  panels: List<PanelInput> = [],
+  panels: List<Shape> = [],
   zooms: Zooms,
   markers: Map<Text, IconInput>,
   places: List<PlaceInput> = [],
@@ -22,7 +22,6 @@ data Input is Json {
 }
 
 data ScreenInput { width: Side, height: Side }
-data PanelInput { x: Offset, y: Offset, width: Side, height: Side }
 data IconInput { width: Side, height: Side, anchor: (Offset, Offset)? }
 data PlaceInput { name: Text, lat: Latitude, lon: Longitude, marker: Text, weight: Weight }
 data PointInput { lat: Latitude, lon: Longitude, marker: Text }
@@ -43,13 +42,7 @@ pub fn parse(source: [u8]) -> Request {
     start: if trip.steps.first() is some(points) { points[0].lon } else { 0.0 },
   }
 
-  panels = input.panels.map(p => Rect {
-    left: p.x,
-    top: p.y,
-    right: p.x + p.width,
-    bottom: p.y + p.height,
-  })
-
+  panels = input.panels.flat_map(shape => shape.rects(input.screen.height))
   screen = Screen(input.screen.width, input.screen.height, panels, placer.icons.values())
   places = input.places.map(place => Place {
     name: place.name,

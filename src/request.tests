@@ -3,7 +3,7 @@ import ./samples { box }
 const valid = """
   \{
     "screen": \{"width": 800, "height": 480},
-    "panels": [\{"x": -5, "y": 0, "width": 205, "height": 90}],
+    "panels": [\{"shape": "rectangle", "x": -5, "y": 0, "width": 205, "height": 90}],
     "zooms": [3, 4],
     "markers": \{
       "car": \{"width": 31, "height": 40},
@@ -27,6 +27,15 @@ test "a request becomes pixels and icons" {
 
   car = Icon { width: 31, height: 40, anchor_x: 15, anchor_y: 20 }
   expect request.steps == [[Marker { x: 3 << 38, y: 1 << 39, icon: car }]]
+}
+
+test "panels of every shape" {
+  others = `{"shape": "circle", "x": 9, "y": 9, "radius": 1}, `
+    + `{"shape": "polygon", "points": [[0, 0], [3, 0], [0, 1]]}, `
+  expect parse(valid.replace(`"panels": [`, `"panels": [` + others)).scene.screen.panels
+    == [box(8, 8, 2, 2), box(0, 0, 3, 1), box(-5, 0, 205, 90)]
+  expect complaint(`"panels": [`, `"panels": [{"shape": "polygon", "points": [[0, 0], [3, 0]]}, `)
+    == `"panels[0].points": needs at least three points`
 }
 
 const required = `"required": [{"lat": 0.0, "lon": 90, "marker": "car"}]`
