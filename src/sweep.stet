@@ -6,6 +6,7 @@
 import ./rects { AnyPoint, Rect, holds }
 
 data Corner { column: Size, change: Int }
+data Edge { left: Size, right: Size, change: Int }
 
 // Rows and columns count from the window's top left. There's one more of each than the window has,
 // for the corners on its far edges.
@@ -51,24 +52,47 @@ pub fn Pile.add(edit self, rect: Rect, weight: Int) {
   if part.is_empty() { return }
 
   (left, right) = (part.left - @window.left, part.right - @window.left)
-  add_edge(edit @rows, part.top - @window.top, left, right, weight)
-  add_edge(edit @rows, part.bottom - @window.top, left, right, -weight)
+  width = @window.right - @window.left
+  add_edge(edit @rows, width, part.top - @window.top, Edge { left, right, change: weight })
+  add_edge(edit @rows, width, part.bottom - @window.top, Edge { left, right, change: -weight })
 }
 
-// Raises the columns from `left` up to `right`, in this row and all that are below it.
-fn add_edge(edit rows: List<List<Corner>>, row: Size, left: Size, right: Size, change: Int) {
-  require row < rows.size, left <= right
+// Raises the edge's columns, in this row and all that are below it.
+fn add_edge(edit rows: List<List<Corner>>, width: Size, row: Size, edge: Edge) {
+  require row < rows.size, edge.left <= edge.right
   claim rows.size == old rows.size
   claim every p: AnyPoint {
-    if 0 <= p.y < rows.size {
+    if 0 <= p.x < width and 0 <= p.y < rows.size {
       total(rows[..p.y + 1], p.x)
         == total((old rows)[..p.y + 1], p.x)
-          + if row <= p.y and left <= p.x < right { change } else { 0 }
+          + if row <= p.y and edge.left <= p.x < edge.right { edge.change } else { 0 }
     }
   }
 
-  rows[row].push(Corner { column: left, change })
-  rows[row].push(Corner { column: right, change: -change })
+  // This keeps a pile's memory in proportion to its window, however many rectangles it gets.
+  if rows[row].size > 2 * width { rows[row] = merged(rows[row], width) }
+  rows[row].push(Corner { column: edge.left, change: edge.change })
+  rows[row].push(Corner { column: edge.right, change: -edge.change })
+}
+
+// The same row, with one corner for each column.
+fn merged(row: [Corner], width: Size) -> List<Corner> {
+  claim result.size == width
+  claim every column in 0..width { row_total(result, column) == row_total(row, column) }
+
+  var steps = List.filled(width + 1, 0)
+  add_corners(edit steps, row)
+  var corners = List<Corner>()
+  for column in 0..width {
+    invariant corners.size == column
+    invariant every upto in 0..width {
+      row_total(corners, upto) == steps[..min(upto + 1, column)].sum()
+    }
+
+    corners.push(Corner { column, change: steps[column] })
+  }
+
+  corners
 }
 
 // The highest point of `gains` where `blocks` has no height. Of equal ones, it's the nearest to the

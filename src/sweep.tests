@@ -57,3 +57,11 @@ test "the sweep agrees with a look at every point, ties included" (
   )
   expect highest_free_point(pile_of(window, gains), pile_of(window, blocks)) == free.first()
 }
+
+test "a pile of many rectangles stays small, and loses no weight" {
+  window = box(0, 0, 10, 3)
+  var gains = Pile(window)
+  for n in 0..1000 { gains.add(box(n % 10, 1, 3, 1), n % 10) }
+  expect gains.rows.all(row => row.size <= 22)
+  expect highest_free_point(gains, Pile(window)) == Peak { x: 9, y: 1, height: 2400 }
+}
