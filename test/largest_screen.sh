@@ -1,0 +1,21 @@
+#!/bin/sh
+# Runs the built program, $PROGRAM, with the largest screen, zoom and weights.
+set -eu
+
+"$PROGRAM" > out <<'JSON'
+{
+  "screen": {"width": 65535, "height": 65535},
+  "panels": [{"shape": "rectangle", "x": -65535, "y": -65535, "width": 65535, "height": 65535}],
+  "zooms": [0, 30],
+  "markers": {"dot": {"width": 1, "height": 1}},
+  "places": [
+    {"name": "a", "lat": 0, "lon": 180, "marker": "dot", "weight": 1000000000},
+    {"name": "b", "lat": 0, "lon": -180, "marker": "dot", "weight": 1000000000}
+  ],
+  "required": [{"lat": 0, "lon": 180, "marker": "dot"}]
+}
+JSON
+
+diff - out <<'JSON'
+{"step":1,"status":"first","zoom":30,"center":{"lat":0,"lon":-180,"x":0,"y":137438953472},"score":2000000000,"shown":["a","b"]}
+JSON

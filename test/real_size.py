@@ -1,0 +1,95 @@
+#!/usr/bin/env python3
+"""Runs the built program, $PROGRAM, on large requests. It redraws each view from the degrees that
+were printed, as a supplier would, and checks the markers against the panels' true shapes."""
+import json
+import math
+import os
+import random
+import subprocess
+
+MARKERS = {
+    "car": {"width": 48, "height": 48, "anchor": [24, 24]},
+    "pin": {"width": 24, "height": 32, "anchor": [12, 32]},
+}
+PANELS = [
+    {"shape": "rectangle", "x": 0, "y": 0, "width": 420, "height": 200},
+    {"shape": "circle", "x": 170, "y": 520, "radius": 150},
+    {"shape": "polygon", "points": [[1920, 460], [1920, 720], [1500, 720]]},
+]
+
+
+def is_covered(left, top, right, bottom):
+    nearest = (min(max(170, left), right), min(max(520, top), bottom))
+    return (
+        (left < 420 and top < 200)
+        or (nearest[0] - 170) ** 2 + (nearest[1] - 520) ** 2 < 150**2
+        or (right > 1500 and bottom > 460 and (right - 1500) * 260 > (720 - bottom) * 420)
+    )
+
+
+def pixel(point, zoom):
+    sine = math.sin(math.radians(point["lat"]))
+    shares = (point["lon"] / 360 + 0.5, 0.5 - math.log((1 + sine) / (1 - sine)) / (4 * math.pi))
+    return [math.floor(share * (256 << zoom) + 0.5) for share in shares]
+
+
+def is_shown(point, view, screen):
+    (x, y), (center_x, center_y) = pixel(point, view["zoom"]), pixel(view["center"], view["zoom"])
+    world, icon = 256 << view["zoom"], MARKERS[point["marker"]]
+    east = (x - center_x + world // 2) % world - world // 2
+    left = east + screen["width"] // 2 - icon["anchor"][0]
+    top = y - center_y + screen["height"] // 2 - icon["anchor"][1]
+    right, bottom = left + icon["width"], top + icon["height"]
+    is_inside = 0 <= left and 0 <= top and right <= screen["width"] and bottom <= screen["height"]
+    return is_inside and not is_covered(left, top, right, bottom)
+
+
+# The roads and places are in Fiji, on both sides of the 180th meridian.
+def point(north, east, marker):
+    return {"lat": north - 16.8, "lon": east % 360 - 180, "marker": marker}
+
+
+def check(place_count, step_count, zooms):
+    rng = random.Random(place_count)
+    places = [
+        point(rng.uniform(-0.2, 0.2), rng.uniform(-0.5, 0.5), "pin")
+        | {"name": f"p{n}", "weight": rng.randint(0, 10**9)}
+        for n in range(place_count)
+    ]
+    road = [(0.03 * math.sin(n / 50), n / 1000 - 0.3) for n in range(step_count + 10)]
+    steps = [[point(*road[n], "car"), point(*road[n + 10], "car")] for n in range(step_count)]
+    screen, min_gain = {"width": 1920, "height": 720}, 3 * 10**9
+    request = {
+        "screen": screen,
+        "panels": PANELS,
+        "zooms": zooms,
+        "markers": MARKERS,
+        "places": places,
+        "drive": {"min_gain": min_gain, "steps": steps},
+    }
+    run = subprocess.run(
+        [os.environ["PROGRAM"]], input=json.dumps(request).encode(), stdout=subprocess.PIPE, check=True
+    )
+
+    last = None
+    for required, line in zip(steps, run.stdout.splitlines(), strict=True):
+        view = json.loads(line)
+        assert all(is_shown(each, view, screen) for each in required), line
+        if view["status"] == "kept":
+            assert all(view[key] == last[key] for key in ["zoom", "center", "score", "shown"]), line
+        else:
+            shown = [place for place in places if is_shown(place, view, screen)]
+            assert view["shown"] == [place["name"] for place in shown], line
+            assert view["score"] == sum(place["weight"] for place in shown) > 0, line
+            if last is None:
+                assert view["status"] == "first", line
+            elif all(is_shown(each, last, screen) for each in required):
+                assert view["status"] == "improved", line
+                assert view["score"] >= last["score"] + min_gain, line
+            else:
+                assert view["status"] == "forced", line
+        last = view
+
+
+check(place_count=2_000, step_count=600, zooms=[13, 14, 15])
+check(place_count=100_000, step_count=1, zooms=list(range(8, 31)))
