@@ -16,3 +16,19 @@
 3. No whole-pixel center at an allowed zoom scores more than a newly chosen view.
 4. A view's score is the weight of the places that it shows whole. A partly hidden one earns nothing.
 5. During a drive, the map moves only if it has to or the gain is worthwhile, and then it does move.
+
+## Other rules
+- Of views with the same score, the closest zoom wins, and then the center that's nearest to putting
+  the required markers in the middle of the screen. If that ties too, the northern one wins, and then
+  the western.
+- A marker may touch a panel or the screen's edge. To keep a margin, give it a larger box.
+- A pixel is covered if a panel covers any part of it. A polygon that crosses itself covers all that
+  it winds around.
+- An impossible step doesn't end a drive, and the last view before it can be kept after it.
+- A drive with no steps prints nothing, and exits with 0.
+- A wrong request prints no views at all, even if only its last step is wrong.
+- Each marker is drawn once, on the copy of the world that's nearest to the first required point of
+  the first step. So views work across the 180th meridian, but a drive can't go more than halfway
+  around the world, and the repeats on a map that's narrower than the screen earn nothing.
+- Latitudes beyond 85.051129 degrees are off the map, and are refused.
+- Places may share a name. `shown` has them in the request's order, including those of weight 0.
