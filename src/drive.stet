@@ -83,15 +83,13 @@ pub fn plan(scene: Scene, steps: [Required], min_gain: Gain) -> List<Choice> {
 
   // A step's best view doesn't depend on the steps before it.
   bests = parallel.map(steps, required => search.best_view(scene, required))
-  prove every at in 0..steps.size { is_best(scene, steps[at], bests[at]) }
 
   var choices = List<Choice>(), last: Scored? = none
   for at, required in steps {
     invariant choices.size == at and last == last_view(choices)
+
+    // The view on the screen still has an allowed zoom and its true score.
     invariant if last is some(held) { is_valid(scene, [], held) }
-    invariant every done in 0..at {
-      is_right_choice(scene, steps[done], min_gain, last_view(choices[..done]), choices[done])
-    }
 
     choice = choose(scene, required, min_gain, last, bests[at])
     choices.push(choice)

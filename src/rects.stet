@@ -35,14 +35,7 @@ pub fn subtract(whole: Rect, holes: [Rect]) -> List<Rect> {
 
   var pieces = List<Rect>()
   push_unless_empty(edit pieces, whole)
-  for at, hole in holes {
-    invariant every p: AnyPoint {
-      depth(pieces, p.x, p.y)
-        == Int(holds(whole, p.x, p.y) and every done in holes[..at] { not holds(done, p.x, p.y) })
-    }
-
-    pieces = without_hole(pieces, hole)
-  }
+  for hole in holes { pieces = without_hole(pieces, hole) }
 
   pieces
 }
@@ -53,13 +46,7 @@ fn without_hole(pieces: [Rect], hole: Rect) -> List<Rect> {
   }
 
   var rest = List<Rect>()
-  for at, piece in pieces {
-    invariant every p: AnyPoint {
-      depth(rest, p.x, p.y) == if holds(hole, p.x, p.y) { 0 } else { depth(pieces[..at], p.x, p.y) }
-    }
-
-    push_around(edit rest, piece, hole)
-  }
+  for piece in pieces { push_around(edit rest, piece, hole) }
 
   rest
 }

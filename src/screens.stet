@@ -73,10 +73,6 @@ pub fn Screen.new(width: Side, height: Side, panels: [Rect], icons: [Icon] = [])
 
   var known_spots = Map<Icon, List<Rect>>()
   for icon in icons {
-    invariant every known, spots in known_spots {
-      are_clear_spots(spots, width, height, panels, known)
-    }
-
     if not known_spots.has(icon) { known_spots[icon] = clear_spots(width, height, panels, icon) }
   }
 
@@ -148,14 +144,6 @@ pub fn Screen.centers_showing(self, marker: Marker, zoom: Zoom) -> List<Rect> {
     }
 
     centers.push(@centers_for(piece, marker, zoom))
-  }
-
-  prove every p: AnyPoint {
-    depth(centers, p.x, p.y) == Int(is_shown(self, marker, zoom, p.x, p.y))
-  } by {
-    spec spot = AnyPoint { x: x - p.x, y: y - p.y }
-    prove depth(spots, spot.x, spot.y)
-      == Int(is_clear(@width, @height, @panels, marker.icon, spot.x, spot.y))
   }
 
   centers

@@ -49,10 +49,7 @@ pub fn best_view(scene: Scene, required: [Marker]) -> Scored? {
   claim is_best(scene, required, result)
 
   var best: Scored? = none
-  for at, zoom in scene.zooms {
-    invariant if best is some(found) { is_valid(scene, required, found) }
-    invariant every done in scene.zooms[..at] { is_unbeaten_at(scene, required, done, best) }
-
+  for zoom in scene.zooms {
     found = best_at_zoom(scene, required, zoom) else continue
     if best is not some(rival) or (found.score, zoom) > (rival.score, rival.view.zoom) {
       best = found
@@ -74,9 +71,6 @@ fn best_at_zoom(scene: Scene, required: [Marker], zoom: Zoom) -> Scored? {
   gains = pile_of_gains(scene.screen, scene.places, zoom, window)
   blocks = pile_of_blocks(scene.screen, required, zoom, window)
   peak = try sweep.highest_free_point(gains, blocks)
-  spec center = AnyPoint { x: peak.x, y: peak.y }
-  prove shows_all(scene.screen, required, zoom, center.x, center.y)
-  prove peak.height == score_of(scene.screen, scene.places, zoom, center.x, center.y)
   Scored { view: View { zoom, x: peak.x, y: peak.y }, score: peak.height }
 }
 
@@ -90,15 +84,7 @@ fn shared_reach(screen: Screen, markers: [Marker], zoom: Zoom) -> Rect {
   }
 
   var window = screen.reach(markers[0], zoom)
-  for marker in markers[1..] {
-    invariant window.right - window.left <= screen.width
-      and window.bottom - window.top <= screen.height
-    invariant every p: AnyPoint {
-      if shows_all(screen, markers, zoom, p.x, p.y) { holds(window, p.x, p.y) }
-    }
-
-    window = window.intersection(screen.reach(marker, zoom))
-  }
+  for marker in markers[1..] { window = window.intersection(screen.reach(marker, zoom)) }
 
   window
 }
@@ -114,14 +100,7 @@ fn pile_of_gains(screen: Screen, places: [Place], zoom: Zoom, window: Rect) -> P
   }
 
   var pile = Pile(window)
-  for at, place in places {
-    invariant pile.window == window
-    invariant every p: AnyPoint {
-      if holds(window, p.x, p.y) {
-        height_at(pile, p.x, p.y) == score_of(screen, places[..at], zoom, p.x, p.y)
-      }
-    }
-
+  for place in places {
     if screen.reach(place.marker, zoom).intersection(window).is_empty() { continue }
     add_where_shown(edit pile, screen, place.marker, zoom, place.weight)
   }
@@ -141,7 +120,6 @@ fn pile_of_blocks(screen: Screen, markers: [Marker], zoom: Zoom, window: Rect) -
 
   var pile = Pile(window)
   for at, marker in markers {
-    invariant pile.window == window
     invariant every p: AnyPoint {
       if holds(window, p.x, p.y) {
         height_at(pile, p.x, p.y) >= 0
@@ -168,7 +146,6 @@ fn add_where_shown(edit pile: Pile, screen: Screen, marker: Marker, zoom: Zoom, 
 
   centers = screen.centers_showing(marker, zoom)
   for at, piece in centers {
-    invariant pile.window == old pile.window
     invariant every p: AnyPoint {
       if holds(pile.window, p.x, p.y) {
         height_at(pile, p.x, p.y)

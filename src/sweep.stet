@@ -84,7 +84,6 @@ fn merged(row: [Corner], width: Size) -> List<Corner> {
   add_corners(edit steps, row)
   var corners = List<Corner>()
   for column in 0..width {
-    invariant corners.size == column
     invariant every upto in 0..width {
       row_total(corners, upto) == steps[..min(upto + 1, column)].sum()
     }
@@ -116,7 +115,6 @@ pub fn highest_free_point(gains: Pile, blocks: Pile) -> Peak? {
   var gain_steps = List.filled(width + 1, 0), block_steps = List.filled(width + 1, 0)
   var in_row: RowPeak? = none, best: Peak? = none
   for row in 0..window.bottom - window.top {
-    invariant gain_steps.size == width + 1 and block_steps.size == width + 1
     invariant are_steps_of(gain_steps, gains.rows[..row])
       and are_steps_of(block_steps, blocks.rows[..row])
     invariant row == 0 or is_row_peak(in_row, gain_steps, block_steps)
@@ -126,6 +124,7 @@ pub fn highest_free_point(gains: Pile, blocks: Pile) -> Peak? {
         and height_at(gains, peak.x, peak.y) == peak.height
     }
 
+    // No free point in the rows above is higher than the best so far.
     invariant every p: AnyPoint {
       if holds(window, p.x, p.y) and p.y < window.top + row and height_at(blocks, p.x, p.y) == 0 {
         best is some(peak) and height_at(gains, p.x, p.y) <= peak.height
@@ -138,15 +137,7 @@ pub fn highest_free_point(gains: Pile, blocks: Pile) -> Peak? {
       in_row = row_peak(gain_steps, block_steps)
     }
 
-    prove is_row_peak(in_row, gain_steps, block_steps)
     prove are_steps_of(gain_steps, gains.rows[..row + 1])
-    prove are_steps_of(block_steps, blocks.rows[..row + 1])
-    prove every p: AnyPoint {
-      if holds(window, p.x, p.y) and p.y == window.top + row {
-        height_at(gains, p.x, p.y) == level(gain_steps, p.x - window.left)
-          and height_at(blocks, p.x, p.y) == level(block_steps, p.x - window.left)
-      }
-    }
 
     found = in_row else continue
     peak = Peak { x: window.left + found.column, y: window.top + row, height: found.height }
@@ -193,14 +184,7 @@ fn add_corners(edit steps: List<Int>, row: [Corner]) {
     level(steps, column) == level(old steps, column) + row_total(row, column)
   }
 
-  for at, corner in row {
-    invariant steps.size == old steps.size
-    invariant every column in 0..steps.size {
-      level(steps, column) == level(old steps, column) + row_total(row[..at], column)
-    }
-
-    steps[corner.column] += corner.change
-  }
+  for corner in row { steps[corner.column] += corner.change }
 }
 
 fn row_peak(gains: [Int], blocks: [Int]) -> RowPeak? {
@@ -215,10 +199,6 @@ fn row_peak(gains: [Int], blocks: [Int]) -> RowPeak? {
       peak.column < column
         and level(blocks, peak.column) == 0
         and level(gains, peak.column) == peak.height
-    }
-
-    invariant every done in 0..column {
-      if level(blocks, done) == 0 { best is some(peak) and level(gains, done) <= peak.height }
     }
 
     height += gains[column]
