@@ -41,26 +41,5 @@ test "a drive agrees with a look at every center" (seed: u32) {
     _ => Required(List.filled_by(1 + rng.below(2), _ => model.random_marker(edit rng))),
   )
 
-  var last: View? = none
-  for step, choice in plan(scene, steps, min_gain) {
-    (best, _) = model.plain_best(scene, steps[step]) else {
-      expect choice == :impossible
-      continue
-    }
-
-    shown = choice.scored() else panic("a view was possible")
-    expect model.plain_score(scene, steps[step], shown.view) == shown.score
-    if last is some(view) and model.plain_score(scene, steps[step], view) is some(score) {
-      if best - score < min_gain {
-        expect choice == :kept(Scored { view, score })
-      } else {
-        expect choice is :improved(_) and shown.score == best
-      }
-    } else {
-      expect choice == if last is none { :first(shown) } else { :forced(shown) }
-      expect shown.score == best
-    }
-
-    last = shown.view
-  }
+  expect plan(scene, steps, min_gain) == model.plain_plan(scene, steps, min_gain)
 }

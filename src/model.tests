@@ -1,9 +1,10 @@
 // SPEC.md's rules, worked out pixel by pixel on small random scenes. The `plain_` functions call
 // nothing of the program's.
 import random
+import ./drive { Choice, Required }
 import ./samples { box }
 import ./screens { Icon, Marker, Screen, View, Zoom }
-import ./search { Place, Scene }
+import ./search { Place, Scene, Scored }
 
 // A marker within 12 pixels of the origin at zoom 10.
 pub fn random_marker(edit rng: random.Rng) -> Marker {
@@ -42,9 +43,15 @@ fn plain_pixel(position: Int, zoom: Int) -> Int {
   (position + size / 2).floor_div(size)
 }
 
-pub fn plain_shows(screen: Screen, marker: Marker, view: View) -> Bool {
+// Where the marker's top left corner is on the screen.
+fn plain_corner(screen: Screen, marker: Marker, view: View) -> (Int, Int) {
   left = plain_pixel(marker.x, view.zoom) - marker.icon.anchor_x - (view.x - screen.width / 2)
   top = plain_pixel(marker.y, view.zoom) - marker.icon.anchor_y - (view.y - screen.height / 2)
+  (left, top)
+}
+
+pub fn plain_shows(screen: Screen, marker: Marker, view: View) -> Bool {
+  (left, top) = plain_corner(screen, marker, view)
   for y in top..top + marker.icon.height {
     for x in left..left + marker.icon.width {
       if x < 0 or y < 0 or x >= screen.width or y >= screen.height { return false }
@@ -56,24 +63,68 @@ pub fn plain_shows(screen: Screen, marker: Marker, view: View) -> Bool {
 }
 
 // Returns none if the view hides a required marker.
-pub fn plain_score(scene: Scene, required: [Marker], view: View) -> Int? {
+fn plain_score(scene: Scene, required: [Marker], view: View) -> Int? {
   if not required.all(marker => plain_shows(scene.screen, marker, view)) { return none }
   scene.places.sum(p => if plain_shows(scene.screen, p.marker, view) { Int(p.weight) } else { 0 })
 }
 
-// The best score and the closest zoom that has it. No center that's further from the first marker
-// than these could show it.
-pub fn plain_best(scene: Scene, required: [Marker]) -> (Int, Int)? {
-  var found = List<(Int, Int)>()
+// How far the box around the markers is from the middle of the screen. It's the square of the
+// distance, in half pixels.
+fn plain_off_middle(screen: Screen, markers: [Marker], view: View) -> Int {
+  var xs = List<Int>(), ys = List<Int>()
+  for marker in markers {
+    (left, top) = plain_corner(screen, marker, view)
+    xs.extend([left, left + marker.icon.width])
+    ys.extend([top, top + marker.icon.height])
+  }
+
+  xs.sort()
+  ys.sort()
+  (xs[0] + xs[xs.size - 1] - screen.width).pow(2) + (ys[0] + ys[ys.size - 1] - screen.height).pow(2)
+}
+
+// Ties go as NOTES.md says. No center that's further from the first marker than these could show
+// it.
+pub fn plain_best(scene: Scene, required: [Marker]) -> Scored? {
+  (most_across, most_down) = (scene.screen.width / 2 + 5, scene.screen.height / 2 + 5)
+  var found = List<Scored>()
   for zoom in scene.zooms {
     (x, y) = (plain_pixel(required[0].x, zoom), plain_pixel(required[0].y, zoom))
-    for down in -10..=10 {
-      for across in -12..=12 {
+    for down in -most_down..=most_down {
+      for across in -most_across..=most_across {
         view = View { zoom, x: x + across, y: y + down }
-        if plain_score(scene, required, view) is some(score) { found.push((score, zoom)) }
+        if plain_score(scene, required, view) is some(score) { found.push(Scored { view, score }) }
       }
     }
   }
 
-  found.max()
+  found.min_by(candidate => {
+    view = candidate.view
+    (-candidate.score, -view.zoom, plain_off_middle(scene.screen, required, view), view.y, view.x)
+  })
+}
+
+pub fn plain_plan(scene: Scene, steps: [Required], min_gain: Int) -> List<Choice> {
+  var choices = List<Choice>(), last: View? = none
+  for required in steps {
+    best = plain_best(scene, required) else {
+      choices.push(:impossible)
+      continue
+    }
+
+    if last is some(view) and plain_score(scene, required, view) is some(score) {
+      if best.score - score < min_gain {
+        choices.push(:kept(Scored { view, score }))
+        continue
+      }
+
+      choices.push(:improved(best))
+    } else {
+      choices.push(if last is none { :first(best) } else { :forced(best) })
+    }
+
+    last = best.view
+  }
+
+  choices
 }

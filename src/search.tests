@@ -17,6 +17,18 @@ test "with no places, the car is in the middle at the closest zoom" {
     == Scored { view: View { zoom: 10, x: 101, y: 101 }, score: 0 }
 }
 
+test "a tie puts the required markers together in the middle, whichever comes first" {
+  turn = marker_at(110, 104)
+  expect best_view(scene_of([]), each([car, turn], [turn, car]))?.view
+    == View { zoom: 10, x: 106, y: 103 }
+}
+
+test "of centers that are equally near the middle, the northern wins, and then the western" {
+  expect best_view(scene_of([], [box(9, 4, 2, 2)]), [car])?.view == View { zoom: 10, x: 101, y: 99 }
+  expect best_view(scene_of([], [box(9, 0, 2, 10)]), [car])?.view
+    == View { zoom: 10, x: 99, y: 101 }
+}
+
 test "two light places together beat a heavier one" {
   scene = scene_of([place_at(85, 100, 5), place_at(112, 100, 3), place_at(118, 100, 3)])
   expect best_view(scene, [car]) == Scored { view: View { zoom: 10, x: 110, y: 101 }, score: 6 }
@@ -48,13 +60,9 @@ test "impossible views" {
   expect best_view(scene_of([], zooms: []), [car]) is none
 }
 
-test "the search agrees with a look at every center" (seed: u32) {
+test "the search agrees with a look at every center, ties included" (seed: u32) {
   var rng = random.new(seed)
   scene = model.random_scene(edit rng)
   required = List.filled_by(1 + rng.below(3), _ => model.random_marker(edit rng))
-  best = best_view(scene, required)
-  expect best.map(found => (found.score, Int(found.view.zoom))) == model.plain_best(scene, required)
-  if best is some(found) {
-    expect model.plain_score(scene, required, found.view) == found.score
-  }
+  expect best_view(scene, required) == model.plain_best(scene, required)
 }
