@@ -64,8 +64,14 @@ pub spec fn is_shown(screen: Screen, marker: Marker, zoom: Zoom, x: Int, y: Int)
   )
 }
 
-// The nearest whole pixel at this zoom.
+// The nearest whole pixel at this zoom. Halfway between two, it's the later one.
 pub fn pixel(position: Fine, zoom: Zoom) -> Fine { ((position >> (fine_zoom - 1 - zoom)) + 1) >> 1 }
+
+// The other claims call `pixel` as the code does, so they wouldn't notice a slip in it.
+pub proof fn pixel_is_nearest(position: Fine, zoom: Zoom) {
+  spec size = 1 << (fine_zoom - zoom)
+  claim -size <= 2 * (position - pixel(position, zoom) * size) < size
+}
 
 // `icons` only makes later calls quicker. A marker may have any other icon too.
 pub fn Screen.new(width: Side, height: Side, panels: [Rect], icons: [Icon] = []) -> Screen {

@@ -1,6 +1,6 @@
 // Chooses the best view for one set of required markers.
 import ./rects { AnyPoint, Rect, depth, holds }
-import ./screens { Marker, Screen, View, Zoom, is_shown }
+import ./screens { Marker, Screen, View, Zoom, is_shown, pixel }
 import ./sweep { Pile, height_at }
 
 pub type Weight = Int where 0 <= it <= 1_000_000_000
@@ -27,12 +27,61 @@ pub spec fn is_valid(scene: Scene, required: [Marker], scored: Scored) -> Bool {
     and scored.score == score_of(scene.screen, scene.places, view.zoom, view.x, view.y)
 }
 
-// No center at this zoom shows every required marker and beats `best`. If `best` is none, then no
-// center shows them all.
+// The smallest box around some markers, in the map's pixels.
+spec data Bounds { left: Int, top: Int, right: Int, bottom: Int }
+
+spec fn bounds_of(markers: [Marker], zoom: Zoom) -> Bounds {
+  last = markers.last() else return Bounds { left: 0, top: 0, right: 0, bottom: 0 }
+  (left, top) = (pixel(last.x, zoom) - last.icon.anchor_x, pixel(last.y, zoom) - last.icon.anchor_y)
+  (right, bottom) = (left + last.icon.width, top + last.icon.height)
+  if markers.size == 1 { return Bounds { left, top, right, bottom } }
+
+  others = bounds_of(markers[..markers.size - 1], zoom)
+  Bounds {
+    left: min(left, others.left),
+    top: min(top, others.top),
+    right: max(right, others.right),
+    bottom: max(bottom, others.bottom),
+  }
+}
+
+// How far this center puts the box around the markers from the middle of the screen. It's the
+// square of the distance, in half pixels.
+spec fn off_center(screen: Screen, markers: [Marker], zoom: Zoom, x: Int, y: Int) -> Int {
+  opaque
+  bounds = bounds_of(markers, zoom)
+  (screen_left, screen_top) = (x - screen.width / 2, y - screen.height / 2)
+  across = (2 * screen_left + screen.width) - (bounds.left + bounds.right)
+  down = (2 * screen_top + screen.height) - (bounds.top + bounds.bottom)
+  across * across + down * down
+}
+
+// A tie goes to the closest zoom, then to the center that's nearest to putting the required markers
+// in the middle of the screen, then to the northern one and then to the western.
+spec fn wins_tie(
+  screen: Screen,
+  required: [Marker],
+  view: View,
+  zoom: Zoom,
+  x: Int,
+  y: Int,
+) -> Bool {
+  if view.zoom != zoom { return view.zoom > zoom }
+
+  ours = off_center(screen, required, zoom, view.x, view.y)
+  theirs = off_center(screen, required, zoom, x, y)
+  ours < theirs or (ours == theirs and (view.y < y or (view.y == y and view.x <= x)))
+}
+
+// No center at this zoom shows every required marker and beats `best`, by its score or in a tie. If
+// `best` is none, then no center shows them all.
 pub spec fn is_unbeaten_at(scene: Scene, required: [Marker], zoom: Zoom, best: Scored?) -> Bool {
   every p: AnyPoint {
     if shows_all(scene.screen, required, zoom, p.x, p.y) {
-      best is some(found) and score_of(scene.screen, scene.places, zoom, p.x, p.y) <= found.score
+      score = score_of(scene.screen, scene.places, zoom, p.x, p.y)
+      best is some(found)
+        and score <= found.score
+        and (score < found.score or wins_tie(scene.screen, required, found.view, zoom, p.x, p.y))
     }
   }
 }
@@ -42,14 +91,19 @@ pub spec fn is_best(scene: Scene, required: [Marker], best: Scored?) -> Bool {
     and every zoom in scene.zooms { is_unbeaten_at(scene, required, zoom, best) }
 }
 
-// Returns none if no view is possible. A tie goes to the closest zoom, and then to the center
-// that's nearest to putting the required markers in the middle of the screen.
+// Returns none if no view is possible.
 pub fn best_view(scene: Scene, required: [Marker]) -> Scored? {
   require required.size > 0
   claim is_best(scene, required, result)
 
   var best: Scored? = none
-  for zoom in scene.zooms {
+  for at, zoom in scene.zooms {
+    invariant if best is some(held) {
+      is_valid(scene, required, held) and is_unbeaten_at(scene, required, held.view.zoom, best)
+    }
+
+    invariant every done in scene.zooms[..at] { is_unbeaten_at(scene, required, done, best) }
+
     found = best_at_zoom(scene, required, zoom) else continue
     if best is not some(rival) or (found.score, zoom) > (rival.score, rival.view.zoom) {
       best = found
@@ -62,7 +116,7 @@ pub fn best_view(scene: Scene, required: [Marker]) -> Scored? {
 fn best_at_zoom(scene: Scene, required: [Marker], zoom: Zoom) -> Scored? {
   require required.size > 0
   proved require scene.zooms.has(zoom)
-  claim if result is some(found) { is_valid(scene, required, found) }
+  claim if result is some(found) { found.view.zoom == zoom and is_valid(scene, required, found) }
   claim is_unbeaten_at(scene, required, zoom, result)
 
   window = shared_reach(scene.screen, required, zoom)
@@ -83,10 +137,26 @@ fn shared_reach(screen: Screen, markers: [Marker], zoom: Zoom) -> Rect {
     if shows_all(screen, markers, zoom, p.x, p.y) { holds(result, p.x, p.y) }
   }
 
+  // So the sweep breaks ties as `wins_tie` asks.
+  claim every p: AnyPoint {
+    sweep.off_middle(result, p.x, p.y) == off_center(screen, markers, zoom, p.x, p.y)
+  }
+
   var window = screen.reach(markers[0], zoom)
-  for marker in markers[1..] { window = window.intersection(screen.reach(marker, zoom)) }
+  for at, marker in markers[1..] {
+    invariant is_reach_of(window, screen, bounds_of(markers[..at + 1], zoom))
+
+    window = window.intersection(screen.reach(marker, zoom))
+  }
 
   window
+}
+
+spec fn is_reach_of(window: Rect, screen: Screen, bounds: Bounds) -> Bool {
+  window.left == bounds.right + screen.width / 2 - screen.width
+    and window.top == bounds.bottom + screen.height / 2 - screen.height
+    and window.right == bounds.left + screen.width / 2 + 1
+    and window.bottom == bounds.top + screen.height / 2 + 1
 }
 
 // A pile whose height at each center is that center's score.

@@ -94,8 +94,25 @@ fn merged(row: [Corner], width: Size) -> List<Corner> {
   corners
 }
 
-// The highest point of `gains` where `blocks` has no height. Of equal ones, it's the nearest to the
-// middle of the window, and then the first in reading order.
+// The square of the distance from a point to the window's middle, in half pixels.
+pub spec fn off_middle(window: Rect, x: Int, y: Int) -> Int {
+  across = 2 * x + 1 - window.left - window.right
+  down = 2 * y + 1 - window.top - window.bottom
+  across * across + down * down
+}
+
+// The peak is nearer to the window's middle than (x, y), or as near and no later in reading order.
+pub spec fn wins_tie(peak: Peak, window: Rect, x: Int, y: Int) -> Bool {
+  (ours, theirs) = (off_middle(window, peak.x, peak.y), off_middle(window, x, y))
+  ours < theirs or (ours == theirs and (peak.y < y or (peak.y == y and peak.x <= x)))
+}
+
+pub spec fn is_ahead(peak: Peak, gains: Pile, x: Int, y: Int) -> Bool {
+  height = height_at(gains, x, y)
+  height < peak.height or (height == peak.height and wins_tie(peak, gains.window, x, y))
+}
+
+// The highest point of `gains` where `blocks` has no height.
 pub fn highest_free_point(gains: Pile, blocks: Pile) -> Peak? {
   require gains.window == blocks.window
   claim if result is some(peak) {
@@ -106,7 +123,7 @@ pub fn highest_free_point(gains: Pile, blocks: Pile) -> Peak? {
 
   claim every p: AnyPoint {
     if holds(gains.window, p.x, p.y) and height_at(blocks, p.x, p.y) == 0 {
-      result is some(peak) and height_at(gains, p.x, p.y) <= peak.height
+      result is some(peak) and is_ahead(peak, gains, p.x, p.y)
     }
   }
 
@@ -120,14 +137,15 @@ pub fn highest_free_point(gains: Pile, blocks: Pile) -> Peak? {
     invariant row == 0 or is_row_peak(in_row, gain_steps, block_steps)
     invariant if best is some(peak) {
       holds(window, peak.x, peak.y)
+        and peak.y < window.top + row
         and height_at(blocks, peak.x, peak.y) == 0
         and height_at(gains, peak.x, peak.y) == peak.height
     }
 
-    // No free point in the rows above is higher than the best so far.
+    // No free point in the rows above is ahead of the best so far.
     invariant every p: AnyPoint {
       if holds(window, p.x, p.y) and p.y < window.top + row and height_at(blocks, p.x, p.y) == 0 {
-        best is some(peak) and height_at(gains, p.x, p.y) <= peak.height
+        best is some(peak) and is_ahead(peak, gains, p.x, p.y)
       }
     }
 
@@ -141,10 +159,23 @@ pub fn highest_free_point(gains: Pile, blocks: Pile) -> Peak? {
 
     found = in_row else continue
     peak = Peak { x: window.left + found.column, y: window.top + row, height: found.height }
+    prove every column in 0..width {
+      if is_ahead_in_row(found, gain_steps, column) {
+        is_ahead(peak, gains, window.left + column, peak.y)
+      }
+    } by {
+      squares_keep_order(2 * found.column + 1 - width, 2 * column + 1 - width)
+    }
+
     if best is not some(rival) or peak.beats(rival, window) { best = peak }
   }
 
   best
+}
+
+proof fn squares_keep_order(a: Int, b: Int) {
+  claim if a.abs() < b.abs() { a * a < b * b }
+  claim if a.abs() == b.abs() { a * a == b * b }
 }
 
 fn Peak.beats(self, rival: Peak, window: Rect) -> Bool {
@@ -154,6 +185,8 @@ fn Peak.beats(self, rival: Peak, window: Rect) -> Bool {
 
 // The square of the distance to the window's middle, in half pixels.
 fn Peak.off_middle(self, window: Rect) -> Int {
+  claim result == off_middle(window, @x, @y)
+
   across = 2 * @x + 1 - window.left - window.right
   down = 2 * @y + 1 - window.top - window.bottom
   across * across + down * down
@@ -168,13 +201,21 @@ spec fn are_steps_of(steps: [Int], rows: [List<Corner>]) -> Bool {
   every column in 0..steps.size { level(steps, column) == total(rows, column) }
 }
 
+spec fn is_ahead_in_row(peak: RowPeak, gains: [Int], column: Int) -> Bool {
+  width = gains.size - 1
+  (ours, theirs) = ((2 * peak.column + 1 - width).abs(), (2 * column + 1 - width).abs())
+  level(gains, column) < peak.height
+    or (level(gains, column) == peak.height
+      and (ours < theirs or (ours == theirs and peak.column <= column)))
+}
+
 spec fn is_row_peak(found: RowPeak?, gains: [Int], blocks: [Int]) -> Bool {
   (found is not some(peak)
       or (peak.column < gains.size - 1
         and level(blocks, peak.column) == 0
         and level(gains, peak.column) == peak.height))
     and every column in 0..gains.size - 1 {
-      if level(blocks, column) == 0 { found is some(best) and level(gains, column) <= best.height }
+      if level(blocks, column) == 0 { found is some(best) and is_ahead_in_row(best, gains, column) }
     }
 }
 
@@ -199,6 +240,10 @@ fn row_peak(gains: [Int], blocks: [Int]) -> RowPeak? {
       peak.column < column
         and level(blocks, peak.column) == 0
         and level(gains, peak.column) == peak.height
+    }
+
+    invariant every before in 0..column {
+      if level(blocks, before) == 0 { best is some(peak) and is_ahead_in_row(peak, gains, before) }
     }
 
     height += gains[column]
