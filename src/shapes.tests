@@ -1,4 +1,6 @@
+import random
 import ./samples { box }
+import ./shape_model { plain_covers }
 
 fn covers(pieces: [Rect], x: Int, y: Int) -> Bool { pieces.any(rect => rect.has(x, y)) }
 fn polygon(points: Outline) -> Shape { :polygon(Polygon { points }) }
@@ -42,49 +44,51 @@ test "the largest shapes cover the screen" {
 type Near = Int where -2 <= it <= 9
 type Radius = Int where 1 <= it <= 9
 
-test "a circle covers just the pixels that reach into it" (x: Near, y: Near, radius: Radius) {
-  pieces = Shape.circle(Circle { x, y, radius }).rects(8)
-  for row in 0..8 {
-    for column in 0..8 {
-      (across, down) = (x.clamp(column, column + 1) - x, y.clamp(row, row + 1) - y)
-      expect covers(pieces, column, row) == (across * across + down * down < radius * radius)
-    }
+fn expect_exact(shape: Shape) {
+  pieces = shape.rects(8)
+  expect pieces.all(rect => not rect.is_empty())
+  for y in 0..8 {
+    for x in 0..8 { expect covers(pieces, x, y) == plain_covers(shape, x, y) }
   }
 }
 
-// Which side of the line from a to b the point is on. The point is in quarters of a pixel.
-fn side(a: (Offset, Offset), b: (Offset, Offset), x: Int, y: Int) -> Int {
-  ((b.0 - a.0) * (y - 4 * a.1) - (b.1 - a.1) * (x - 4 * a.0)).sign()
-}
-
-fn cuts_pixel(a: (Offset, Offset), b: (Offset, Offset), x: Int, y: Int) -> Bool {
-  sides = [(0, 0), (4, 0), (0, 4), (4, 4)].map(c => side(a, b, 4 * x + c.0, 4 * y + c.1))
-  sides.has(1)
-    and sides.has(-1)
-    and min(a.0, b.0) <= x < max(a.0, b.0)
-    and min(a.1, b.1) <= y < max(a.1, b.1)
-}
-
-// Counts the edges that pass above the pixel's middle, where the program looks along rows.
-fn winding_at(edges: [((Offset, Offset), (Offset, Offset))], x: Int, y: Int) -> Int {
-  edges.sum(((a, b)) => {
-    turn = side(a, b, 4 * x + 2, 4 * y + 2)
-    Int(a.0 <= x < b.0 and turn > 0) - Int(b.0 <= x < a.0 and turn < 0)
-  })
+test "a circle covers just the pixels that reach into it" (x: Near, y: Near, radius: Radius) {
+  expect_exact(:circle(Circle { x, y, radius }))
 }
 
 test "a polygon covers just the pixels that it cuts or winds around" (
   three: [(Near, Near); 3],
   more: List<(Near, Near)>,
 ) {
-  points = (three + more.first_items(6)).map(p => (Offset(p.0), Offset(p.1)))
-  edges = List.filled_by(points.size, at => (points[at], points[(at + 1) % points.size]))
-  pieces = polygon(points).rects(8)
-  expect pieces.all(rect => not rect.is_empty())
-  for y in 0..8 {
-    for x in 0..8 {
-      is_cut = edges.any(((a, b)) => cuts_pixel(a, b, x, y))
-      expect covers(pieces, x, y) == (is_cut or winding_at(edges, x, y) != 0)
+  expect_exact(polygon((three + more.first_items(6)).map(p => (Offset(p.0), Offset(p.1)))))
+}
+
+test "a polygon that goes round twice leaves no hole" {
+  twice: Outline = [(0, 0), (7, 0), (7, 3), (0, 3), (0, 0), (7, 0), (7, 3), (0, 3)]
+  expect picture(polygon(twice), 4) == ["#######.", "#######.", "#######.", "........"]
+}
+
+// The small shapes above have only gentle slopes and small products.
+test "a shape of any size is exact along its border" (seed: u32) {
+  var rng = random.new(seed)
+  most = screens.max_side
+  points = List.filled_by(
+    3 + rng.below(10),
+    _ => (Offset(rng.below(2 * most + 1) - most), Offset(rng.below(2 * most + 1) - most)),
+  )
+
+  dial = Circle { x: points[0].0, y: points[0].1, radius: 1 + rng.below(most) }
+  for shape in [polygon(points), :circle(dial)] {
+    pieces = shape.rects(300)
+    y = rng.below(300)
+    borders = pieces.flat_map(rect => if rect.top <= y < rect.bottom {
+      [rect.left, rect.right]
+    } else {
+      []
+    })
+
+    for border in borders + points.map(point => Int(point.0)) {
+      for x in border - 1..=border { expect covers(pieces, x, y) == plain_covers(shape, x, y) }
     }
   }
 }
