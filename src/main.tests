@@ -1,5 +1,11 @@
 // These tests run the real main on a simulated machine.
+import json
+import random
 import server/scenarios { CommandResult, run_command }
+import ./drive { Choice }
+import ./model
+import ./search { Scene }
+import ./sketch
 
 fn with_tool(body: fn()) {
   scenarios.run(main, autostart: false, files: [("view.json", one_view(point(0)))], body)
@@ -86,5 +92,45 @@ test "a wrong request prints no view" with scenarios {
 
     expect run_command("--nope").exit_code == 2
     expect run_command("--help").stdout.contains("usage")
+  })
+}
+
+fn expect_line(printed: Str, drawn: Scene, step: Int, choice: Choice) {
+  (status, scored) = match choice {
+    :first(scored) => ("first", scored)
+    :kept(scored) => ("kept", scored)
+    :forced(scored) => ("forced", scored)
+    :improved(scored) => ("improved", scored)
+    :impossible => {
+      expect printed == "\{\"step\":{step},\"status\":\"impossible\"}"
+      return
+    }
+  }
+
+  (view, size) = (scored.view, 256 << scored.view.zoom)
+  answer = json.parse(printed)
+  center = answer.at("center")
+  (lat, lon) = (center.at("lat").float(), center.at("lon").float())
+  expect (lat - sketch.latitude(F64(view.y) / F64(size))).abs() < 1e-12
+  expect lon == sketch.longitude(F64(view.x) / F64(size))
+
+  shown = drawn.places.filter(place => model.plain_shows(drawn.screen, place.marker, view))
+  expect printed
+    == "\{\"step\":{step},\"status\":\"{status}\",\"zoom\":{view.zoom},"
+      + "\"center\":\{\"lat\":{lat},\"lon\":{lon},\"x\":{view.x.floor_mod(size)},\"y\":{view.y}},"
+      + "\"score\":{scored.score},\"shown\":{json.encode(shown.map(place => place.name))}}"
+}
+
+test "the whole program agrees with a look at every pixel" (seed: u32) with scenarios {
+  var rng = random.new(seed)
+  asked = sketch.random_sketch(edit rng)
+  choices = model.plain_plan(asked.scene, asked.steps, asked.min_gain)
+  with_tool(() => {
+    run = run_command("", input: asked.text)
+    expect run.exit_code == u8(choices.has(:impossible))
+
+    lines = run.stdout.lines()
+    expect lines.size == choices.size
+    for at, choice in choices { expect_line(lines[at], asked.scene, at + 1, choice) }
   })
 }

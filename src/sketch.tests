@@ -1,0 +1,139 @@
+// Makes small random requests, each with the scene that it stands for. The scene is drawn first, in
+// pixels, so none of the program's reading, projecting or filling of shapes goes into it.
+import json
+import math { pi, tau }
+import random
+import ./drive { Required }
+import ./rects { Rect }
+import ./samples { box }
+import ./screens { Icon, Marker, Offset, Screen, Zoom }
+import ./search { Place, Scene }
+import ./shape_model { plain_covers }
+import ./shapes { Circle, Polygon, Rectangle, Shape }
+
+pub data Sketch { text: Text, scene: Scene, steps: List<Required>, min_gain: Int }
+
+// The width of the world, in the units of a marker's position.
+const world = 1 << 40
+
+pub fn latitude(share_of_world: F64) -> F64 {
+  (2.0 * (pi - tau * share_of_world).exp().atan() - pi / 2.0).to_degrees()
+}
+
+pub fn longitude(share_of_world: F64) -> F64 {
+  (share_of_world - share_of_world.floor()) * 360.0 - 180.0
+}
+
+// The screen may be wide or upright. Half of the sketches lie across the 180th meridian.
+pub fn random_sketch(edit rng: random.Rng) -> Sketch {
+  (width, height) = (5 + rng.below(14), 5 + rng.below(14))
+  panels = List.filled_by(rng.below(8), _ => random_shape(edit rng, width, height))
+  zooms = List.filled_by(1 + rng.below(4), _ => Zoom(7 + rng.below(4)))
+  icons = List.filled_by(1 + rng.below(5), _ => random_icon(edit rng))
+  spot = (rng.below(2) * (1 + rng.below(63)) * (world / 64), (1 + rng.below(63)) * (world / 64))
+  places = List.filled_by(rng.below(12), _ => Place {
+    name: "p{rng.below(9)}",
+    marker: random_marker(edit rng, spot, icons),
+    weight: rng.below(5),
+  })
+
+  steps = List.filled_by(
+    1 + rng.below(5),
+    _ => Required(List.filled_by(1 + rng.below(5), _ => random_marker(edit rng, spot, icons))),
+  )
+
+  min_gain = 1 + rng.below(3)
+  steps_text = steps.map(step => list(step.map(marker => object(position(marker, icons)))))
+  trip = if steps.size == 1 {
+    ("required", steps_text[0])
+  } else {
+    ("drive", object([("min_gain", "{min_gain}"), ("steps", list(steps_text))]))
+  }
+
+  text = object([
+    ("screen", object([("width", "{width}"), ("height", "{height}")])),
+    ("panels", json.encode(panels)),
+    ("zooms", json.encode(zooms)),
+    ("markers", object(List.filled_by(icons.size, at => ("m{at}", icon_text(icons[at]))))),
+    ("places", list(places.map(place => place_text(place, icons)))),
+    trip,
+  ])
+
+  screen = Screen(width, height, covered_pixels(panels, width, height))
+  Sketch { text, scene: Scene { screen, zooms, places }, steps, min_gain }
+}
+
+fn random_shape(edit rng: random.Rng, width: Int, height: Int) -> Shape {
+  (x, y) = (rng.below(width + 4) - 2, rng.below(height + 4) - 2)
+  match rng.below(3) {
+    0 => :rectangle(Rectangle { x, y, width: 1 + rng.below(5), height: 1 + rng.below(5) })
+    1 => :circle(Circle { x, y, radius: 1 + rng.below(4) })
+    else => :polygon(Polygon {
+      points: List.filled_by(
+        3 + rng.below(4),
+        _ => (Offset(x + rng.below(9) - 4), Offset(y + rng.below(9) - 4)),
+      ),
+    })
+  }
+}
+
+fn random_icon(edit rng: random.Rng) -> Icon {
+  (width, height) = (1 + rng.below(3), 1 + rng.below(3))
+  if rng.below(2) == 0 {
+    return Icon { width, height, anchor_x: width / 2, anchor_y: height / 2 }
+  }
+
+  Icon { width, height, anchor_x: rng.below(4) - 1, anchor_y: rng.below(4) - 1 }
+}
+
+// A marker within 12 pixels of the spot at zoom 10. It's an odd number of eighths of a pixel from
+// there, so no rounding of its degrees can change its pixel.
+fn random_marker(edit rng: random.Rng, spot: (Int, Int), icons: [Icon]) -> Marker {
+  Marker {
+    x: spot.0 + ((2 * rng.below(96) - 95) << 19),
+    y: spot.1 + ((2 * rng.below(96) - 95) << 19),
+    icon: icons[rng.below(icons.size)],
+  }
+}
+
+fn covered_pixels(panels: [Shape], width: Int, height: Int) -> List<Rect> {
+  var pixels = List<Rect>()
+  for y in 0..height {
+    for x in 0..width {
+      if panels.any(shape => plain_covers(shape, x, y)) { pixels.push(box(x, y, 1, 1)) }
+    }
+  }
+
+  pixels
+}
+
+fn list(items: [Text]) -> Text { "[{items.join(", ")}]" }
+
+fn object(fields: [(Text, Text)]) -> Text {
+  "\{{fields.map(((name, value)) => "\"{name}\": {value}").join(", ")}}"
+}
+
+// Leaves out an anchor that's in the middle.
+fn icon_text(icon: Icon) -> Text {
+  var fields: List<(Text, Text)> = [("width", "{icon.width}"), ("height", "{icon.height}")]
+  if (icon.anchor_x, icon.anchor_y) != (icon.width / 2, icon.height / 2) {
+    fields.push(("anchor", "[{icon.anchor_x}, {icon.anchor_y}]"))
+  }
+
+  object(fields)
+}
+
+fn position(marker: Marker, icons: [Icon]) -> List<(Text, Text)> {
+  [
+    ("lat", "{latitude(F64(marker.y) / F64(world))}"),
+    ("lon", "{longitude(F64(marker.x) / F64(world))}"),
+    ("marker", "\"m{icons.find(marker.icon) else panic("it's one of the icons")}\""),
+  ]
+}
+
+fn place_text(place: Place, icons: [Icon]) -> Text {
+  var fields = position(place.marker, icons)
+  fields.push(("name", json.quote(place.name)))
+  fields.push(("weight", "{place.weight}"))
+  object(fields)
+}
