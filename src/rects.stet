@@ -10,6 +10,10 @@ pub spec fn holds(rect: Rect, x: Int, y: Int) -> Bool {
   rect.left <= x < rect.right and rect.top <= y < rect.bottom
 }
 
+pub spec fn any_holds(rects: [Rect], x: Int, y: Int) -> Bool {
+  any rect in rects { holds(rect, x, y) }
+}
+
 // How many of the rectangles hold the point.
 pub spec fn depth(rects: [Rect], x: Int, y: Int) -> Int { rects.count(rect => holds(rect, x, y)) }
 
