@@ -12,13 +12,23 @@ pub Shape is Json { tag = :member("shape") }
 pub data Rectangle { x: Offset, y: Offset, width: Side, height: Side }
 pub data Circle { x: Offset, y: Offset, radius: Side }
 pub data Polygon { points: Outline }
-pub type Outline = List<(Offset, Offset)> where it.size >= 3, "needs at least three points"
+pub type Corner = (Offset, Offset)
+pub type Outline = List<Corner> where it.size >= 3, "needs at least three points"
 
 // The columns from `left` up to `right`, in one row.
 data Span { left: Int, right: Int }
 
 // An edge's way through one row. Its direction is 1 if it goes down, and -1 if it goes up.
-data Crossing { middle: F64, span: Span, direction: Int }
+data Crossing { span: Span, direction: Int }
+
+// The shape covers some part of the pixel.
+pub spec fn covers_pixel(shape: Shape, x: Int, y: Int) -> Bool {
+  match shape {
+    :rectangle(r) => r.x <= x < r.x + r.width and r.y <= y < r.y + r.height
+    :circle(circle) => circle_covers(circle, x, y)
+    :polygon(polygon) => polygon_covers(polygon.points, x, y)
+  }
+}
 
 // The pixel's nearest point is inside the circle.
 spec fn circle_covers(circle: Circle, x: Int, y: Int) -> Bool {
@@ -27,18 +37,54 @@ spec fn circle_covers(circle: Circle, x: Int, y: Int) -> Bool {
   across * across + down * down < circle.radius * circle.radius
 }
 
+// An edge cuts through the pixel, or the outline winds around its middle. So where an outline
+// crosses itself, all that it winds around is covered. That's the safer of the two usual ways to
+// fill it.
+spec fn polygon_covers(points: [Corner], x: Int, y: Int) -> Bool {
+  is_cut(points, points.size, x, y) or winding(points, points.size, x, y) != 0
+}
+
+// One of the first `count` edges cuts through the pixel.
+spec fn is_cut(points: [Corner], count: Int, x: Int, y: Int) -> Bool {
+  if not 0 < count <= points.size { return false }
+  is_cut(points, count - 1, x, y) or cuts(points[count - 1], points[count % points.size], x, y)
+}
+
+// What the first `count` edges add to the winding number of the pixel's middle.
+spec fn winding(points: [Corner], count: Int, x: Int, y: Int) -> Int {
+  if not 0 < count <= points.size { return 0 }
+  winding(points, count - 1, x, y) + turn(points[count - 1], points[count % points.size], x, y)
+}
+
+// The edge goes through the pixel's row, and has corners of the pixel on both of its sides.
+spec fn cuts(from: Corner, to: Corner, x: Int, y: Int) -> Bool {
+  (a, b) = (side(from, to, 2 * x, 2 * y), side(from, to, 2 * x + 2, 2 * y))
+  (c, d) = (side(from, to, 2 * x, 2 * y + 2), side(from, to, 2 * x + 2, 2 * y + 2))
+  min(from.1, to.1) <= y < max(from.1, to.1)
+    and (a < 0 or b < 0 or c < 0 or d < 0)
+    and (a > 0 or b > 0 or c > 0 or d > 0)
+}
+
+// 1 if the edge goes down on the left of the pixel's middle, and -1 if it goes up there.
+spec fn turn(from: Corner, to: Corner, x: Int, y: Int) -> Int {
+  middle = side(from, to, 2 * x + 1, 2 * y + 1)
+  Int(from.1 <= y < to.1 and middle < 0) - Int(to.1 <= y < from.1 and middle > 0)
+}
+
+// Its sign says which side of the edge a point is on. The point is in half pixels.
+spec fn side(from: Corner, to: Corner, x: Int, y: Int) -> Int {
+  (to.0 - from.0) * (y - 2 * from.1) - (to.1 - from.1) * (x - 2 * from.0)
+}
+
 spec fn any_span_has(spans: [Span], x: Int) -> Bool {
   any span in spans { span.left <= x < span.right }
 }
 
 // May leave out what's above or below the screen.
 pub fn Shape.rects(self, screen_height: Side) -> List<Rect> {
-  claim if self is :circle(circle) {
-    every p: AnyPoint {
-      if 0 <= p.y < screen_height {
-        any_holds(result, p.x, p.y) == circle_covers(circle, p.x, p.y)
-      }
-    }
+  claim every rect in result { not rect.is_empty() }
+  claim every p: AnyPoint {
+    if 0 <= p.y < screen_height { any_holds(result, p.x, p.y) == covers_pixel(self, p.x, p.y) }
   }
 
   match self {
@@ -145,37 +191,118 @@ fn Circle.spans(self, row: Int) -> List<Span> {
   [Span { left: @x - half_width, right: @x + half_width }]
 }
 
-// Where an outline crosses itself, all that it winds around is covered. That's the safer of the two
-// usual ways to fill it.
 fn Polygon.spans(self, row: Int) -> List<Span> {
   claim every span in result { span.left < span.right }
+  claim every p: AnyPoint {
+    any_span_has(result, p.x) == polygon_covers(@points, p.x, row)
+  }
+
+  var crossings = @crossings(row)
+  crossings.sort_by(found => found.span.left)
+  fill(crossings)
+}
+
+spec fn cuts_at(crossings: [Crossing], x: Int) -> Int {
+  crossings.count(found => found.span.left <= x < found.span.right)
+}
+
+spec fn winding_at(crossings: [Crossing], x: Int) -> Int {
+  crossings.sum(found => if found.span.right <= x { found.direction } else { 0 })
+}
+
+spec fn is_filled(crossings: [Crossing], x: Int) -> Bool {
+  cuts_at(crossings, x) > 0 or winding_at(crossings, x) != 0
+}
+
+fn Polygon.crossings(self, row: Int) -> List<Crossing> {
+  claim every found in result { found.span.left <= found.span.right }
+  claim result.sum(found => found.direction) == 0
+  claim every p: AnyPoint { is_filled(result, p.x) == polygon_covers(@points, p.x, row) }
 
   var crossings = List<Crossing>()
   for at, from in @points {
+    invariant every found in crossings { found.span.left <= found.span.right }
+    invariant crossings.sum(found => found.direction)
+      == Int(@points[at % @points.size].1 > row) - Int(@points[0].1 > row)
+    invariant every p: AnyPoint {
+      (cuts_at(crossings, p.x) > 0) == is_cut(@points, at, p.x, row)
+    }
+
+    invariant every p: AnyPoint {
+      is_cut(@points, at, p.x, row) or winding_at(crossings, p.x) == winding(@points, at, p.x, row)
+    }
+
     if crossing(from, @points[(at + 1) % @points.size], row) is some(found) {
       crossings.push(found)
     }
   }
 
-  crossings.sort_by(found => found.middle)
-  var spans = List<Span>(), open: Span? = none, winding = 0
-  for found in crossings {
-    so_far = open else found.span
-    span = Span {
-      left: min(so_far.left, found.span.left),
-      right: max(so_far.right, found.span.right),
+  crossings
+}
+
+// Joins each run of crossings into one span, up to where their directions cancel out.
+fn fill(crossings: [Crossing]) -> List<Span> {
+  proved require every found in crossings { found.span.left <= found.span.right }
+  proved require every i in 0..crossings.size {
+    every j in i..crossings.size { crossings[i].span.left <= crossings[j].span.left }
+  }
+
+  proved require crossings.sum(found => found.direction) == 0
+  claim every span in result { span.left < span.right }
+  claim every p: AnyPoint { any_span_has(result, p.x) == is_filled(crossings, p.x) }
+
+  var spans = List<Span>(), open: Span? = none, turns = 0
+  for at, found in crossings {
+    invariant every span in spans { span.left < span.right }
+    invariant turns == crossings[..at].sum(found => found.direction)
+    invariant (open is none) == (turns == 0)
+    invariant if open is some(run) { at > 0 and run.left <= crossings[at - 1].span.left }
+
+    // An open span counts as going on forever.
+    invariant every p: AnyPoint {
+      is_filled(crossings[..at], p.x)
+        == (any_span_has(spans, p.x) or (open is some(run) and run.left <= p.x))
     }
 
-    winding += found.direction
-    open = if winding == 0 { none } else { span }
-    if winding == 0 and span.left < span.right { spans.push(span) }
+    // No later crossing changes what's left of the latest one. From there on, a column is either
+    // cut or beyond all the crossings so far.
+    invariant every p: AnyPoint {
+      if at == 0 or crossings[at - 1].span.left <= p.x {
+        if cuts_at(crossings[..at], p.x) > 0 {
+          any_span_has(spans, p.x) or (open is some(run) and p.x < run.right)
+        } else {
+          not any_span_has(spans, p.x)
+            and (open is not some(run) or run.right <= p.x)
+            and winding_at(crossings[..at], p.x) == turns
+        }
+      }
+    }
+
+    so_far = open else found.span
+    span = Span { left: so_far.left, right: max(so_far.right, found.span.right) }
+    turns += found.direction
+    open = if turns == 0 { none } else { span }
+    if turns == 0 and span.left < span.right { spans.push(span) }
   }
 
   spans
 }
 
 // Corners are on the lines between rows, so an edge goes right through a row or stays out of it.
-fn crossing(from: (Offset, Offset), to: (Offset, Offset), row: Int) -> Crossing? {
+fn crossing(from: Corner, to: Corner, row: Int) -> Crossing? {
+  claim (result?.direction else 0) == Int(to.1 > row) - Int(from.1 > row)
+  claim if result is some(found) { found.span.left <= found.span.right }
+  claim every p: AnyPoint {
+    cuts(from, to, p.x, row)
+      == (result is some(found) and found.span.left <= p.x < found.span.right)
+  }
+
+  claim every p: AnyPoint {
+    cuts(from, to, p.x, row)
+      or turn(from, to, p.x, row)
+        == if result is some(found) and found.span.right <= p.x { found.direction } else { 0 }
+  }
+
   if (from.1 <= row) == (to.1 <= row) { return none }
 
   // These are the edge's x at the top and the bottom of the row, times its height.
@@ -183,12 +310,26 @@ fn crossing(from: (Offset, Offset), to: (Offset, Offset), row: Int) -> Crossing?
   (width, height) = (lower.0 - upper.0, lower.1 - upper.1)
   enters = upper.0 * height + width * (row - upper.1)
   leaves = enters + width
-  Crossing {
-    middle: F64(enters + leaves) / F64(2 * height),
-    span: Span {
-      left: min(enters, leaves).floor_div(height),
-      right: max(enters, leaves).ceil_div(height),
-    },
-    direction: (to.1 - from.1).sign(),
+  span = Span {
+    left: min(enters, leaves).floor_div(height),
+    right: max(enters, leaves).ceil_div(height),
   }
+
+  // With the divisions multiplied out, the span's ends compare as `side` does.
+  prove every p: AnyPoint {
+    (span.left <= p.x) == (min(enters, leaves) < p.x * height + height)
+      and (p.x < span.right) == (p.x * height < max(enters, leaves))
+  }
+
+  prove every p: AnyPoint {
+    cuts(from, to, p.x, row)
+      == (min(enters, leaves) < p.x * height + height and p.x * height < max(enters, leaves))
+  }
+
+  prove every p: AnyPoint {
+    turn(from, to, p.x, row)
+      == if enters + leaves < 2 * p.x * height + height { (to.1 - from.1).sign() } else { 0 }
+  }
+
+  Crossing { span, direction: (to.1 - from.1).sign() }
 }
