@@ -11,7 +11,7 @@ pub data Request { scene: Scene, steps: List<Required>, min_gain: Gain }
 
 pub data Invalid { message: Text }
 
-data Input is Json {
+pub data Input is Json {
   screen: ScreenInput,
   panels: List<Shape> = [],
   zooms: Zooms,
@@ -29,8 +29,96 @@ data DriveInput { min_gain: Gain, steps: List<Points> }
 type Zooms = List<Zoom> where it.size > 0, "needs at least one zoom"
 type Points = List<PointInput> where it.size > 0, "needs at least one point, such as the car"
 
+// The points of each step, as the supplier gave them.
+spec fn steps_in(input: Input) -> [Points] {
+  if input.drive is some(given) {
+    given.steps
+  } else if input.required is some(points) {
+    [points]
+  } else {
+    []
+  }
+}
+
+// It has just one of `required` and `drive`, and every marker that it names.
+pub spec fn is_complete(input: Input) -> Bool {
+  (input.required is none) != (input.drive is none)
+    and (every place in input.places { input.markers.has(place.marker) })
+    and every points in steps_in(input) { are_known(points, input.markers) }
+}
+
+spec fn are_known(points: [PointInput], icons: Map<Text, IconInput>) -> Bool {
+  every point in points { icons.has(point.marker) }
+}
+
+// Nothing of the input is lost, added, reordered or changed.
+pub spec fn is_request_for(request: Request, input: Input) -> Bool {
+  (scene, steps) = (request.scene, steps_in(input))
+  start: Longitude = if steps.first() is some(points) { points[0].lon } else { 0.0 }
+  placer = Placer { icons: input.markers, start }
+  scene.screen.width == input.screen.width
+    and scene.screen.height == input.screen.height
+    and shapes.are_rects_of(scene.screen.panels, input.panels, input.screen.height)
+    and scene.zooms == input.zooms
+    and (input.drive is not some(given) or request.min_gain == given.min_gain)
+    and scene.places.size == input.places.size
+    and (every at in 0..input.places.size {
+      is_place_for(scene.places[at], input.places[at], placer)
+    })
+    and request.steps.size == steps.size
+    and every at in 0..steps.size { is_step_for(request.steps[at], steps[at], placer) }
+}
+
+spec fn is_place_for(place: Place, given: PlaceInput, placer: Placer) -> Bool {
+  place.name == given.name
+    and place.weight == given.weight
+    and is_marker_for(place.marker, given.lat, given.lon, given.marker, placer)
+}
+
+spec fn is_step_for(markers: [Marker], points: [PointInput], placer: Placer) -> Bool {
+  markers.size == points.size and every at in 0..points.size {
+    is_marker_for(markers[at], points[at].lat, points[at].lon, points[at].marker, placer)
+  }
+}
+
+spec fn is_marker_for(
+  marker: Marker,
+  lat: Latitude,
+  lon: Longitude,
+  name: Str,
+  placer: Placer,
+) -> Bool {
+  opaque
+  placer.icons.get(name) is some(given)
+    and is_icon_for(marker.icon, given)
+    and marker.x == mercator.fine_x(lon, near: placer.start)
+    and marker.y == mercator.fine_y(lat)
+}
+
+spec fn is_icon_for(icon: Icon, given: IconInput) -> Bool {
+  icon.width == given.width
+    and icon.height == given.height
+    and if given.anchor is some(anchor) {
+      icon.anchor_x == anchor.0 and icon.anchor_y == anchor.1
+    } else {
+      icon.anchor_x == given.width / 2 and icon.anchor_y == given.height / 2
+    }
+}
+
 pub fn parse(source: [u8]) -> Request {
-  input = json.decode_strict<Input>(source) catch e { fail Invalid { message: "{e}" } }
+  claim if json.decode_strict<Input>(source) returns input {
+    if is_complete(input) { succeeds and is_request_for(result, input) } else { fails }
+  } else {
+    fails
+  }
+
+  lay_out(json.decode_strict<Input>(source) catch e { fail Invalid { message: "{e}" } })
+}
+
+fn lay_out(input: Input) -> Request {
+  claim succeeds == is_complete(input)
+  claim if succeeds { is_request_for(result, input) }
+
   trip = match (input.required, input.drive) {
     (some(points), none) => DriveInput { min_gain: 1, steps: [points] }
     (none, some(given)) => given
@@ -38,19 +126,20 @@ pub fn parse(source: [u8]) -> Request {
   }
 
   placer = Placer {
-    icons: Map.of_pairs(input.markers.map((name, icon) => (name, icon.icon()))),
+    icons: input.markers,
     start: if trip.steps.first() is some(points) { points[0].lon } else { 0.0 },
   }
 
-  panels = input.panels.flat_map(shape => shape.rects(input.screen.height))
-  screen = Screen(input.screen.width, input.screen.height, panels, placer.icons.values())
+  panels = shapes.rects_of(input.panels, input.screen.height)
+  icons = input.markers.map((_, icon) => icon.icon())
+  screen = Screen(input.screen.width, input.screen.height, panels, icons)
   places = input.places.map(place => Place {
     name: place.name,
     marker: placer.marker(place.lat, place.lon, place.marker),
     weight: place.weight,
   })
 
-  steps = trip.steps.map(points => Required(points.map(p => placer.marker(p.lat, p.lon, p.marker))))
+  steps = trip.steps.map(points => placer.step(points))
   Request { scene: Scene { screen, zooms: input.zooms, places }, steps, min_gain: trip.min_gain }
 }
 
@@ -61,9 +150,19 @@ fn IconInput.icon(self) -> Icon {
 
 // The whole request is laid out around the longitude where it starts, so that a place has the same
 // pixel in every step.
-data Placer { icons: Map<Text, Icon>, start: Longitude }
+data Placer { icons: Map<Text, IconInput>, start: Longitude }
+
+fn Placer.step(self, points: Points) -> Required {
+  claim succeeds == are_known(points, @icons)
+  claim if succeeds { is_step_for(result, points, self) }
+
+  points.map(point => @marker(point.lat, point.lon, point.marker))
+}
 
 fn Placer.marker(self, lat: Latitude, lon: Longitude, name: Str) -> Marker {
+  claim succeeds == @icons.has(name)
+  claim if succeeds { is_marker_for(result, lat, lon, name, self) }
+
   icon = @icons.get(name) else fail Invalid { message: "\"markers\" has no {json.quote(name)}" }
-  Marker { x: mercator.fine_x(lon, near: @start), y: mercator.fine_y(lat), icon }
+  Marker { x: mercator.fine_x(lon, near: @start), y: mercator.fine_y(lat), icon: icon.icon() }
 }

@@ -80,8 +80,31 @@ spec fn any_span_has(spans: [Span], x: Int) -> Bool {
   any span in spans { span.left <= x < span.right }
 }
 
+// In the screen's rows, the rectangles hold just the pixels that the shapes cover.
+pub spec fn are_rects_of(rects: [Rect], shapes: [Shape], screen_height: Int) -> Bool {
+  (every rect in rects { rect.left < rect.right and rect.top < rect.bottom })
+    and every p: AnyPoint {
+      if 0 <= p.y < screen_height {
+        any_holds(rects, p.x, p.y) == any shape in shapes { covers_pixel(shape, p.x, p.y) }
+      }
+    }
+}
+
+pub fn rects_of(shapes: [Shape], screen_height: Side) -> List<Rect> {
+  claim are_rects_of(result, shapes, screen_height)
+
+  var all = List<Rect>()
+  for at, shape in shapes {
+    invariant are_rects_of(all, shapes[..at], screen_height)
+
+    all.append(shape.rects(screen_height))
+  }
+
+  all
+}
+
 // May leave out what's above or below the screen.
-pub fn Shape.rects(self, screen_height: Side) -> List<Rect> {
+fn Shape.rects(self, screen_height: Side) -> List<Rect> {
   claim every rect in result { not rect.is_empty() }
   claim every p: AnyPoint {
     if 0 <= p.y < screen_height { any_holds(result, p.x, p.y) == covers_pixel(self, p.x, p.y) }
