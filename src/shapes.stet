@@ -3,7 +3,7 @@
 // A shape's coordinates are the lines between pixels, so (0, 0) is the screen's top left corner.
 import json { Json }
 import ./rects { AnyPoint, Rect, any_holds, holds }
-import ./screens { Offset, Side }
+import ./screens { Marker, Offset, Screen, Side, View, is_shown, pixel }
 
 pub type Shape = rectangle(Rectangle) | circle(Circle) | polygon(Polygon)
 
@@ -88,6 +88,47 @@ pub spec fn are_rects_of(rects: [Rect], shapes: [Shape], screen_height: Int) -> 
         any_holds(rects, p.x, p.y) == any shape in shapes { covers_pixel(shape, p.x, p.y) }
       }
     }
+}
+
+// Every pixel of the marker is on the screen, and no shape covers any part of it.
+pub spec fn is_whole(screen: Screen, shapes: [Shape], marker: Marker, view: View) -> Bool {
+  left = pixel(marker.x, view.zoom) - marker.icon.anchor_x - (view.x - screen.width / 2)
+  top = pixel(marker.y, view.zoom) - marker.icon.anchor_y - (view.y - screen.height / 2)
+  every p: AnyPoint {
+    if left <= p.x < left + marker.icon.width and top <= p.y < top + marker.icon.height {
+      is_visible(screen, shapes, p)
+    }
+  }
+}
+
+spec fn is_visible(screen: Screen, shapes: [Shape], p: AnyPoint) -> Bool {
+  0 <= p.x < screen.width
+    and 0 <= p.y < screen.height
+    and every shape in shapes { not covers_pixel(shape, p.x, p.y) }
+}
+
+// The search's claims speak of rectangles. This carries them over to the panels' true shapes, both
+// ways: no hidden marker counts as shown, and no whole one counts as hidden.
+pub proof fn shown_means_whole(screen: Screen, shapes: [Shape], marker: Marker, view: View) {
+  require are_rects_of(screen.panels, shapes, screen.height)
+  claim is_shown(screen, marker, view.zoom, view.x, view.y)
+    == is_whole(screen, shapes, marker, view)
+
+  spec left = pixel(marker.x, view.zoom) - marker.icon.anchor_x - (view.x - screen.width / 2)
+  spec top = pixel(marker.y, view.zoom) - marker.icon.anchor_y - (view.y - screen.height / 2)
+  spec right = left + marker.icon.width
+  spec bottom = top + marker.icon.height
+  if is_whole(screen, shapes, marker, view) {
+    prove is_visible(screen, shapes, AnyPoint { x: left, y: top })
+    prove is_visible(screen, shapes, AnyPoint { x: right - 1, y: bottom - 1 })
+    prove every panel in screen.panels {
+      right <= panel.left or panel.right <= left or bottom <= panel.top or panel.bottom <= top
+    } by {
+      spec corner = AnyPoint { x: max(left, panel.left), y: max(top, panel.top) }
+      prove if corner.x < right and corner.y < bottom { is_visible(screen, shapes, corner) }
+      prove if holds(panel, corner.x, corner.y) { any_holds(screen.panels, corner.x, corner.y) }
+    }
+  }
 }
 
 pub fn rects_of(shapes: [Shape], screen_height: Side) -> List<Rect> {
