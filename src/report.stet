@@ -2,7 +2,8 @@
 import json { Json }
 import ./drive { Choice }
 import ./mercator { Degrees }
-import ./search { Scene }
+import ./screens { View, is_shown }
+import ./search { Scene, Scored }
 
 data ViewLine is Json {
   step: Int,
@@ -24,7 +25,51 @@ table status(choice: Choice) -> Str {
   :impossible  => "impossible"
 }
 
+spec fn is_status_of(word: Str, choice: Choice) -> Bool {
+  match choice {
+    :first(_) => word == "first"
+    :kept(_) => word == "kept"
+    :forced(_) => word == "forced"
+    :improved(_) => word == "improved"
+    :impossible => word == "impossible"
+  }
+}
+
+// The line has this view and its score, and names every place that it shows, in the scene's order.
+spec fn describes(told: ViewLine, scene: Scene, scored: Scored) -> Bool {
+  view = scored.view
+  degrees = mercator.center_of(view)
+  told.zoom == view.zoom
+    and told.center.x == view.x.floor_mod(256 << view.zoom)
+    and told.center.y == view.y
+    and identical(told.center.lat, degrees.lat)
+    and identical(told.center.lon, degrees.lon)
+    and told.score == scored.score
+    and told.shown
+      == scene.places
+        .filter(place => is_shown(scene.screen, place.marker, view.zoom, view.x, view.y))
+        .map(place => place.name)
+}
+
+// The text is one line of JSON, which tells any reader this step's choice.
+pub spec fn is_line_for(text: [u8], scene: Scene, step: Int, choice: Choice) -> Bool {
+  if choice.scored() is some(scored) {
+    any told: ViewLine {
+      json.spells(text, told)
+        and told.step == step
+        and is_status_of(told.status, choice)
+        and describes(told, scene, scored)
+    }
+  } else {
+    any told: ImpossibleLine {
+      json.spells(text, told) and told.step == step and is_status_of(told.status, choice)
+    }
+  }
+}
+
 pub fn line(scene: Scene, step: Int, choice: Choice) -> Text {
+  claim is_line_for(result, scene, step, choice)
+
   scored = choice.scored() else return json.encode(ImpossibleLine { step, status: status(choice) })
   view = scored.view
   Degrees { lat, lon } = mercator.center_of(view)
