@@ -63,11 +63,19 @@ spec fn is_right_choice(
   }
 }
 
-pub fn plan(scene: Scene, steps: [Required], min_gain: Gain) -> List<Choice> {
-  claim result.size == steps.size
-  claim every at in 0..steps.size {
-    is_right_choice(scene, steps[at], min_gain, last_view(result[..at]), result[at])
+pub spec fn is_right_plan(
+  scene: Scene,
+  steps: [Required],
+  min_gain: Gain,
+  choices: [Choice],
+) -> Bool {
+  choices.size == steps.size and every at in 0..steps.size {
+    is_right_choice(scene, steps[at], min_gain, last_view(choices[..at]), choices[at])
   }
+}
+
+pub fn plan(scene: Scene, steps: [Required], min_gain: Gain) -> List<Choice> {
+  claim is_right_plan(scene, steps, min_gain, result)
 
   // The harms, whatever the rule above says: a driver who can't see the car, and a blank screen
   // that could have shown it.

@@ -19,15 +19,45 @@ fn complain(exit_code: u8, message: Str) -> u8 {
 }
 
 fn main() -> u8 {
+  // Apart from the help, all that it prints is one answer to all that it read.
+  claim never uses Stdout except [cli.read, cli.report, answer]
+  claim answer.calls.size <= 1
+  claim before answer(source) {
+    any io.Reader.read_all(_, _) returned bytes { bytes == source }
+  }
+
+  claim after io.Reader.read_all(_, _) returned _ { answer called }
+  claim every answer(_) returned code { result == code }
+
   options = cli.read<Options>("best-view") catch e { return cli.report(e) }
   source = io.reader_or_stdin(options.file?.path()).read_all() catch e { return complain(2, "{e}") }
+  answer(source)
+}
+
+// Prints the views for a request, and returns the exit code.
+fn answer(source: [u8]) -> u8 {
+  claim never uses Stdout except [report.print]
+  claim report.print.calls.size <= 1
+  claim before report.print(scene, choices) {
+    any request.parse(given) returned asked {
+      given == source
+        and identical(scene, asked.scene)
+        and drive.is_right_plan(scene, asked.steps, asked.min_gain, choices)
+    }
+  }
+
+  claim if request.parse failed _ {
+    result == 2 and report.print never called
+  } else {
+    report.print called
+  }
+
+  claim if report.print failed _ { result == 3 }
+  claim every report.print(_, choices) returned _ { result == Int(choices.has(:impossible)) }
+
   asked = request.parse(source) catch e { return complain(2, e.message) }
   choices = drive.plan(asked.scene, asked.steps, asked.min_gain)
-  io.with_stdout(
-    add => for at, choice in choices { add(report.line(asked.scene, at + 1, choice) + "\n") }
-  ) catch e {
-    return complain(3, "the output is incomplete: {e}")
-  }
+  report.print(asked.scene, choices) catch e { return complain(3, "the output is incomplete: {e}") }
 
   first = choices.find(:impossible) else return 0
   others = choices.count(choice => choice is :impossible) - 1

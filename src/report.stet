@@ -1,4 +1,5 @@
 // Writes each step's choice as a line of JSON.
+import io
 import json { Json }
 import ./drive { Choice }
 import ./mercator { Degrees }
@@ -83,4 +84,14 @@ pub fn line(scene: Scene, step: Int, choice: Choice) -> Text {
       .filter(place => scene.screen.shows(place.marker, view))
       .map(place => place.name),
   })
+}
+
+// Prints a line for each step, in order, and nothing else.
+pub fn print(scene: Scene, choices: [Choice]) {
+  claim if succeeds {
+    io.printed()
+      == range_list(0, choices.size).flat_map(at => line(scene, at + 1, choices[at]).bytes + ['\n'])
+  }
+
+  io.with_stdout(add => for at in 0..choices.size { add(line(scene, at + 1, choices[at]) + "\n") })
 }
