@@ -8,6 +8,9 @@
   give `min_gain`, in units of weight.
 - **May a drive move for no gain?** It does when staying would clip or cover a required marker,
   since that rule says "never".
+- **Which copy of the world has the car, if the map is narrower than the screen?** Only one may be
+  clear of the panels, so there `center.x` isn't wrapped to the map's width. `center.lon` is always
+  -180 to 180, and can't say which. This only arises at the widest zooms: 0 to 2 for 1,920 pixels.
 
 ## Rules that must always hold
 1. The car, the next turn and any other required marker are never clipped or covered, in a new view
@@ -31,4 +34,6 @@
   the first step. So views work across the 180th meridian, but a drive can't go more than halfway
   around the world, and the repeats on a map that's narrower than the screen earn nothing.
 - Latitudes beyond 85.051129 degrees are off the map, and are refused.
+- A center may be north or south of the map's edge. Its `lat` is then beyond 85.051129, and far
+  enough out it rounds to 90 degrees, so that only `y` is exact.
 - Places may share a name. `shown` has them in the request's order, including those of weight 0.

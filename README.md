@@ -39,6 +39,8 @@ It prints a line for each step. One view counts as a drive of one step.
 
 `center` is given both in degrees and in the map's pixels at that zoom. Draw it at half the screen's
 width and height, rounded down, and draw each marker at the whole pixel nearest to its position.
+Where the map is smaller than the screen, draw from `x` and `y`, which may be beyond the map's edges:
+`x` then says which copy of the world has the markers. Otherwise draw the copy that's on the screen.
 `shown` lists the places that are wholly visible, and `score` is their weight.
 
 The exit code is 0 if every step has a view, 1 if any is impossible, 2 for a wrong request, and 3 if

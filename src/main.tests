@@ -81,6 +81,22 @@ test "a drive goes on past its impossible steps" with scenarios {
   })
 }
 
+test "on a map that's narrower than the screen, x says which copy has the markers" with scenarios {
+  // The car is at 128, and has to be drawn at 716. Wrapped to 68, x would put it under the panel.
+  wide = `
+    {"screen": {"width": 800, "height": 480},
+    "panels": [{"shape": "rectangle", "x": 0, "y": 0, "width": 700, "height": 480}],
+    "zooms": [0],
+    "markers": {"car": {"width": 32, "height": 32}},
+    "required": [{"lat": 0, "lon": 0, "marker": "car"}]}
+    `
+
+  view = `"zoom":0,"center":{"lat":0,"lon":-84.375,"x":-188,"y":128},"score":0,"shown":[]}`
+  with_tool(() => {
+    expect run_command("", input: wide) == CommandResult { stdout: line(1, "first", view) }
+  })
+}
+
 test "a wrong request prints no view" with scenarios {
   with_tool(() => {
     expect run_command("x")

@@ -1,7 +1,7 @@
 // Converts between degrees and the pixels of a Web Mercator map, which is 256 pixels wide at
 // zoom 0.
 import math { pi, tau }
-import ./screens { Fine, View, Zoom, fine_zoom }
+import ./screens { Fine, Marker, Screen, Side, View, Zoom, fine_zoom, is_shown }
 
 // The map is square, so it ends short of the poles.
 pub type Latitude = F64 where -85.051129 <= it <= 85.051129, "must be -85.051129 to 85.051129"
@@ -27,13 +27,25 @@ fn to_fine(share_of_world: F64) -> Fine {
 
 fn world_size(zoom: Zoom) -> Int { 256 << zoom }
 
-// The center's column, counted east from the 180th meridian.
-pub fn column_of(view: View) -> Int { view.x.floor_mod(world_size(view.zoom)) }
+// The center's column, counted east from the 180th meridian. A map that's narrower than the screen
+// repeats on it, so there the column isn't wrapped: it has to say which copy has the markers.
+pub fn column_of(view: View, screen_width: Side) -> Int {
+  if world_size(view.zoom) < screen_width { view.x } else { wrapped_column(view) }
+}
+
+// The harm of wrapping: a supplier who can't tell where on the screen to draw the car.
+pub proof fn column_is_unambiguous(screen: Screen, car: Marker, a: View, b: View) {
+  require is_shown(screen, car, a.zoom, a.x, a.y), is_shown(screen, car, b.zoom, b.x, b.y)
+  require a.zoom == b.zoom
+  claim if column_of(a, screen.width) == column_of(b, screen.width) { a.x == b.x }
+}
+
+fn wrapped_column(view: View) -> Int { view.x.floor_mod(world_size(view.zoom)) }
 
 pub fn center_of(view: View) -> Degrees {
   size = F64(world_size(view.zoom))
   Degrees {
     lat: (pi - tau * F64(view.y) / size).sinh().atan().to_degrees(),
-    lon: F64(column_of(view)) / size * 360.0 - 180.0,
+    lon: F64(wrapped_column(view)) / size * 360.0 - 180.0,
   }
 }

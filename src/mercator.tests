@@ -26,6 +26,11 @@ test "a center beyond the 180th meridian has an ordinary longitude" {
   expect center_of(View { zoom: 0, x: -64, y: 128 }) == Degrees { lat: 0.0, lon: 90.0 }
 }
 
+test "a column is wrapped unless the map is narrower than the screen" {
+  view = View { zoom: 1, x: -12, y: 256 }
+  expect column_of(view, 512) == 500 and column_of(view, 513) == -12
+}
+
 test "a center's degrees lead back to its pixel" (zoom: Zoom, x: u64, y: u64) {
   size = u64(256 << zoom)
   view = View { zoom, x: Int(x % size), y: Int(y % size) }

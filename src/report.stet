@@ -39,9 +39,9 @@ spec fn is_status_of(word: Str, choice: Choice) -> Bool {
 // The line has this view and its score, and names every place that it shows, in the scene's order.
 spec fn describes(told: ViewLine, scene: Scene, scored: Scored) -> Bool {
   view = scored.view
-  degrees = mercator.center_of(view)
+  (degrees, world) = (mercator.center_of(view), 256 << view.zoom)
   told.zoom == view.zoom
-    and told.center.x == view.x.floor_mod(256 << view.zoom)
+    and told.center.x == if world < scene.screen.width { view.x } else { view.x.floor_mod(world) }
     and told.center.y == view.y
     and identical(told.center.lat, degrees.lat)
     and identical(told.center.lon, degrees.lon)
@@ -78,7 +78,7 @@ pub fn line(scene: Scene, step: Int, choice: Choice) -> Text {
     step,
     status: status(choice),
     zoom: view.zoom,
-    center: Center { lat, lon, x: mercator.column_of(view), y: view.y },
+    center: Center { lat, lon, x: mercator.column_of(view, scene.screen.width), y: view.y },
     score: scored.score,
     shown: scene.places
       .filter(place => scene.screen.shows(place.marker, view))
