@@ -107,6 +107,29 @@ pub fn plan(scene: Scene, steps: [Required], min_gain: Gain) -> List<Choice> {
   choices
 }
 
+// Another harm: a map that jumps about while the car stands still. If a step repeats the one before
+// it, the view is kept.
+pub proof fn standing_still_never_moves(
+  scene: Scene,
+  steps: [Required],
+  min_gain: Gain,
+  choices: [Choice],
+  at: Int,
+) {
+  require is_right_plan(scene, steps, min_gain, choices)
+  require 1 <= at < steps.size, steps[at] == steps[at - 1]
+  claim if choices[at - 1].scored() is some(shown) { choices[at] == :kept(shown) }
+
+  prove is_right_choice(
+    scene,
+    steps[at - 1],
+    min_gain,
+    last_view(choices[..at - 1]),
+    choices[at - 1],
+  )
+  prove is_right_choice(scene, steps[at], min_gain, last_view(choices[..at]), choices[at])
+}
+
 fn choose(
   scene: Scene,
   required: [Marker],

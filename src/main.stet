@@ -1,9 +1,10 @@
 import cli
 import io
 import system
-import ./drive
+import ./drive { Choice }
 import ./report
-import ./request
+import ./request { Input, Request }
+import ./shapes
 
 // Chooses the center and zoom of a dashboard map. It reads a request in JSON, and prints a line of
 // JSON for each step. It exits with 1 if a step has no possible view, and 2 if the request is
@@ -63,4 +64,31 @@ fn answer(source: [u8]) -> u8 {
   others = choices.count(choice => choice is :impossible) - 1
   more = if others > 0 { " and {others} more" } else { "" }
   complain(1, "no view keeps the required markers clear at step {first + 1}{more}")
+}
+
+// The first rule, from end to end. In each view that `answer` prints, every point that the supplier
+// required has a marker that's all on the screen and clear of the panels' true shapes.
+pub proof fn required_markers_are_whole(
+  input: Input,
+  asked: Request,
+  choices: [Choice],
+  step: Int,
+) {
+  require request.is_request_for(asked, input)
+  require drive.is_right_plan(asked.scene, asked.steps, asked.min_gain, choices)
+  require 0 <= step < request.steps_in(input).size
+  claim asked.steps[step].size == request.steps_in(input)[step].size
+  claim if choices[step].scored() is some(scored) {
+    every marker in asked.steps[step] {
+      shapes.is_whole(asked.scene.screen, input.panels, marker, scored.view)
+    }
+  }
+
+  if choices[step].scored() is some(scored) {
+    prove every marker in asked.steps[step] {
+      shapes.is_whole(asked.scene.screen, input.panels, marker, scored.view)
+    } by {
+      shapes.shown_means_whole(asked.scene.screen, input.panels, marker, scored.view)
+    }
+  }
 }

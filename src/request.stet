@@ -30,7 +30,7 @@ type Zooms = List<Zoom> where it.size > 0, "needs at least one zoom"
 type Points = List<PointInput> where it.size > 0, "needs at least one point, such as the car"
 
 // The points of each step, as the supplier gave them.
-spec fn steps_in(input: Input) -> [Points] {
+pub spec fn steps_in(input: Input) -> [Points] {
   if input.drive is some(given) {
     given.steps
   } else if input.required is some(points) {
