@@ -120,13 +120,6 @@ pub proof fn standing_still_never_moves(
   require 1 <= at < steps.size, steps[at] == steps[at - 1]
   claim if choices[at - 1].scored() is some(shown) { choices[at] == :kept(shown) }
 
-  prove is_right_choice(
-    scene,
-    steps[at - 1],
-    min_gain,
-    last_view(choices[..at - 1]),
-    choices[at - 1],
-  )
   prove is_right_choice(scene, steps[at], min_gain, last_view(choices[..at]), choices[at])
 }
 

@@ -152,6 +152,7 @@ fn shared_reach(screen: Screen, markers: [Marker], zoom: Zoom) -> Rect {
   window
 }
 
+// The window is the centers that keep all of `bounds` on the screen.
 spec fn is_reach_of(window: Rect, screen: Screen, bounds: Bounds) -> Bool {
   window.left == bounds.right + screen.width / 2 - screen.width
     and window.top == bounds.bottom + screen.height / 2 - screen.height

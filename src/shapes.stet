@@ -173,12 +173,8 @@ fn stack_rows(height: Side, spans_in: fn(Int) -> List<Span>) -> List<Rect> {
 
   var stacked = List<Rect>(), above = List<Span>()
   for row in 0..height {
+    // This is why `lengthen` can find the rectangles of the row above.
     invariant is_stack(stacked, above, row)
-    invariant every p: AnyPoint {
-      if 0 <= p.y < row {
-        any_holds(stacked, p.x, p.y) == any_span_has(spans_in(p.y), p.x)
-      }
-    }
 
     spans = spans_in(row)
     if spans == above {
@@ -204,6 +200,7 @@ spec fn is_stack(stacked: [Rect], spans: [Span], row: Int) -> Bool {
     }
 }
 
+// `after` holds what `before` did, and the spans in this row.
 spec fn adds_row(before: [Rect], after: [Rect], spans: [Span], row: Int) -> Bool {
   every p: AnyPoint {
     any_holds(after, p.x, p.y)
@@ -216,19 +213,7 @@ fn lengthen(edit stacked: List<Rect>, spans: [Span], row: Int) {
   claim is_stack(stacked, spans, row + 1) and adds_row(old stacked, stacked, spans, row)
 
   first = stacked.size - spans.size
-  for at in first..stacked.size {
-    invariant stacked.size == old stacked.size
-    invariant every k in 0..stacked.size {
-      stacked[k]
-        == if first <= k < at {
-          Rect { ..(old stacked)[k], bottom: row + 1 }
-        } else {
-          (old stacked)[k]
-        }
-    }
-
-    stacked[at].bottom = row + 1
-  }
+  for at in first..stacked.size { stacked[at].bottom = row + 1 }
 }
 
 fn start_row(edit stacked: List<Rect>, spans: [Span], row: Int) {
@@ -236,10 +221,7 @@ fn start_row(edit stacked: List<Rect>, spans: [Span], row: Int) {
   proved require every span in spans { span.left < span.right }
   claim is_stack(stacked, spans, row + 1) and adds_row(old stacked, stacked, spans, row)
 
-  for at, span in spans {
-    invariant is_stack(stacked, spans[..at], row + 1)
-    invariant adds_row(old stacked, stacked, spans[..at], row)
-
+  for span in spans {
     stacked.push(Rect { left: span.left, top: row, right: span.right, bottom: row + 1 })
   }
 }
@@ -266,6 +248,7 @@ fn Polygon.spans(self, row: Int) -> List<Span> {
   fill(crossings)
 }
 
+// How many of the crossings cut through this column.
 spec fn cuts_at(crossings: [Crossing], x: Int) -> Int {
   crossings.count(found => found.span.left <= x < found.span.right)
 }
@@ -285,7 +268,6 @@ fn Polygon.crossings(self, row: Int) -> List<Crossing> {
 
   var crossings = List<Crossing>()
   for at, from in @points {
-    invariant every found in crossings { found.span.left <= found.span.right }
     invariant crossings.sum(found => found.direction)
       == Int(@points[at % @points.size].1 > row) - Int(@points[0].1 > row)
     invariant every p: AnyPoint {
@@ -304,7 +286,7 @@ fn Polygon.crossings(self, row: Int) -> List<Crossing> {
   crossings
 }
 
-// Joins each run of crossings into one span, up to where their directions cancel out.
+// Takes the crossings from left to right, and ends a span wherever their directions cancel out.
 fn fill(crossings: [Crossing]) -> List<Span> {
   proved require every found in crossings { found.span.left <= found.span.right }
   proved require every i in 0..crossings.size {
@@ -317,10 +299,8 @@ fn fill(crossings: [Crossing]) -> List<Span> {
 
   var spans = List<Span>(), open: Span? = none, turns = 0
   for at, found in crossings {
-    invariant every span in spans { span.left < span.right }
     invariant turns == crossings[..at].sum(found => found.direction)
     invariant (open is none) == (turns == 0)
-    invariant if open is some(run) { at > 0 and run.left <= crossings[at - 1].span.left }
 
     // An open span counts as going on forever.
     invariant every p: AnyPoint {
@@ -383,16 +363,6 @@ fn crossing(from: Corner, to: Corner, row: Int) -> Crossing? {
   prove every p: AnyPoint {
     (span.left <= p.x) == (min(enters, leaves) < p.x * height + height)
       and (p.x < span.right) == (p.x * height < max(enters, leaves))
-  }
-
-  prove every p: AnyPoint {
-    cuts(from, to, p.x, row)
-      == (min(enters, leaves) < p.x * height + height and p.x * height < max(enters, leaves))
-  }
-
-  prove every p: AnyPoint {
-    turn(from, to, p.x, row)
-      == if enters + leaves < 2 * p.x * height + height { (to.1 - from.1).sign() } else { 0 }
   }
 
   Crossing { span, direction: (to.1 - from.1).sign() }

@@ -107,6 +107,7 @@ pub spec fn wins_tie(peak: Peak, window: Rect, x: Int, y: Int) -> Bool {
   ours < theirs or (ours == theirs and (peak.y < y or (peak.y == y and peak.x <= x)))
 }
 
+// The peak is higher than (x, y), or as high and wins the tie.
 pub spec fn is_ahead(peak: Peak, gains: Pile, x: Int, y: Int) -> Bool {
   height = height_at(gains, x, y)
   height < peak.height or (height == peak.height and wins_tie(peak, gains.window, x, y))
@@ -240,10 +241,6 @@ fn row_peak(gains: [Int], blocks: [Int]) -> RowPeak? {
       peak.column < column
         and level(blocks, peak.column) == 0
         and level(gains, peak.column) == peak.height
-    }
-
-    invariant every before in 0..column {
-      if level(blocks, before) == 0 { best is some(peak) and is_ahead_in_row(peak, gains, before) }
     }
 
     height += gains[column]
