@@ -44,7 +44,7 @@ Where the map is smaller than the screen, draw from `x` and `y`, which may be be
 `shown` lists the places that are wholly visible, and `score` is their weight.
 
 The exit code is 0 if every step has a view, 1 if any is impossible, 2 for a wrong request, and 3 if
-output was lost.
+output was lost. A closed pipe, as with `| head`, ends it quietly with 141.
 
 ## How it works
 
@@ -58,18 +58,36 @@ million places took 3 s and 300 MB.
 
 ## What's proved, and what's tested
 
-These are proved for every scene, once its positions are pixels and its panels are rectangles:
+These are proved for every request, from the bytes that are read to the lines that are printed, with
+rectangles, circles and polygons of any size:
 
-- No pixel of a required marker is off the screen or under a panel, in a new view or a kept one.
+- Every panel, zoom, place and required point reaches the search as it was given. A request whose
+  JSON has the right fields and ranges is refused only if it names an unknown marker, or doesn't have
+  just one of `required` and `drive`.
+- A marker counts as shown exactly when all its pixels are on the screen, and no panel covers any
+  part of one.
+- Every required marker is shown, in a new view or a kept one.
 - A step is called impossible exactly when no whole-pixel center at an allowed zoom would do.
 - A new view has an allowed zoom, and no center that shows the required markers, at any allowed zoom,
-  scores more.
-- A view's score is the weight of the places that it shows whole.
+  scores more. Ties go as NOTES.md says.
+- A view's score is the weight of the places that it shows, and `shown` names just those, in order.
 - The view moves exactly when it would hide a required marker, or another gains at least `min_gain`.
+  So it never moves when a step repeats the one before it.
+- Unless output is lost, there's one line for each step, in order, with that step's status, zoom,
+  `x`, `y` and score. At one zoom, no two views that show the required markers get the same `x` and
+  `y`. A refused request prints no line, and the exit code is 0, 1, 2 or 3 as above.
 
-These are only tested: reading the request, converting degrees and rounding them to a zoom's pixels,
-turning shapes into rectangles, which of several equally good views is chosen, and writing the
-answer, including its `shown` list. The tests also compare the search and the drive with a model that
-looks at every pixel, and redraw the built program's views from their printed degrees.
+**The proofs stop at the projection.** They take a marker's position to be whatever src/mercator.stet
+makes of its degrees, and only prove the rounding from there to a zoom's nearest pixel. So these are
+only tested:
 
-The proofs don't say that a run finishes. Overflow and indexes are checked at run time.
+- Turning degrees into a position, including which copy of the world it's on, and turning a center
+  back into `lat` and `lon`.
+- That the JSON's field names and limits are the ones above.
+- The command line, which file is read, and the wording of errors.
+
+The tests also compare the whole program, on random requests, with a model that looks at every pixel.
+A script redraws the built program's views from their printed degrees, on large requests.
+
+The proofs rely on the standard library's claims, such as those of its JSON reader and writer. They
+don't say that a run finishes, or how long it takes. Overflow and indexes are checked at run time.
