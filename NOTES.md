@@ -22,8 +22,8 @@
 
 ## Other rules
 - Of views with the same score, the closest zoom wins, and then the center that's nearest to putting
-  the required markers in the middle of the screen. If that ties too, the northern one wins, and then
-  the western.
+  the box around all the required markers in the middle of the screen. If that ties too, the northern
+  one wins, and then the western.
 - A marker may touch a panel or the screen's edge. To keep a margin, give it a larger box.
 - A pixel is covered if a panel covers any part of it. A polygon that crosses itself covers all that
   it winds around.
