@@ -97,6 +97,45 @@ test "on a map that's narrower than the screen, x says which copy has the marker
   })
 }
 
+// At zoom 0, this screen shows 200 of the world's 256 pixels.
+fn wide_request(rest: Str) -> Text {
+  `{"screen": {"width": 200, "height": 50}, "zooms": [0], `
+    + `"markers": {"dot": {"width": 16, "height": 16}}, `
+    + "{rest}}"
+}
+
+test "a place counts when it's on the screen the long way round from the car" with scenarios {
+  // The first is whole with the required markers in the middle, and the second needs a move.
+  (lon, center) = each((-168.75, `"lon":67.5,"x":176`), (-157.5, `"lon":73.125,"x":180`))
+  place = "\{\"name\": \"Far\", \"lat\": 0, \"lon\": {lon}, \"marker\": \"dot\", \"weight\": 3}"
+  asked = wide_request("\"places\": [{place}], \"required\": [{point(0)}, {point(135)}]")
+  view = `"zoom":0,"center":{"lat":0,` + center + `,"y":128},"score":3,"shown":["Far"]}`
+  with_tool(() => {
+    expect run_command("", input: asked) == CommandResult { stdout: line(1, "first", view) }
+  })
+}
+
+test "a view is found whichever required point comes first" with scenarios {
+  points = each([0, 120, -150], [120, 0, -150], [-150, 120, 0]).map(lon => point(lon)).join(", ")
+  view = `"zoom":0,"center":{"lat":0,"lon":104.0625,"x":202,"y":128},"score":0,"shown":[]}`
+  with_tool(() => {
+    expect run_command("", input: wide_request("\"required\": [{points}]"))
+      == CommandResult { stdout: line(1, "first", view) }
+  })
+}
+
+test "a drive goes on past the far side of the world from its first step" with scenarios {
+  // A receiver with no fix yet reports 0, 0. The car is really by the 180th meridian.
+  steps = [point(0), "{point(179)}, {point(-179)}", point(-170)]
+  across = `"zoom":0,"center":{"lat":0,"lon":-180,"x":0,"y":128},"score":0,"shown":[]}`
+  beyond = `"zoom":0,"center":{"lat":0,"lon":-149.0625,"x":22,"y":128},"score":3,"shown":["West"]}`
+  with_tool(() => {
+    expect run_command("", input: whole_drive(steps)) == CommandResult {
+      stdout: line(1, "first", east) + line(2, "forced", across) + line(3, "improved", beyond),
+    }
+  })
+}
+
 test "a wrong request prints no view" with scenarios {
   with_tool(() => {
     expect run_command("x")
