@@ -5,7 +5,7 @@ import server/scenarios { CommandResult, run_command }
 import ./drive { Choice }
 import ./model
 import ./search { Scene }
-import ./sketch
+import ./sketch { Sketch }
 
 fn with_tool(body: fn()) {
   scenarios.run(main, autostart: false, files: [("view.json", one_view(point(0)))], body)
@@ -169,16 +169,15 @@ fn expect_line(printed: Str, drawn: Scene, step: Int, choice: Choice) {
   expect (lat - sketch.latitude(F64(view.y) / F64(size))).abs() < 1e-12
   expect lon == sketch.longitude(F64(view.x) / F64(size))
 
+  x = if size < drawn.screen.width { view.x } else { view.x.floor_mod(size) }
   shown = drawn.places.filter(place => model.plain_shows(drawn.screen, place.marker, view))
   expect printed
     == "\{\"step\":{step},\"status\":\"{status}\",\"zoom\":{view.zoom},"
-      + "\"center\":\{\"lat\":{lat},\"lon\":{lon},\"x\":{view.x.floor_mod(size)},\"y\":{view.y}},"
+      + "\"center\":\{\"lat\":{lat},\"lon\":{lon},\"x\":{x},\"y\":{view.y}},"
       + "\"score\":{scored.score},\"shown\":{json.encode(shown.map(place => place.name))}}"
 }
 
-test "the whole program agrees with a look at every pixel" (seed: u32) with scenarios {
-  var rng = random.new(seed)
-  asked = sketch.random_sketch(edit rng)
+fn expect_answer(asked: Sketch) {
   choices = model.plain_plan(asked.scene, asked.steps, asked.min_gain)
   with_tool(() => {
     run = run_command("", input: asked.text)
@@ -188,4 +187,14 @@ test "the whole program agrees with a look at every pixel" (seed: u32) with scen
     expect lines.size == choices.size
     for at, choice in choices { expect_line(lines[at], asked.scene, at + 1, choice) }
   })
+}
+
+test "the whole program agrees with a look at every pixel" (seed: u32) with scenarios {
+  var rng = random.new(seed)
+  expect_answer(sketch.random_town(edit rng))
+}
+
+test "it agrees where the screen shows most of the world, or more" (seed: u32) with scenarios {
+  var rng = random.new(seed)
+  expect_answer(sketch.random_world(edit rng))
 }

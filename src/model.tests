@@ -43,9 +43,16 @@ fn plain_pixel(position: Int, zoom: Int) -> Int {
   (position + size / 2).floor_div(size)
 }
 
-// Where the marker's top left corner is on the screen.
+// Where the marker's top left corner is on the screen. A map that's at least as wide as the screen
+// repeats, and this takes the first copy that isn't off to the left.
 fn plain_corner(screen: Screen, marker: Marker, view: View) -> (Int, Int) {
-  left = plain_pixel(marker.x, view.zoom) - marker.icon.anchor_x - (view.x - screen.width / 2)
+  var left = plain_pixel(marker.x, view.zoom) - marker.icon.anchor_x - (view.x - screen.width / 2)
+  world = 256 * Int(2).pow(view.zoom)
+  if world >= screen.width {
+    while left >= 0 { left -= world }
+    while left < 0 { left += world }
+  }
+
   top = plain_pixel(marker.y, view.zoom) - marker.icon.anchor_y - (view.y - screen.height / 2)
   (left, top)
 }
@@ -100,7 +107,9 @@ pub fn plain_best(scene: Scene, required: [Marker]) -> Scored? {
 
   found.min_by(candidate => {
     view = candidate.view
-    (-candidate.score, -view.zoom, plain_off_middle(scene.screen, required, view), view.y, view.x)
+    off_middle = plain_off_middle(scene.screen, required, view)
+    (car_left, _) = plain_corner(scene.screen, required[0], view)
+    (-candidate.score, -view.zoom, off_middle, view.y, -car_left)
   })
 }
 

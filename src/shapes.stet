@@ -90,9 +90,28 @@ pub spec fn are_rects_of(rects: [Rect], shapes: [Shape], screen_height: Int) -> 
     }
 }
 
-// Every pixel of the marker is on the screen, and no shape covers any part of it.
+// How many worlds east of the marker's position one of its copies is.
+spec data Laps { count: Int }
+
+// Some copy of the marker is whole. A map that's narrower than the screen has only the one.
 pub spec fn is_whole(screen: Screen, shapes: [Shape], marker: Marker, view: View) -> Bool {
-  left = pixel(marker.x, view.zoom) - marker.icon.anchor_x - (view.x - screen.width / 2)
+  world = 256 << view.zoom
+  any laps: Laps {
+    (laps.count == 0 or world >= screen.width)
+      and is_whole_at(screen, shapes, marker, view, laps.count * world)
+  }
+}
+
+// Drawn `east` pixels from its position, every pixel of the marker is on the screen, and no shape
+// covers any part of it.
+spec fn is_whole_at(
+  screen: Screen,
+  shapes: [Shape],
+  marker: Marker,
+  view: View,
+  east: Int,
+) -> Bool {
+  left = pixel(marker.x, view.zoom) + east - marker.icon.anchor_x - (view.x - screen.width / 2)
   top = pixel(marker.y, view.zoom) - marker.icon.anchor_y - (view.y - screen.height / 2)
   every p: AnyPoint {
     if left <= p.x < left + marker.icon.width and top <= p.y < top + marker.icon.height {

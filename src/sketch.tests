@@ -24,23 +24,50 @@ pub fn longitude(share_of_world: F64) -> F64 {
   (share_of_world - share_of_world.floor()) * 360.0 - 180.0
 }
 
+// Where a sketch's markers are. Its size is in quarters of a pixel at `zoom`, around (x, y).
+data Area { x: Int, y: Int, zoom: Zoom, columns: Int, rows: Int }
+
 // The screen may be wide or upright. Half of the sketches lie across the 180th meridian.
-pub fn random_sketch(edit rng: random.Rng) -> Sketch {
+pub fn random_town(edit rng: random.Rng) -> Sketch {
   (width, height) = (5 + rng.below(14), 5 + rng.below(14))
-  panels = List.filled_by(rng.below(8), _ => random_shape(edit rng, width, height))
   zooms = List.filled_by(1 + rng.below(4), _ => Zoom(7 + rng.below(4)))
+  (x, y) = (rng.below(2) * (1 + rng.below(63)) * (world / 64), (1 + rng.below(63)) * (world / 64))
+  random_sketch(edit rng, width, height, zooms, Area { x, y, zoom: 10, columns: 96, rows: 96 })
+}
+
+// The markers go all round the equator. At zoom 0, the screen shows most of the world, just all of
+// it, or more.
+pub fn random_world(edit rng: random.Rng) -> Sketch {
+  width = [130 + rng.below(126), 255 + rng.below(3), 258 + rng.below(40)][rng.below(3)]
+  height = 3 + rng.below(3)
+  zooms = List.filled_by(1 + rng.below(2), at => Zoom(at))
+  area = Area { x: world / 2, y: world / 2, zoom: 0, columns: 1024, rows: 8 }
+  random_sketch(edit rng, width, height, zooms, area)
+}
+
+fn random_sketch(
+  edit rng: random.Rng,
+  width: Int,
+  height: Int,
+  zooms: [Zoom],
+  area: Area,
+) -> Sketch {
+  panels = List.filled_by(rng.below(8), _ => random_shape(edit rng, width, height))
   icons = List.filled_by(1 + rng.below(5), _ => random_icon(edit rng))
-  spot = (rng.below(2) * (1 + rng.below(63)) * (world / 64), (1 + rng.below(63)) * (world / 64))
-  places = List.filled_by(rng.below(12), _ => Place {
+  var places = List.filled_by(rng.below(12), _ => Place {
     name: "p{rng.below(9)}",
-    marker: random_marker(edit rng, spot, icons),
+    marker: random_marker(edit rng, area, icons),
     weight: rng.below(5),
   })
 
-  steps = List.filled_by(
+  var steps = List.filled_by(
     1 + rng.below(5),
-    _ => Required(List.filled_by(1 + rng.below(5), _ => random_marker(edit rng, spot, icons))),
+    _ => Required(List.filled_by(1 + rng.below(5), _ => random_marker(edit rng, area, icons))),
   )
+
+  start = steps[0][0].x
+  for edit place in places { place.marker = near(start, place.marker) }
+  steps = steps.map(step => Required(step.map(marker => near(start, marker))))
 
   min_gain = 1 + rng.below(3)
   steps_text = steps.map(step => list(step.map(marker => object(position(marker, icons)))))
@@ -86,14 +113,21 @@ fn random_icon(edit rng: random.Rng) -> Icon {
   Icon { width, height, anchor_x: rng.below(4) - 1, anchor_y: rng.below(4) - 1 }
 }
 
-// A marker within 12 pixels of the spot at zoom 10. It's an odd number of eighths of a pixel from
-// there, so no rounding of its degrees can change its pixel.
-fn random_marker(edit rng: random.Rng, spot: (Int, Int), icons: [Icon]) -> Marker {
+// It's an odd number of eighths of a pixel from the area's middle, so no rounding of its degrees
+// can change its pixel.
+fn random_marker(edit rng: random.Rng, area: Area, icons: [Icon]) -> Marker {
+  eighth = world / (8 * (256 << area.zoom))
   Marker {
-    x: spot.0 + ((2 * rng.below(96) - 95) << 19),
-    y: spot.1 + ((2 * rng.below(96) - 95) << 19),
+    x: area.x + (2 * rng.below(area.columns) + 1 - area.columns) * eighth,
+    y: area.y + (2 * rng.below(area.rows) + 1 - area.rows) * eighth,
     icon: icons[rng.below(icons.size)],
   }
+}
+
+// The copy that's drawn where the map is narrower than the screen.
+fn near(start: Int, marker: Marker) -> Marker {
+  laps = Int(start - marker.x > world / 2) - Int(marker.x - start > world / 2)
+  Marker { ..marker, x: marker.x + laps * world }
 }
 
 fn covered_pixels(panels: [Shape], width: Int, height: Int) -> List<Rect> {
