@@ -8,9 +8,11 @@
   give `min_gain`, in units of weight.
 - **May a drive move for no gain?** It does when staying would clip or cover a required marker,
   since that rule says "never".
-- **Which copy of the world has the car, if the map is narrower than the screen?** Only one may be
-  clear of the panels, so there `center.x` isn't wrapped to the map's width. `center.lon` is always
-  -180 to 180, and can't say which. This only arises at the widest zooms: 0 to 2 for 1,920 pixels.
+- **Should a map that's narrower than the screen repeat?** This only arises at the widest zooms: 0 to
+  2 for 1,920 pixels. There each marker is drawn once, within 180 degrees of the request's first
+  point, so a car and a turn that straddle the far side of the world are at opposite ends of the map.
+  `center.x` isn't wrapped, as it has to say where that one copy is. The alternative is to count any
+  copy that's whole, but then other copies of the car may be under a panel.
 
 ## Rules that must always hold
 1. The car, the next turn and any other required marker are never clipped or covered, in a new view
@@ -24,15 +26,15 @@
 - Of views with the same score, the closest zoom wins, and then the center that's nearest to putting
   the box around all the required markers in the middle of the screen. If that ties too, the northern
   one wins, and then the western.
+- A screen that shows more than half of the world may have room for the turn on either side of the
+  car. The better score decides. In a tie at that zoom, the narrowest box around the required markers
+  wins, before it's centered.
 - A marker may touch a panel or the screen's edge. To keep a margin, give it a larger box.
 - A pixel is covered if a panel covers any part of it. A polygon that crosses itself covers all that
   it winds around.
 - An impossible step doesn't end a drive, and the last view before it can be kept after it.
 - A drive with no steps prints nothing, and exits with 0.
 - A wrong request prints no views at all, even if only its last step is wrong.
-- Each marker is drawn once, on the copy of the world that's nearest to the first required point of
-  the first step. So views work across the 180th meridian, but a drive can't go more than halfway
-  around the world, and the repeats on a map that's narrower than the screen earn nothing.
 - Latitudes beyond 85.051129 degrees are off the map, and are refused.
 - A center may be north or south of the map's edge. Its `lat` is then beyond 85.051129, and far
   enough out it rounds to 90 degrees, so that only `y` is exact.

@@ -39,9 +39,12 @@ It prints a line for each step. One view counts as a drive of one step.
 
 `center` is given both in degrees and in the map's pixels at that zoom. Draw it at half the screen's
 width and height, rounded down, and draw each marker at the whole pixel nearest to its position.
-Where the map is smaller than the screen, draw from `x` and `y`, which may be beyond the map's edges:
-`x` then says which copy of the world has the markers. Otherwise draw the copy that's on the screen.
-`shown` lists the places that are wholly visible, and `score` is their weight.
+The world repeats from east to west, so draw whichever copy of a marker is on the screen. `shown`
+lists the places that are wholly visible, and `score` is their weight.
+
+Where the map is smaller than the screen, draw from `x` and `y`, which may be beyond the map's edges.
+If it's narrower, draw each marker just once: add or take away 360 degrees of its longitude, if that
+brings it nearer to the request's first required point.
 
 The exit code is 0 if every step has a view, 1 if any is impossible, 2 for a wrong request, and 3 if
 output was lost. A closed pipe, as with `| head`, ends it quietly with 141.
@@ -65,7 +68,7 @@ rectangles, circles and polygons of any size:
   JSON has the right fields and ranges is refused only if it names an unknown marker, or doesn't have
   just one of `required` and `drive`.
 - A marker counts as shown exactly when all its pixels are on the screen, and no panel covers any
-  part of one.
+  part of one. Where the map is at least as wide as the screen, any copy of the marker will do.
 - Every required marker is shown, in a new view or a kept one.
 - A step is called impossible exactly when no whole-pixel center at an allowed zoom would do.
 - A new view has an allowed zoom, and no center that shows the required markers, at any allowed zoom,
@@ -74,15 +77,15 @@ rectangles, circles and polygons of any size:
 - The view moves exactly when it would hide a required marker, or another gains at least `min_gain`.
   So it never moves when a step repeats the one before it.
 - Unless output is lost, there's one line for each step, in order, with that step's status, zoom,
-  `x`, `y` and score. At one zoom, no two views that show the required markers get the same `x` and
-  `y`. A refused request prints no line, and the exit code is 0, 1, 2 or 3 as above.
+  `x`, `y` and score. Drawn from that `x` and `y`, every marker is where the search had it. A refused
+  request prints no line, and the exit code is 0, 1, 2 or 3 as above.
 
 **The proofs stop at the projection.** They take a marker's position to be whatever src/mercator.stet
 makes of its degrees, and only prove the rounding from there to a zoom's nearest pixel. So these are
 only tested:
 
-- Turning degrees into a position, including which copy of the world it's on, and turning a center
-  back into `lat` and `lon`.
+- Turning degrees into a position, and turning a center back into `lat` and `lon`.
+- Which copy of a marker is the one on a map that's narrower than the screen.
 - That the JSON's field names and limits are the ones above.
 - The command line, which file is read, and the wording of errors.
 

@@ -1,7 +1,7 @@
 // Converts between degrees and the pixels of a Web Mercator map, which is 256 pixels wide at
 // zoom 0.
 import math { pi, tau }
-import ./screens { Fine, Marker, Screen, Side, View, Zoom, fine_zoom, is_shown }
+import ./screens { Fine, Marker, Screen, Side, View, Zoom, fine_zoom, shift_at, world_size }
 
 // The map is square, so it ends short of the poles.
 pub type Latitude = F64 where -85.051129 <= it <= 85.051129, "must be -85.051129 to 85.051129"
@@ -11,8 +11,8 @@ pub data Degrees { lat: F64, lon: F64 }
 
 const fine_world = 256 << fine_zoom
 
-// The world repeats from east to west. This picks the copy of `lon` that's nearest to `near`, so
-// that two points on either side of the 180th meridian are neighbors.
+// The world repeats from east to west. This picks the copy of `lon` that's nearest to `near`, which
+// is the one that's drawn where the map is narrower than the screen.
 pub fn fine_x(lon: Longitude, near: Longitude) -> Fine {
   laps = if lon - near > 180.0 { -1 } else if near - lon > 180.0 { 1 } else { 0 }
   to_fine(0.5 + lon / 360.0) + laps * fine_world
@@ -25,19 +25,19 @@ fn to_fine(share_of_world: F64) -> Fine {
   (share_of_world * F64(fine_world)).floor().to_int() else panic("degrees are in range")
 }
 
-fn world_size(zoom: Zoom) -> Int { 256 << zoom }
-
 // The center's column, counted east from the 180th meridian. A map that's narrower than the screen
 // repeats on it, so there the column isn't wrapped: it has to say which copy has the markers.
 pub fn column_of(view: View, screen_width: Side) -> Int {
   if world_size(view.zoom) < screen_width { view.x } else { wrapped_column(view) }
 }
 
-// The harm of wrapping: a supplier who can't tell where on the screen to draw the car.
-pub proof fn column_is_unambiguous(screen: Screen, car: Marker, a: View, b: View) {
-  require is_shown(screen, car, a.zoom, a.x, a.y), is_shown(screen, car, b.zoom, b.x, b.y)
-  require a.zoom == b.zoom
-  claim if column_of(a, screen.width) == column_of(b, screen.width) { a.x == b.x }
+// The harm of wrapping: a supplier who draws from the printed column, and gets another picture.
+pub proof fn column_gives_same_view(screen: Screen, marker: Marker, view: View) {
+  spec column = column_of(view, screen.width)
+  claim shift_at(screen, marker, view.zoom, column) - column
+    == shift_at(screen, marker, view.zoom, view.x) - view.x
+
+  screens.shift_follows_center(screen, marker, view.zoom, view.x, view.x - column)
 }
 
 fn wrapped_column(view: View) -> Int { view.x.floor_mod(world_size(view.zoom)) }

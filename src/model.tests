@@ -75,9 +75,9 @@ fn plain_score(scene: Scene, required: [Marker], view: View) -> Int? {
   scene.places.sum(p => if plain_shows(scene.screen, p.marker, view) { Int(p.weight) } else { 0 })
 }
 
-// How far the box around the markers is from the middle of the screen. It's the square of the
-// distance, in half pixels.
-fn plain_off_middle(screen: Screen, markers: [Marker], view: View) -> Int {
+// How wide the box around the markers is, and how far it is from the middle of the screen. That's
+// the square of the distance, in half pixels.
+fn plain_box(screen: Screen, markers: [Marker], view: View) -> (Int, Int) {
   var xs = List<Int>(), ys = List<Int>()
   for marker in markers {
     (left, top) = plain_corner(screen, marker, view)
@@ -87,7 +87,8 @@ fn plain_off_middle(screen: Screen, markers: [Marker], view: View) -> Int {
 
   xs.sort()
   ys.sort()
-  (xs[0] + xs[xs.size - 1] - screen.width).pow(2) + (ys[0] + ys[ys.size - 1] - screen.height).pow(2)
+  (left, right, top, bottom) = (xs[0], xs[xs.size - 1], ys[0], ys[ys.size - 1])
+  (right - left, (left + right - screen.width).pow(2) + (top + bottom - screen.height).pow(2))
 }
 
 // Ties go as NOTES.md says. No center that's further from the first marker than these could show
@@ -107,9 +108,9 @@ pub fn plain_best(scene: Scene, required: [Marker]) -> Scored? {
 
   found.min_by(candidate => {
     view = candidate.view
-    off_middle = plain_off_middle(scene.screen, required, view)
+    (width, off_middle) = plain_box(scene.screen, required, view)
     (car_left, _) = plain_corner(scene.screen, required[0], view)
-    (-candidate.score, -view.zoom, off_middle, view.y, -car_left)
+    (-candidate.score, -view.zoom, width, off_middle, view.y, -car_left)
   })
 }
 

@@ -21,6 +21,8 @@ pub fn Rect.has(self, x: Int, y: Int) -> Bool { @left <= x < @right and @top <= 
 
 pub fn Rect.is_empty(self) -> Bool { @left >= @right or @top >= @bottom }
 
+pub fn Rect.overlaps(self, other: Rect) -> Bool { not @intersection(other).is_empty() }
+
 pub fn Rect.intersection(self, other: Rect) -> Rect {
   Rect {
     left: max(@left, other.left),

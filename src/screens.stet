@@ -11,7 +11,7 @@ pub type Side = Int where 1 <= it <= max_side
 pub type Offset = Int where -max_side <= it <= max_side
 pub type Zoom = Int where 0 <= it <= max_zoom
 
-// The world is 2^40 fine pixels wide. A drive across the 180th meridian goes beyond its edge.
+// The world is 2^40 fine pixels wide. A position across the 180th meridian may be beyond its edge.
 pub type Fine = Int where -(1 << 41) <= it <= 1 << 41
 
 // The box that's drawn for a marker. The anchor is the point of the box that sits on the marker's
@@ -54,14 +54,88 @@ spec fn are_clear_spots(
 
 // The view with this zoom and center shows all of the marker.
 pub spec fn is_shown(screen: Screen, marker: Marker, zoom: Zoom, x: Int, y: Int) -> Bool {
+  is_copy_shown(screen, marker, zoom, shift_at(screen, marker, zoom, x), x, y)
+}
+
+// The world repeats from east to west, and so does a marker. A copy is named by its shift, which is
+// how many pixels east of the marker's position it is.
+pub spec fn is_copy_shown(
+  screen: Screen,
+  marker: Marker,
+  zoom: Zoom,
+  shift: Int,
+  x: Int,
+  y: Int,
+) -> Bool {
   is_clear(
     screen.width,
     screen.height,
     screen.panels,
     marker.icon,
-    pixel(marker.x, zoom) - x + screen.width / 2,
+    pixel(marker.x, zoom) + shift - x + screen.width / 2,
     pixel(marker.y, zoom) - y + screen.height / 2,
   )
+}
+
+pub fn world_size(zoom: Zoom) -> Int { 256 << zoom }
+
+// A map that's narrower than the screen is drawn just once.
+pub fn Screen.repeats(self, zoom: Zoom) -> Bool { world_size(zoom) >= @width }
+
+// The map has a copy of everything this far east.
+pub spec fn is_shift(screen: Screen, zoom: Zoom, shift: Int) -> Bool {
+  opaque
+  if screen.repeats(zoom) { shift.floor_mod(world_size(zoom)) == 0 } else { shift == 0 }
+}
+
+// The only copy that a view with this center could show, which is the first that doesn't cross the
+// screen's left edge. The next one is a whole world further on, so it's off the screen.
+pub spec fn shift_at(screen: Screen, marker: Marker, zoom: Zoom, x: Int) -> Int {
+  opaque
+
+  claim is_shift(screen, zoom, result)
+
+  left = left_edge(screen, marker, zoom, x)
+  if screen.repeats(zoom) { left.floor_mod(world_size(zoom)) - left } else { 0 }
+}
+
+// The screen's column where the marker's box starts, if it isn't shifted.
+pub spec fn left_edge(screen: Screen, marker: Marker, zoom: Zoom, x: Int) -> Int {
+  pixel(marker.x, zoom) - marker.icon.anchor_x - x + screen.width / 2
+}
+
+pub proof fn only_copy_on_screen(screen: Screen, marker: Marker, zoom: Zoom, shift: Int, x: Int) {
+  about is_shift(screen, zoom, shift), shift_at(screen, marker, zoom, x)
+  claim if is_shift(screen, zoom, shift)
+      and 0 <= left_edge(screen, marker, zoom, x) + shift < screen.width {
+    shift_at(screen, marker, zoom, x) == shift
+  }
+}
+
+proof fn two_copies_at_most(
+  screen: Screen,
+  marker: Marker,
+  zoom: Zoom,
+  west: Int,
+  x: Int,
+  east: Int,
+) {
+  require west <= x <= east < west + screen.width
+  claim shift_at(screen, marker, zoom, x) == shift_at(screen, marker, zoom, west)
+    or shift_at(screen, marker, zoom, x) == shift_at(screen, marker, zoom, east)
+}
+
+// A center that's whole worlds away draws each marker at the same spot.
+pub proof fn shift_follows_center(screen: Screen, marker: Marker, zoom: Zoom, x: Int, shift: Int) {
+  require is_shift(screen, zoom, shift)
+  claim shift_at(screen, marker, zoom, x - shift) == shift_at(screen, marker, zoom, x) - shift
+}
+
+fn Screen.shift(self, marker: Marker, zoom: Zoom, x: Int) -> Int {
+  claim result == shift_at(self, marker, zoom, x)
+
+  left = pixel(marker.x, zoom) - marker.icon.anchor_x - x + @width / 2
+  if @repeats(zoom) { left.floor_mod(world_size(zoom)) - left } else { 0 }
 }
 
 // The nearest whole pixel at this zoom. Halfway between two, it's the later one.
@@ -111,10 +185,10 @@ fn clear_spots(width: Side, height: Side, panels: [Rect], icon: Icon) -> List<Re
   rects.subtract(spots_inside(width, height, icon), panels.map(panel => spots_under(panel, icon)))
 }
 
-// The centers that put the marker's anchor on one of the spots. As the center goes one way, the
+// The centers that put the copy's anchor on one of the spots. As the center goes one way, the
 // marker goes the other, so this is their mirror image.
-fn Screen.centers_for(self, spots: Rect, marker: Marker, zoom: Zoom) -> Rect {
-  x = pixel(marker.x, zoom) + @width / 2 + 1
+fn Screen.centers_for(self, spots: Rect, marker: Marker, zoom: Zoom, shift: Int) -> Rect {
+  x = pixel(marker.x, zoom) + shift + @width / 2 + 1
   y = pixel(marker.y, zoom) + @height / 2 + 1
   Rect {
     left: x - spots.right,
@@ -124,41 +198,85 @@ fn Screen.centers_for(self, spots: Rect, marker: Marker, zoom: Zoom) -> Rect {
   }
 }
 
-// The centers that keep the marker on the screen, though a panel may cover it.
-pub fn Screen.reach(self, marker: Marker, zoom: Zoom) -> Rect {
+// The centers that keep this copy on the screen, though a panel may cover it.
+pub fn Screen.reach(self, marker: Marker, zoom: Zoom, shift: Int) -> Rect {
   claim result.right - result.left <= @width and result.bottom - result.top <= @height
   claim every p: AnyPoint {
-    if is_shown(self, marker, zoom, p.x, p.y) { holds(result, p.x, p.y) }
+    if is_copy_shown(self, marker, zoom, shift, p.x, p.y) { holds(result, p.x, p.y) }
   }
 
-  @centers_for(spots_inside(@width, @height, marker.icon), marker, zoom)
+  @centers_for(spots_inside(@width, @height, marker.icon), marker, zoom, shift)
 }
 
-// The centers that show all of the marker, as rectangles that don't overlap.
-pub fn Screen.centers_showing(self, marker: Marker, zoom: Zoom) -> List<Rect> {
+// The shifts of the copies that some center in the window keeps on the screen. The window is no
+// wider than the screen, so there are at most two.
+pub fn Screen.copies(self, marker: Marker, zoom: Zoom, window: Rect) -> List<Int> {
+  proved require window.right - window.left <= @width
+  claim result.size <= 2 and (result.size < 2 or result[0] != result[1])
+  claim every shift in result {
+    is_shift(self, zoom, shift) and @reach(marker, zoom, shift).overlaps(window)
+  }
+
   claim every p: AnyPoint {
-    depth(result, p.x, p.y) == Int(is_shown(self, marker, zoom, p.x, p.y))
+    if holds(window, p.x, p.y) and is_shown(self, marker, zoom, p.x, p.y) {
+      result.has(shift_at(self, marker, zoom, p.x))
+    }
+  }
+
+  prove every x in window.left..window.right {
+    shift_at(self, marker, zoom, x) == shift_at(self, marker, zoom, window.left)
+      or shift_at(self, marker, zoom, x) == shift_at(self, marker, zoom, window.right - 1)
+  } by {
+    two_copies_at_most(self, marker, zoom, window.left, x, window.right - 1)
+  }
+
+  var shifts = List<Int>()
+  (west, east) = (@shift(marker, zoom, window.left), @shift(marker, zoom, window.right - 1))
+  if @reach(marker, zoom, west).overlaps(window) { shifts.push(west) }
+  if east != west and @reach(marker, zoom, east).overlaps(window) { shifts.push(east) }
+
+  shifts
+}
+
+// Within the window, these are the centers that show all of the marker, as rectangles that don't
+// overlap.
+pub fn Screen.centers_showing(self, marker: Marker, zoom: Zoom, window: Rect) -> List<Rect> {
+  proved require window.right - window.left <= @width
+  claim every p: AnyPoint {
+    if holds(window, p.x, p.y) {
+      depth(result, p.x, p.y) == Int(is_shown(self, marker, zoom, p.x, p.y))
+    }
+  }
+
+  var centers = List<Rect>()
+  for shift in @copies(marker, zoom, window) { @push_centers(edit centers, marker, zoom, shift) }
+
+  centers
+}
+
+fn Screen.push_centers(self, edit centers: List<Rect>, marker: Marker, zoom: Zoom, shift: Int) {
+  claim every p: AnyPoint {
+    depth(centers, p.x, p.y)
+      == depth(old centers, p.x, p.y) + Int(is_copy_shown(self, marker, zoom, shift, p.x, p.y))
   }
 
   spots = @known_spots.get(marker.icon) else clear_spots(@width, @height, @panels, marker.icon)
-  spec x = pixel(marker.x, zoom) + @width / 2
+  spec x = pixel(marker.x, zoom) + shift + @width / 2
   spec y = pixel(marker.y, zoom) + @height / 2
-  var centers = List<Rect>()
   for at, piece in spots {
     invariant every p: AnyPoint {
-      depth(centers, p.x, p.y) == depth(spots[..at], x - p.x, y - p.y)
+      depth(centers, p.x, p.y)
+        == depth(old centers, p.x, p.y) + depth(spots[..at], x - p.x, y - p.y)
     }
 
-    centers.push(@centers_for(piece, marker, zoom))
+    centers.push(@centers_for(piece, marker, zoom, shift))
   }
-
-  centers
 }
 
 pub fn Screen.shows(self, marker: Marker, view: View) -> Bool {
   claim result == is_shown(self, marker, view.zoom, view.x, view.y)
 
-  x = pixel(marker.x, view.zoom) - view.x + @width / 2
+  x = pixel(marker.x, view.zoom) + @shift(marker, view.zoom, view.x) - view.x + @width / 2
   y = pixel(marker.y, view.zoom) - view.y + @height / 2
   spots_inside(@width, @height, marker.icon).has(x, y)
     and @panels.all(panel => not spots_under(panel, marker.icon).has(x, y))
@@ -169,7 +287,8 @@ pub proof fn no_pixel_is_hidden(screen: Screen, marker: Marker, view: View, colu
   require is_shown(screen, marker, view.zoom, view.x, view.y)
   require 0 <= column < marker.icon.width, 0 <= row < marker.icon.height
 
-  spec x = pixel(marker.x, view.zoom) - marker.icon.anchor_x + column - (view.x - screen.width / 2)
+  spec position = pixel(marker.x, view.zoom) + shift_at(screen, marker, view.zoom, view.x)
+  spec x = position - marker.icon.anchor_x + column - (view.x - screen.width / 2)
   spec y = pixel(marker.y, view.zoom) - marker.icon.anchor_y + row - (view.y - screen.height / 2)
   claim 0 <= x < screen.width and 0 <= y < screen.height
   claim every panel in screen.panels { not holds(panel, x, y) }

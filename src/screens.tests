@@ -37,9 +37,10 @@ test "each center that shows a marker is in just one rectangle" {
   marker = marker_at(100, 50, 3, 2)
   icons: List<Icon> = if each(true, false) { [marker.icon] } else { [] }
   screen = Screen(21, 10, [box(-2, -2, 8, 5), box(4, 1, 5, 5), box(15, 8, 6, 2)], icons)
-  centers = screen.centers_showing(marker, 10)
-  for y in 40..60 {
-    for x in 85..115 {
+  window = box(each(85, 94), 40, 21, 20)
+  centers = screen.centers_showing(marker, 10, window)
+  for y in window.top..window.bottom {
+    for x in window.left..window.right {
       expect centers.count(rect => rect.has(x, y))
         == Int(screen.shows(marker, View { zoom: 10, x, y }))
     }

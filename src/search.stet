@@ -1,6 +1,6 @@
 // Chooses the best view for one set of required markers.
-import ./rects { AnyPoint, Rect, depth, holds }
-import ./screens { Marker, Screen, View, Zoom, is_shown, pixel }
+import ./rects { AnyPoint, Rect, any_holds, depth, holds }
+import ./screens { Marker, Screen, View, Zoom, is_shift, is_shown, pixel, shift_at }
 import ./sweep { Pile, height_at }
 
 pub type Weight = Int where 0 <= it <= 1_000_000_000
@@ -27,16 +27,17 @@ pub spec fn is_valid(scene: Scene, required: [Marker], scored: Scored) -> Bool {
     and scored.score == score_of(scene.screen, scene.places, view.zoom, view.x, view.y)
 }
 
-// The smallest box around some markers, in the map's pixels.
+// The smallest box around some markers, in the map's pixels, as a view with center `x` draws them.
 spec data Bounds { left: Int, top: Int, right: Int, bottom: Int }
 
-spec fn bounds_of(markers: [Marker], zoom: Zoom) -> Bounds {
+spec fn bounds_of(screen: Screen, markers: [Marker], zoom: Zoom, x: Int) -> Bounds {
   last = markers.last() else return Bounds { left: 0, top: 0, right: 0, bottom: 0 }
-  (left, top) = (pixel(last.x, zoom) - last.icon.anchor_x, pixel(last.y, zoom) - last.icon.anchor_y)
+  left = pixel(last.x, zoom) + shift_at(screen, last, zoom, x) - last.icon.anchor_x
+  top = pixel(last.y, zoom) - last.icon.anchor_y
   (right, bottom) = (left + last.icon.width, top + last.icon.height)
   if markers.size == 1 { return Bounds { left, top, right, bottom } }
 
-  others = bounds_of(markers[..markers.size - 1], zoom)
+  others = bounds_of(screen, markers[..markers.size - 1], zoom, x)
   Bounds {
     left: min(left, others.left),
     top: min(top, others.top),
@@ -49,15 +50,22 @@ spec fn bounds_of(markers: [Marker], zoom: Zoom) -> Bounds {
 // square of the distance, in half pixels.
 spec fn off_center(screen: Screen, markers: [Marker], zoom: Zoom, x: Int, y: Int) -> Int {
   opaque
-  bounds = bounds_of(markers, zoom)
+  bounds = bounds_of(screen, markers, zoom, x)
   (screen_left, screen_top) = (x - screen.width / 2, y - screen.height / 2)
   across = (2 * screen_left + screen.width) - (bounds.left + bounds.right)
   down = (2 * screen_top + screen.height) - (bounds.top + bounds.bottom)
   across * across + down * down
 }
 
-// A tie goes to the closest zoom, then to the center that's nearest to putting the required markers
-// in the middle of the screen, then to the northern one and then to the western.
+// How wide the box around the markers is. That depends on which of their copies the view draws.
+spec fn spread(screen: Screen, markers: [Marker], zoom: Zoom, x: Int) -> Int {
+  bounds = bounds_of(screen, markers, zoom, x)
+  bounds.right - bounds.left
+}
+
+// A tie goes to the closest zoom, then to the view that has the required markers closest together,
+// then to the center that's nearest to putting them in the middle of the screen, then to the
+// northern one and then to the western.
 spec fn wins_tie(
   screen: Screen,
   required: [Marker],
@@ -68,22 +76,41 @@ spec fn wins_tie(
 ) -> Bool {
   if view.zoom != zoom { return view.zoom > zoom }
 
+  wider_by = spread(screen, required, zoom, view.x) - spread(screen, required, zoom, x)
+  if wider_by != 0 { return wider_by < 0 }
+
   ours = off_center(screen, required, zoom, view.x, view.y)
   theirs = off_center(screen, required, zoom, x, y)
-  ours < theirs or (ours == theirs and (view.y < y or (view.y == y and view.x <= x)))
+  is_western = easting(screen, required, zoom, view.x) <= easting(screen, required, zoom, x)
+  ours < theirs or (ours == theirs and (view.y < y or (view.y == y and is_western)))
+}
+
+// How far east a center is, on the copy of the world that has the first marker's own position.
+// Centers that are whole worlds apart give the same view, and have the same easting.
+spec fn easting(screen: Screen, markers: [Marker], zoom: Zoom, x: Int) -> Int {
+  if markers.first() is some(first) { x - shift_at(screen, first, zoom, x) } else { x }
 }
 
 // No center at this zoom shows every required marker and beats `best`, by its score or in a tie. If
 // `best` is none, then no center shows them all.
 pub spec fn is_unbeaten_at(scene: Scene, required: [Marker], zoom: Zoom, best: Scored?) -> Bool {
-  every p: AnyPoint {
-    if shows_all(scene.screen, required, zoom, p.x, p.y) {
-      score = score_of(scene.screen, scene.places, zoom, p.x, p.y)
-      best is some(found)
-        and score <= found.score
-        and (score < found.score or wins_tie(scene.screen, required, found.view, zoom, p.x, p.y))
-    }
-  }
+  every p: AnyPoint { is_unbeaten_by(scene, required, zoom, best, p.x, p.y) }
+}
+
+spec fn is_unbeaten_by(
+  scene: Scene,
+  required: [Marker],
+  zoom: Zoom,
+  best: Scored?,
+  x: Int,
+  y: Int,
+) -> Bool {
+  if not shows_all(scene.screen, required, zoom, x, y) { return true }
+
+  score = score_of(scene.screen, scene.places, zoom, x, y)
+  best is some(found)
+    and score <= found.score
+    and (score < found.score or wins_tie(scene.screen, required, found.view, zoom, x, y))
 }
 
 pub spec fn is_best(scene: Scene, required: [Marker], best: Scored?) -> Bool {
@@ -119,37 +146,192 @@ fn best_at_zoom(scene: Scene, required: [Marker], zoom: Zoom) -> Scored? {
   claim if result is some(found) { found.view.zoom == zoom and is_valid(scene, required, found) }
   claim is_unbeaten_at(scene, required, zoom, result)
 
-  window = shared_reach(scene.screen, required, zoom)
-  if window.is_empty() { return none }
+  windows = windows_for(scene.screen, required, zoom)
+  var best: Ranked? = none
+  for at, window in windows {
+    invariant best is not some(held) or is_ranked(held, scene, required, zoom)
+    invariant every done in windows[..at] { is_unbeaten_in(scene, required, zoom, done, best) }
+
+    found = best_in(scene, required, zoom, window) else continue
+    if best is not some(rival) or found.rank() < rival.rank() { best = found }
+  }
+
+  // Any other center gives the same view as one in a window.
+  prove every p: AnyPoint {
+    is_unbeaten_by(scene, required, zoom, best?.scored, p.x, p.y)
+  } by {
+    spec shift = shift_at(scene.screen, required[0], zoom, p.x)
+    shift_changes_nothing(scene, required, zoom, p.x, p.y, shift)
+    prove is_unbeaten_by(scene, required, zoom, best?.scored, p.x - shift, p.y)
+  }
+
+  best?.scored
+}
+
+// Centers that are whole worlds apart give the same view.
+proof fn shift_changes_nothing(
+  scene: Scene,
+  required: [Marker],
+  zoom: Zoom,
+  x: Int,
+  y: Int,
+  shift: Int,
+) {
+  require is_shift(scene.screen, zoom, shift), required.size > 0
+
+  spec screen = scene.screen
+  claim shows_all(screen, required, zoom, x - shift, y) == shows_all(screen, required, zoom, x, y)
+  claim score_of(screen, scene.places, zoom, x - shift, y)
+    == score_of(screen, scene.places, zoom, x, y)
+  claim spread(screen, required, zoom, x - shift) == spread(screen, required, zoom, x)
+  claim off_center(screen, required, zoom, x - shift, y) == off_center(screen, required, zoom, x, y)
+  claim easting(screen, required, zoom, x - shift) == easting(screen, required, zoom, x)
+
+  prove every marker: Marker {
+    shift_at(screen, marker, zoom, x - shift) == shift_at(screen, marker, zoom, x) - shift
+  } by {
+    screens.shift_follows_center(screen, marker, zoom, x, shift)
+  }
+
+  bounds_follow_center(screen, required, zoom, x, shift)
+}
+
+proof fn bounds_follow_center(screen: Screen, markers: [Marker], zoom: Zoom, x: Int, shift: Int) {
+  require is_shift(screen, zoom, shift), markers.size > 0
+
+  spec bounds = bounds_of(screen, markers, zoom, x)
+  claim bounds_of(screen, markers, zoom, x - shift)
+    == Bounds { ..bounds, left: bounds.left - shift, right: bounds.right - shift }
+
+  screens.shift_follows_center(screen, markers[markers.size - 1], zoom, x, shift)
+  if markers.size > 1 {
+    bounds_follow_center(screen, markers[..markers.size - 1], zoom, x, shift)
+  }
+}
+
+// A view, with the `spread` and `off_center` of its required markers.
+data Ranked { scored: Scored, spread: Int, off_center: Int }
+
+// The lowest wins.
+fn Ranked.rank(self) -> (Int, Int, Int, Int, Int) {
+  (-@scored.score, @spread, @off_center, @scored.view.y, @scored.view.x)
+}
+
+spec fn is_ranked(ranked: Ranked, scene: Scene, required: [Marker], zoom: Zoom) -> Bool {
+  view = ranked.scored.view
+  view.zoom == zoom
+    and is_valid(scene, required, ranked.scored)
+    and ranked.spread == spread(scene.screen, required, zoom, view.x)
+    and ranked.off_center == off_center(scene.screen, required, zoom, view.x, view.y)
+    and view.x == easting(scene.screen, required, zoom, view.x)
+}
+
+spec fn is_unbeaten_in(
+  scene: Scene,
+  required: [Marker],
+  zoom: Zoom,
+  window: Rect,
+  best: Ranked?,
+) -> Bool {
+  every p: AnyPoint {
+    if holds(window, p.x, p.y) {
+      is_unbeaten_by(scene, required, zoom, best?.scored, p.x, p.y)
+    }
+  }
+}
+
+fn best_in(scene: Scene, required: [Marker], zoom: Zoom, window: Rect) -> Ranked? {
+  proved require scene.zooms.has(zoom), is_window(window, scene.screen, required, zoom)
+  claim result is not some(found) or is_ranked(found, scene, required, zoom)
+  claim is_unbeaten_in(scene, required, zoom, window, result)
+
+  // So the sweep breaks ties as `wins_tie` asks.
+  prove every p: AnyPoint {
+    if holds(window, p.x, p.y) {
+      sweep.off_middle(window, p.x, p.y) == off_center(scene.screen, required, zoom, p.x, p.y)
+    }
+  }
 
   gains = pile_of_gains(scene.screen, scene.places, zoom, window)
   blocks = pile_of_blocks(scene.screen, required, zoom, window)
   peak = try sweep.highest_free_point(gains, blocks)
-  Scored { view: View { zoom, x: peak.x, y: peak.y }, score: peak.height }
+  Ranked {
+    scored: Scored { view: View { zoom, x: peak.x, y: peak.y }, score: peak.height },
+    spread: scene.screen.width + 1 - (window.right - window.left),
+    off_center: peak.off_middle(window),
+  }
 }
 
-// The centers that keep every marker on the screen. This is no larger than the screen, which is
-// what bounds the sweep's work.
-fn shared_reach(screen: Screen, markers: [Marker], zoom: Zoom) -> Rect {
+// The centers that keep every marker on the screen. There's a window for each way of fitting them
+// on it, so usually one. But a screen that shows most of the world may have room for the turn on
+// either side of the car. Together the windows are no larger than the screen, which is what bounds
+// the sweep's work.
+fn windows_for(screen: Screen, markers: [Marker], zoom: Zoom) -> List<Rect> {
   require markers.size > 0
-  claim result.right - result.left <= screen.width and result.bottom - result.top <= screen.height
+  claim are_windows(result, screen, markers, zoom)
+
+  first = screen.reach(markers[0], zoom, 0)
+  var windows: List<Rect> = if first.is_empty() { [] } else { [first] }
+  for at in 1..markers.size {
+    invariant are_windows(windows, screen, markers[..at], zoom)
+
+    windows = all_narrowed(windows, screen, markers[..at + 1], zoom)
+  }
+
+  windows
+}
+
+fn all_narrowed(windows: [Rect], screen: Screen, markers: [Marker], zoom: Zoom) -> List<Rect> {
+  proved require markers.size > 1, are_windows(windows, screen, markers[..markers.size - 1], zoom)
+  claim are_windows(result, screen, markers, zoom)
+
+  var parts = List<Rect>()
+  for at, window in windows {
+    invariant every part in parts { is_window(part, screen, markers, zoom) }
+    invariant every p: AnyPoint {
+      if any_holds(windows[..at], p.x, p.y) and shows_all(screen, markers, zoom, p.x, p.y) {
+        any_holds(parts, p.x, p.y)
+      }
+    }
+
+    parts.append(narrowed(window, screen, markers, zoom))
+  }
+
+  parts
+}
+
+// The parts of the window that keep the last of the markers on the screen too.
+fn narrowed(window: Rect, screen: Screen, markers: [Marker], zoom: Zoom) -> List<Rect> {
+  proved require markers.size > 1, is_window(window, screen, markers[..markers.size - 1], zoom)
+  claim every part in result { is_window(part, screen, markers, zoom) }
   claim every p: AnyPoint {
-    if shows_all(screen, markers, zoom, p.x, p.y) { holds(result, p.x, p.y) }
+    if holds(window, p.x, p.y) and is_shown(screen, markers[markers.size - 1], zoom, p.x, p.y) {
+      any_holds(result, p.x, p.y)
+    }
   }
 
-  // So the sweep breaks ties as `wins_tie` asks.
-  claim every p: AnyPoint {
-    sweep.off_middle(result, p.x, p.y) == off_center(screen, markers, zoom, p.x, p.y)
+  marker = markers[markers.size - 1]
+  screen.copies(marker, zoom, window)
+    .map(shift => window.intersection(screen.reach(marker, zoom, shift)))
+}
+
+// They hold every center that shows all the markers, with the first one at its own position.
+spec fn are_windows(windows: [Rect], screen: Screen, markers: [Marker], zoom: Zoom) -> Bool {
+  (every window in windows { is_window(window, screen, markers, zoom) }) and every p: AnyPoint {
+    if shows_all(screen, markers, zoom, p.x, p.y) and easting(screen, markers, zoom, p.x) == p.x {
+      any_holds(windows, p.x, p.y)
+    }
   }
+}
 
-  var window = screen.reach(markers[0], zoom)
-  for at, marker in markers[1..] {
-    invariant is_reach_of(window, screen, bounds_of(markers[..at + 1], zoom))
-
-    window = window.intersection(screen.reach(marker, zoom))
-  }
-
-  window
+// All of its centers draw the same copies of the markers.
+spec fn is_window(window: Rect, screen: Screen, markers: [Marker], zoom: Zoom) -> Bool {
+  0 < window.right - window.left <= screen.width
+    and 0 < window.bottom - window.top <= screen.height
+    and every x in window.left..window.right {
+      is_reach_of(window, screen, bounds_of(screen, markers, zoom, x))
+        and easting(screen, markers, zoom, x) == x
+    }
 }
 
 // The window is the centers that keep all of `bounds` on the screen.
@@ -163,6 +345,7 @@ spec fn is_reach_of(window: Rect, screen: Screen, bounds: Bounds) -> Bool {
 // A pile whose height at each center is that center's score.
 fn pile_of_gains(screen: Screen, places: [Place], zoom: Zoom, window: Rect) -> Pile {
   require not window.is_empty()
+  proved require window.right - window.left <= screen.width
   claim result.window == window
   claim every p: AnyPoint {
     if holds(window, p.x, p.y) {
@@ -172,7 +355,6 @@ fn pile_of_gains(screen: Screen, places: [Place], zoom: Zoom, window: Rect) -> P
 
   var pile = Pile(window)
   for place in places {
-    if screen.reach(place.marker, zoom).intersection(window).is_empty() { continue }
     add_where_shown(edit pile, screen, place.marker, zoom, place.weight)
   }
 
@@ -182,6 +364,7 @@ fn pile_of_gains(screen: Screen, places: [Place], zoom: Zoom, window: Rect) -> P
 // A pile whose height at each center is the number of markers that it hides.
 fn pile_of_blocks(screen: Screen, markers: [Marker], zoom: Zoom, window: Rect) -> Pile {
   require not window.is_empty()
+  proved require window.right - window.left <= screen.width
   claim result.window == window
   claim every p: AnyPoint {
     if holds(window, p.x, p.y) {
@@ -206,6 +389,7 @@ fn pile_of_blocks(screen: Screen, markers: [Marker], zoom: Zoom, window: Rect) -
 }
 
 fn add_where_shown(edit pile: Pile, screen: Screen, marker: Marker, zoom: Zoom, weight: Int) {
+  proved require pile.window.right - pile.window.left <= screen.width
   claim pile.window == old pile.window
   claim every p: AnyPoint {
     if holds(pile.window, p.x, p.y) {
@@ -215,7 +399,7 @@ fn add_where_shown(edit pile: Pile, screen: Screen, marker: Marker, zoom: Zoom, 
     }
   }
 
-  centers = screen.centers_showing(marker, zoom)
+  centers = screen.centers_showing(marker, zoom, pile.window)
   for at, piece in centers {
     invariant every p: AnyPoint {
       if holds(pile.window, p.x, p.y) {

@@ -29,6 +29,14 @@ test "of centers that are equally near the middle, the northern wins, and then t
     == View { zoom: 10, x: 99, y: 101 }
 }
 
+test "where the turn fits on either side of the car, a tie keeps them together" {
+  // The screen is as wide as the world, and these are pixels of zoom 0.
+  scene = Scene { screen: Screen(256, 10, []), zooms: [0], places: [] }
+  (turn_x, center_x) = each((110, 106), (90, 96))
+  required = [marker_at(100 << 10, 100 << 10), marker_at(turn_x << 10, 100 << 10)]
+  expect best_view(scene, required)?.view == View { zoom: 0, x: center_x, y: 101 }
+}
+
 test "two light places together beat a heavier one" {
   scene = scene_of([place_at(85, 100, 5), place_at(112, 100, 3), place_at(118, 100, 3)])
   expect best_view(scene, [car]) == Scored { view: View { zoom: 10, x: 110, y: 101 }, score: 6 }

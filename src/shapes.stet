@@ -3,7 +3,7 @@
 // A shape's coordinates are the lines between pixels, so (0, 0) is the screen's top left corner.
 import json { Json }
 import ./rects { AnyPoint, Rect, any_holds, holds }
-import ./screens { Marker, Offset, Screen, Side, View, is_shown, pixel }
+import ./screens { Marker, Offset, Screen, Side, View, is_shown, pixel, shift_at }
 
 pub type Shape = rectangle(Rectangle) | circle(Circle) | polygon(Polygon)
 
@@ -133,11 +133,39 @@ pub proof fn shown_means_whole(screen: Screen, shapes: [Shape], marker: Marker, 
   claim is_shown(screen, marker, view.zoom, view.x, view.y)
     == is_whole(screen, shapes, marker, view)
 
-  spec left = pixel(marker.x, view.zoom) - marker.icon.anchor_x - (view.x - screen.width / 2)
+  spec world = 256 << view.zoom
+  spec shift = shift_at(screen, marker, view.zoom, view.x)
+  copy_shown_means_whole(screen, shapes, marker, view, shift)
+  spec own = Laps { count: shift.floor_div(world) }
+  prove own.count * world == shift
+  prove every laps: Laps {
+    if (laps.count == 0 or world >= screen.width)
+        and is_whole_at(screen, shapes, marker, view, laps.count * world) {
+      laps.count * world == shift
+    }
+  } by {
+    copy_shown_means_whole(screen, shapes, marker, view, laps.count * world)
+    screens.only_copy_on_screen(screen, marker, view.zoom, laps.count * world, view.x)
+  }
+}
+
+proof fn copy_shown_means_whole(
+  screen: Screen,
+  shapes: [Shape],
+  marker: Marker,
+  view: View,
+  shift: Int,
+) {
+  require are_rects_of(screen.panels, shapes, screen.height)
+  claim screens.is_copy_shown(screen, marker, view.zoom, shift, view.x, view.y)
+    == is_whole_at(screen, shapes, marker, view, shift)
+
+  spec left =
+    pixel(marker.x, view.zoom) + shift - marker.icon.anchor_x - (view.x - screen.width / 2)
   spec top = pixel(marker.y, view.zoom) - marker.icon.anchor_y - (view.y - screen.height / 2)
   spec right = left + marker.icon.width
   spec bottom = top + marker.icon.height
-  if is_whole(screen, shapes, marker, view) {
+  if is_whole_at(screen, shapes, marker, view, shift) {
     prove is_visible(screen, shapes, AnyPoint { x: left, y: top })
     prove is_visible(screen, shapes, AnyPoint { x: right - 1, y: bottom - 1 })
     prove every panel in screen.panels {

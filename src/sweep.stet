@@ -185,7 +185,7 @@ fn Peak.beats(self, rival: Peak, window: Rect) -> Bool {
 }
 
 // The square of the distance to the window's middle, in half pixels.
-fn Peak.off_middle(self, window: Rect) -> Int {
+pub fn Peak.off_middle(self, window: Rect) -> Int {
   claim result == off_middle(window, @x, @y)
 
   across = 2 * @x + 1 - window.left - window.right
