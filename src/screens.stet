@@ -112,19 +112,6 @@ pub proof fn only_copy_on_screen(screen: Screen, marker: Marker, zoom: Zoom, shi
   }
 }
 
-proof fn two_copies_at_most(
-  screen: Screen,
-  marker: Marker,
-  zoom: Zoom,
-  west: Int,
-  x: Int,
-  east: Int,
-) {
-  require west <= x <= east < west + screen.width
-  claim shift_at(screen, marker, zoom, x) == shift_at(screen, marker, zoom, west)
-    or shift_at(screen, marker, zoom, x) == shift_at(screen, marker, zoom, east)
-}
-
 // A center that's whole worlds away draws each marker at the same spot.
 pub proof fn shift_follows_center(screen: Screen, marker: Marker, zoom: Zoom, x: Int, shift: Int) {
   require is_shift(screen, zoom, shift)
@@ -221,13 +208,6 @@ pub fn Screen.copies(self, marker: Marker, zoom: Zoom, window: Rect) -> List<Int
     if holds(window, p.x, p.y) and is_shown(self, marker, zoom, p.x, p.y) {
       result.has(shift_at(self, marker, zoom, p.x))
     }
-  }
-
-  prove every x in window.left..window.right {
-    shift_at(self, marker, zoom, x) == shift_at(self, marker, zoom, window.left)
-      or shift_at(self, marker, zoom, x) == shift_at(self, marker, zoom, window.right - 1)
-  } by {
-    two_copies_at_most(self, marker, zoom, window.left, x, window.right - 1)
   }
 
   var shifts = List<Int>()

@@ -287,7 +287,6 @@ fn all_narrowed(windows: [Rect], screen: Screen, markers: [Marker], zoom: Zoom) 
 
   var parts = List<Rect>()
   for at, window in windows {
-    invariant every part in parts { is_window(part, screen, markers, zoom) }
     invariant every p: AnyPoint {
       if any_holds(windows[..at], p.x, p.y) and shows_all(screen, markers, zoom, p.x, p.y) {
         any_holds(parts, p.x, p.y)

@@ -136,8 +136,12 @@ pub proof fn shown_means_whole(screen: Screen, shapes: [Shape], marker: Marker, 
   spec world = 256 << view.zoom
   spec shift = shift_at(screen, marker, view.zoom, view.x)
   copy_shown_means_whole(screen, shapes, marker, view, shift)
-  spec own = Laps { count: shift.floor_div(world) }
-  prove own.count * world == shift
+
+  // The copy that the search looks at is one of the marker's.
+  spec drawn = Laps { count: shift.floor_div(world) }
+  prove drawn.count * world == shift
+
+  // No other can be whole.
   prove every laps: Laps {
     if (laps.count == 0 or world >= screen.width)
         and is_whole_at(screen, shapes, marker, view, laps.count * world) {
