@@ -30,6 +30,9 @@ fn main() -> u8 {
   claim after io.Reader.read_all(_, _) returned _ { answer called }
   claim every answer(_) returned code { result == code }
 
+  // A request that couldn't be read is never taken for a drive with no steps.
+  claim if answer never called { result == 2 or cli.read failed _ }
+
   options = cli.read<Options>("best-view") catch e { return cli.report(e) }
   source = io.reader_or_stdin(options.file?.path()).read_all() catch e { return complain(2, "{e}") }
   answer(source)
