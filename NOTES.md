@@ -3,11 +3,18 @@
 ## Open questions
 - **Can one marker cover another?** SPEC.md only speaks of panels, so only panels and the screen's
   edges hide a marker. The supplier has to draw the required markers on top. As places can't crowd
-  each other out, the widest allowed zoom often wins.
+  each other out, the widest allowed zoom often wins. There the car may cover the turn, and a place
+  that's right under the car earns its full weight. The alternative is to refuse a zoom at which
+  required markers overlap, and to give nothing for a place that's under one.
 - **What gain is worthwhile?** Only the supplier knows the scale of the weights, so a drive has to
   give `min_gain`, in units of weight.
 - **May a drive move for no gain?** It does when staying would clip or cover a required marker,
-  since that rule says "never".
+  since that rule says "never". The new view has to have the best score, which may put the car or the
+  turn at the very edge, so the map can move at every step whatever `min_gain` is. The alternative is
+  to give up some score for room ahead of the car.
+- **How fast does a long drive have to be?** SPEC.md gives no sizes. Each step is searched afresh, so
+  thousands of nearby places and large round panels can take minutes (README.md has timings). Steps
+  could share that work, at the cost of a more complicated search.
 - **Should a map that's narrower than the screen repeat?** This only arises at the widest zooms: 0 to
   2 for 1,920 pixels. There each marker is drawn once, within 180 degrees of the request's first
   point, so a car and a turn that straddle the far side of the world are at opposite ends of the map.

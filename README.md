@@ -57,7 +57,9 @@ required marker (src/sweep.stet, src/search.stet). src/drive.stet decides when t
 
 With a 1920 by 720 screen, five zooms and four cores, a drive of 3,600 steps took 1 s with 300 places
 and rectangular panels, and 40 s with 10,000 places and round and slanted ones. One view among a
-million places took 3 s and 300 MB.
+million places took 3 s and 300 MB. The time grows with the places near the car, and with the height
+of the round and slanted edges. With two dials 640 pixels across, and all the places in one town, such
+a drive took 55 s with 300 places. With 10,000 it took a third of a second for each step.
 
 ## What's proved, and what's tested
 
@@ -90,7 +92,8 @@ only tested:
 - The command line, which file is read, and the wording of errors.
 
 The tests also compare the whole program, on random requests, with a model that looks at every pixel.
-A script redraws the built program's views from their printed degrees, on large requests.
+Some are in one town, and some go all round the world. A script redraws the built program's views from
+their printed degrees, on large requests.
 
 The proofs rely on the standard library's claims, such as those of its JSON reader and writer. They
 don't say that a run finishes, or how long it takes. Overflow and indexes are checked at run time.
