@@ -6,20 +6,6 @@
   each other out, the widest allowed zoom often wins. There the car may cover the turn, and a place
   that's right under the car earns its full weight. The alternative is to refuse a zoom at which
   required markers overlap, and to give nothing for a place that's under one.
-- **What gain is worthwhile?** Only the supplier knows the scale of the weights, so a drive has to
-  give `min_gain`, in units of weight.
-- **May a drive move for no gain?** It does when staying would clip or cover a required marker,
-  since that rule says "never". The new view has to have the best score, which may put the car or the
-  turn at the very edge, so the map can move at every step whatever `min_gain` is. The alternative is
-  to give up some score for room ahead of the car.
-- **How fast does a long drive have to be?** SPEC.md gives no sizes. Each step is searched afresh, so
-  thousands of nearby places and large round panels can take minutes (README.md has timings). Steps
-  could share that work, at the cost of a more complicated search.
-- **Should a map that's narrower than the screen repeat?** This only arises at the widest zooms: 0 to
-  2 for 1,920 pixels. There each marker is drawn once, within 180 degrees of the request's first
-  point, so a car and a turn that straddle the far side of the world are at opposite ends of the map.
-  `center.x` isn't wrapped, as it has to say where that one copy is. The alternative is to count any
-  copy that's whole, but then other copies of the car may be under a panel.
 
 ## Rules that must always hold
 1. The car, the next turn and any other required marker are never clipped or covered, in a new view
@@ -39,6 +25,8 @@
 - A marker may touch a panel or the screen's edge. To keep a margin, give it a larger box.
 - A pixel is covered if a panel covers any part of it. A polygon that crosses itself covers all that
   it winds around.
+- A new view doesn't give up score for room ahead of the car. So it may have a required marker at the
+  very edge, and a drive can be forced to move at every step, whatever `min_gain` is.
 - An impossible step doesn't end a drive, and the last view before it can be kept after it.
 - A drive with no steps prints nothing, and exits with 0.
 - A wrong request prints no views at all, even if only its last step is wrong.
