@@ -136,6 +136,103 @@ test "a drive goes on past the far side of the world from its first step" with s
   })
 }
 
+// A small dashboard, on which a street in Berlin is crowded at zoom 13 and roomy at 17.
+fn dashboard(zooms: [Int], places: [Text], rest: Str) -> Text {
+  markers = `
+    "car": {"width": 20, "height": 20},
+    "turn": {"width": 16, "height": 16},
+    "pin": {"width": 10, "height": 12, "anchor": [5, 12]}
+    `
+
+  `{"screen": {"width": 200, "height": 100}, `
+    + "\"zooms\": {zooms}, \"markers\": \{{markers}}, \"places\": [{places.join(", ")}], {rest}}"
+}
+
+const street = 52.5170566
+
+fn marker(kind: Str, lon: F64, lat: F64 = street) -> Text {
+  "\{\"lat\": {lat}, \"lon\": {lon}, \"marker\": \"{kind}\"}"
+}
+
+fn pin(name: Str, weight: Int, lon: F64, lat: F64 = street) -> Text {
+  "\{\"name\": \"{name}\", \"weight\": {weight}, \"lat\": {lat}, \"lon\": {lon}, "
+    + `"marker": "pin"}`
+}
+
+fn requiring(points: [Text]) -> Text { "\"required\": [{points.join(", ")}]" }
+
+fn driving(min_gain: Int, steps: [Text]) -> Text {
+  list = steps.map(points => "[{points}]").join(", ")
+  "\"drive\": \{\"min_gain\": {min_gain}, \"steps\": [{list}]}"
+}
+
+// The start of a view, with its center on the street.
+fn on_street(zoom: Int, lon: F64, x: Int) -> Text {
+  y = 687_800 << (zoom - 13)
+  "\"zoom\":{zoom},\"center\":\{\"lat\":52.51705655410404,\"lon\":{lon},\"x\":{x},\"y\":{y}},"
+}
+
+fn expect_printed(asked: Str, lines: [Text]) {
+  with_tool(() => {
+    expect run_command("", input: asked) == CommandResult { stdout: lines.join("") }
+  })
+}
+
+test "no score is worth the car hiding the turn" with scenarios {
+  places = [pin("Fuel", 5, 13.3937073), pin("Cafe", 2, 13.3748245)]
+  required = requiring([marker("car", 13.3765411), marker("turn", 13.3782578)])
+  view = on_street(15, 13.37735652923584, 4506019) + `"score":2,"shown":["Cafe"]}`
+  expect_printed(dashboard([13, 15], places, required), [line(1, "first", view)])
+}
+
+test "the car and the turn overlap across the 180th meridian too" with scenarios {
+  lat = -10.2446544
+  places = [pin("Ferry", 3, 179.9967384, lat), pin("Fuel", 2, -179.9794006, lat)]
+  required = requiring([marker("car", 179.9986267, lat), marker("turn", -179.998455, lat)])
+  view = `"zoom":14,"center":{"lat":-10.24465444522834,"lon":-180,"x":0,"y":2217152},`
+    + `"score":3,"shown":["Ferry"]}`
+  expect_printed(dashboard([13, 14], places, required), [line(1, "first", view)])
+}
+
+test "an overlap that can't be helped is told, at the closest zoom that fits" with scenarios {
+  places = [pin("Fuel", 5, 13.3937073), pin("Cafe", 2, 13.3748245)]
+  required =
+    requiring([marker("car", 13.3765411), marker("turn", 13.3767557), marker("pin", 13.3808327)])
+  view = `"zoom":15,`
+    + `"center":{"lat":52.51708266916584,"lon":13.378558158874512,"x":4506047,"y":2751199},`
+    + `"score":2,"shown":["Cafe"],"overlap":true}`
+  expect_printed(dashboard([13, 17, 15], places, required), [line(1, "first", view)])
+}
+
+test "a drive zooms in as the car nears the turn, and stays as it gets there" with scenarios {
+  var steps = [13.3713913, 13.3734512, 13.3736229, 13.3758545, 13.3764553, 13.3765411].map(
+    lon => "{marker("car", lon)}, {marker("turn", 13.3765411)}"
+  )
+  steps.push("{marker("car", 13.3765411)}, {marker("turn", 13.3765411, 52.5168476)}")
+
+  far = on_street(13, 13.377399444580078, 1126505) + `"score":5,"shown":["Fuel"]}`
+  nearer = on_street(15, 13.375039100646973, 4505965) + `"score":0,"shown":[]}`
+  closest = on_street(17, 13.376187086105347, 18023967) + `"score":0,"shown":[]`
+  expect_printed(dashboard([13, 15, 17], [pin("Fuel", 5, 13.3937073)], driving(100, steps)), [
+    line(1, "first", far),
+    line(2, "kept", far),
+    line(3, "forced", nearer),
+    line(4, "forced", closest + "}"),
+    line(5, "kept", closest + `,"overlap":true}`),
+    line(6, "kept", closest + `,"overlap":true}`),
+    line(7, "kept", closest + "}"),
+  ])
+}
+
+test "an impossible step says nothing of an overlap" with scenarios {
+  panels = `"panels": [{"shape": "rectangle", "x": 0, "y": 19, "width": 200, "height": 81}]`
+  required = requiring([marker("car", 13.3765411), marker("turn", 13.3765411)])
+  with_tool(() => {
+    run = run_command("", input: dashboard([13, 17], [], "{panels}, {required}"))
+    expect run.exit_code == 1 and run.stdout == `{"step":1,"status":"impossible"}` + "\n"
+  })
+}
+
 test "a wrong request prints no view" with scenarios {
   with_tool(() => {
     expect run_command("x")
