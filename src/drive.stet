@@ -1,8 +1,8 @@
 // Chooses a view for each step of a drive, and keeps the last one for as long as that's sensible.
 import parallel
 import ./rects { AnyPoint }
-import ./screens { Marker }
-import ./search { Scene, Scored, is_best, is_valid, score_of, shows_all }
+import ./screens { Marker, are_apart }
+import ./search { Scene, Scored, can_be_apart, is_best, is_valid, score_of, shows_all }
 
 pub type Gain = Int where it >= 1
 
@@ -86,6 +86,13 @@ pub fn plan(scene: Scene, steps: [Required], min_gain: Gain) -> List<Choice> {
       every zoom in scene.zooms {
         every p: AnyPoint { not shows_all(scene.screen, steps[at], zoom, p.x, p.y) }
       }
+    }
+  }
+
+  // Nor does one required marker hide another, if any view could show them all apart.
+  claim every at in 0..steps.size {
+    if result[at].scored() is some(shown) and can_be_apart(scene, steps[at]) {
+      are_apart(scene.screen, steps[at], shown.view.zoom, shown.view.x)
     }
   }
 

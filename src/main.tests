@@ -4,6 +4,7 @@ import random
 import server/scenarios { CommandResult, run_command }
 import ./drive { Choice }
 import ./model
+import ./screens { Marker }
 import ./search { Scene }
 import ./sketch { Sketch }
 
@@ -247,7 +248,7 @@ test "a wrong request prints no view" with scenarios {
   })
 }
 
-fn expect_line(printed: Str, drawn: Scene, step: Int, choice: Choice) {
+fn expect_line(printed: Str, drawn: Scene, required: [Marker], step: Int, choice: Choice) {
   (status, scored) = match choice {
     :first(scored) => ("first", scored)
     :kept(scored) => ("kept", scored)
@@ -268,10 +269,11 @@ fn expect_line(printed: Str, drawn: Scene, step: Int, choice: Choice) {
 
   x = if size < drawn.screen.width { view.x } else { view.x.floor_mod(size) }
   shown = drawn.places.filter(place => model.plain_shows(drawn.screen, place.marker, view))
+  overlap = if model.plain_overlap(drawn.screen, required, view) { `,"overlap":true` } else { "" }
   expect printed
     == "\{\"step\":{step},\"status\":\"{status}\",\"zoom\":{view.zoom},"
       + "\"center\":\{\"lat\":{lat},\"lon\":{lon},\"x\":{x},\"y\":{view.y}},"
-      + "\"score\":{scored.score},\"shown\":{json.encode(shown.map(place => place.name))}}"
+      + "\"score\":{scored.score},\"shown\":{json.encode(shown.map(place => place.name))}{overlap}}"
 }
 
 fn expect_answer(asked: Sketch) {
@@ -282,7 +284,9 @@ fn expect_answer(asked: Sketch) {
 
     lines = run.stdout.lines()
     expect lines.size == choices.size
-    for at, choice in choices { expect_line(lines[at], asked.scene, at + 1, choice) }
+    for at, choice in choices {
+      expect_line(lines[at], asked.scene, asked.steps[at], at + 1, choice)
+    }
   })
 }
 
@@ -294,4 +298,9 @@ test "the whole program agrees with a look at every pixel" (seed: u32) with scen
 test "it agrees where the screen shows most of the world, or more" (seed: u32) with scenarios {
   var rng = random.new(seed)
   expect_answer(sketch.random_world(edit rng))
+}
+
+test "it agrees where markers overlap on both sides of the world" (seed: u32) with scenarios {
+  var rng = random.new(seed)
+  expect_answer(sketch.random_antipodes(edit rng))
 }

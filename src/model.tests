@@ -69,6 +69,18 @@ pub fn plain_shows(screen: Screen, marker: Marker, view: View) -> Bool {
   true
 }
 
+fn plain_pixels(screen: Screen, marker: Marker, view: View) -> List<(Int, Int)> {
+  (left, top) = plain_corner(screen, marker, view)
+  width = marker.icon.width
+  List.filled_by(width * marker.icon.height, at => (left + at % width, top + at / width))
+}
+
+// Some pixel is drawn twice.
+pub fn plain_overlap(screen: Screen, markers: [Marker], view: View) -> Bool {
+  pixels = markers.flat_map(marker => plain_pixels(screen, marker, view))
+  Set.of(pixels).size < pixels.size
+}
+
 // Returns none if the view hides a required marker.
 fn plain_score(scene: Scene, required: [Marker], view: View) -> Int? {
   if not required.all(marker => plain_shows(scene.screen, marker, view)) { return none }
@@ -91,9 +103,9 @@ fn plain_box(screen: Screen, markers: [Marker], view: View) -> (Int, Int) {
   (right - left, (left + right - screen.width).pow(2) + (top + bottom - screen.height).pow(2))
 }
 
-// Ties go as NOTES.md says. No center that's further from the first marker than these could show
+// The views that may be used. No center that's further from the first marker than these could show
 // it.
-pub fn plain_best(scene: Scene, required: [Marker]) -> Scored? {
+fn plain_usable(scene: Scene, required: [Marker]) -> List<Scored> {
   (most_across, most_down) = (scene.screen.width / 2 + 5, scene.screen.height / 2 + 5)
   var found = List<Scored>()
   for zoom in scene.zooms {
@@ -106,7 +118,16 @@ pub fn plain_best(scene: Scene, required: [Marker]) -> Scored? {
     }
   }
 
-  found.min_by(candidate => {
+  apart = found.filter(candidate => not plain_overlap(scene.screen, required, candidate.view))
+  if not apart.is_empty() { return apart }
+
+  closest = found.map(candidate => candidate.view.zoom).max()
+  found.filter(candidate => candidate.view.zoom == closest)
+}
+
+// Ties go as NOTES.md says.
+pub fn plain_best(scene: Scene, required: [Marker]) -> Scored? {
+  plain_usable(scene, required).min_by(candidate => {
     view = candidate.view
     (width, off_middle) = plain_box(scene.screen, required, view)
     (car_left, _) = plain_corner(scene.screen, required[0], view)
@@ -122,9 +143,9 @@ pub fn plain_plan(scene: Scene, steps: [Required], min_gain: Int) -> List<Choice
       continue
     }
 
-    if last is some(view) and plain_score(scene, required, view) is some(score) {
-      if best.score - score < min_gain {
-        choices.push(:kept(Scored { view, score }))
+    if last is some(view) and plain_kept(scene, required, view) is some(kept) {
+      if best.score - kept.score < min_gain {
+        choices.push(:kept(kept))
         continue
       }
 
@@ -137,4 +158,14 @@ pub fn plain_plan(scene: Scene, steps: [Required], min_gain: Int) -> List<Choice
   }
 
   choices
+}
+
+// Returns none unless the view draws the same picture as one that may be used.
+fn plain_kept(scene: Scene, required: [Marker], view: View) -> Scored? {
+  (screen, car) = (scene.screen, required[0])
+  same = try plain_usable(scene, required).first_where(
+    usable => usable.view.zoom == view.zoom
+      and plain_corner(screen, car, usable.view) == plain_corner(screen, car, view)
+  )
+  Scored { ..same, view }
 }

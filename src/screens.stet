@@ -104,6 +104,22 @@ pub spec fn left_edge(screen: Screen, marker: Marker, zoom: Zoom, x: Int) -> Int
   pixel(marker.x, zoom) - marker.icon.anchor_x - x + screen.width / 2
 }
 
+// The two boxes share a pixel, as a view with center `x` draws them. Touching isn't enough.
+pub spec fn share_pixel(screen: Screen, a: Marker, b: Marker, zoom: Zoom, x: Int) -> Bool {
+  a_left = left_edge(screen, a, zoom, x) + shift_at(screen, a, zoom, x)
+  b_left = left_edge(screen, b, zoom, x) + shift_at(screen, b, zoom, x)
+  (a_top, b_top) = (pixel(a.y, zoom) - a.icon.anchor_y, pixel(b.y, zoom) - b.icon.anchor_y)
+  max(a_left, b_left) < min(a_left + a.icon.width, b_left + b.icon.width)
+    and max(a_top, b_top) < min(a_top + a.icon.height, b_top + b.icon.height)
+}
+
+// No two of the markers overlap. One that's listed twice overlaps itself.
+pub spec fn are_apart(screen: Screen, markers: [Marker], zoom: Zoom, x: Int) -> Bool {
+  every at in 0..markers.size {
+    every other in markers[..at] { not share_pixel(screen, other, markers[at], zoom, x) }
+  }
+}
+
 pub proof fn only_copy_on_screen(screen: Screen, marker: Marker, zoom: Zoom, shift: Int, x: Int) {
   about is_shift(screen, zoom, shift), shift_at(screen, marker, zoom, x)
   claim if is_shift(screen, zoom, shift)

@@ -1,6 +1,6 @@
 // Chooses the best view for one set of required markers.
 import ./rects { AnyPoint, Rect, any_holds, depth, holds }
-import ./screens { Marker, Screen, View, Zoom, is_shift, is_shown, pixel, shift_at }
+import ./screens { Marker, Screen, View, Zoom, are_apart, is_shift, is_shown, pixel, shift_at }
 import ./sweep { Pile, height_at }
 
 pub type Weight = Int where 0 <= it <= 1_000_000_000
@@ -13,6 +13,16 @@ pub data Scored { view: View, score: Int }
 
 pub spec fn shows_all(screen: Screen, markers: [Marker], zoom: Zoom, x: Int, y: Int) -> Bool {
   every marker in markers { is_shown(screen, marker, zoom, x, y) }
+}
+
+// Some view at an allowed zoom shows the required markers with no two overlapping.
+pub spec fn can_be_apart(scene: Scene, required: [Marker]) -> Bool {
+  any zoom in scene.zooms {
+    any p: AnyPoint {
+      shows_all(scene.screen, required, zoom, p.x, p.y)
+        and are_apart(scene.screen, required, zoom, p.x)
+    }
+  }
 }
 
 pub spec fn score_of(screen: Screen, places: [Place], zoom: Zoom, x: Int, y: Int) -> Int {

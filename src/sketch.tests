@@ -24,8 +24,9 @@ pub fn longitude(share_of_world: F64) -> F64 {
   (share_of_world - share_of_world.floor()) * 360.0 - 180.0
 }
 
-// Where a sketch's markers are. Its size is in quarters of a pixel at `zoom`, around (x, y).
-data Area { x: Int, y: Int, zoom: Zoom, columns: Int, rows: Int }
+// Where a sketch's markers are. Its size is in quarters of a pixel at `zoom`, around (x, y). If it
+// has a twin, half of the markers are on the far side of the world.
+data Area { x: Int, y: Int, zoom: Zoom, columns: Int, rows: Int, has_twin: Bool = false }
 
 // The screen may be wide or upright. Half of the sketches lie across the 180th meridian.
 pub fn random_town(edit rng: random.Rng) -> Sketch {
@@ -35,13 +36,23 @@ pub fn random_town(edit rng: random.Rng) -> Sketch {
   random_sketch(edit rng, width, height, zooms, Area { x, y, zoom: 10, columns: 96, rows: 96 })
 }
 
-// The markers go all round the equator. At zoom 0, the screen shows most of the world, just all of
-// it, or more.
+// The markers go all round the equator.
 pub fn random_world(edit rng: random.Rng) -> Sketch {
+  random_wide(edit rng, Area { x: world / 2, y: world / 2, zoom: 0, columns: 1024, rows: 8 })
+}
+
+// The markers are in two heaps, so they often overlap opposite the first one. That's where a map
+// that's narrower than the screen is cut.
+pub fn random_antipodes(edit rng: random.Rng) -> Sketch {
+  x = rng.below(4) * (world / 4)
+  random_wide(edit rng, Area { x, y: world / 2, zoom: 0, columns: 16, rows: 8, has_twin: true })
+}
+
+// At zoom 0, the screen shows most of the world, just all of it, or more.
+fn random_wide(edit rng: random.Rng, area: Area) -> Sketch {
   width = [130 + rng.below(126), 255 + rng.below(3), 258 + rng.below(40)][rng.below(3)]
   height = 3 + rng.below(3)
   zooms = List.filled_by(1 + rng.below(2), at => Zoom(at))
-  area = Area { x: world / 2, y: world / 2, zoom: 0, columns: 1024, rows: 8 }
   random_sketch(edit rng, width, height, zooms, area)
 }
 
@@ -65,7 +76,7 @@ fn random_sketch(
     _ => Required(List.filled_by(1 + rng.below(5), _ => random_marker(edit rng, area, icons))),
   )
 
-  start = steps[0][0].x
+  start = steps[0][0].x.floor_mod(world)
   for edit place in places { place.marker = near(start, place.marker) }
   steps = steps.map(step => Required(step.map(marker => near(start, marker))))
 
@@ -117,8 +128,11 @@ fn random_icon(edit rng: random.Rng) -> Icon {
 // can change its pixel.
 fn random_marker(edit rng: random.Rng, area: Area, icons: [Icon]) -> Marker {
   eighth = world / (8 * (256 << area.zoom))
+
+  // The extra sixteenth keeps a marker from being just opposite another, with two nearest copies.
+  far = if area.has_twin { rng.below(2) * (world / 2 + eighth / 2) } else { 0 }
   Marker {
-    x: area.x + (2 * rng.below(area.columns) + 1 - area.columns) * eighth,
+    x: area.x + far + (2 * rng.below(area.columns) + 1 - area.columns) * eighth,
     y: area.y + (2 * rng.below(area.rows) + 1 - area.rows) * eighth,
     icon: icons[rng.below(icons.size)],
   }
