@@ -1,19 +1,18 @@
 # Notes
 
 ## Open questions
-- **Can one marker cover another?** SPEC.md only speaks of panels, so only panels and the screen's
-  edges hide a marker. The supplier has to draw the required markers on top. As places can't crowd
-  each other out, the widest allowed zoom often wins. There the car may cover the turn, and a place
-  that's right under the car earns its full weight. The alternative is to refuse a zoom at which
-  required markers overlap, and to give nothing for a place that's under one.
+- **Can a required marker hide a place?** A place that's right under the car still earns its full
+  weight.
 
 ## Rules that must always hold
-1. The car, the next turn and any other required marker are never clipped or covered, in a new view
-   or in one that's kept.
-2. If no view is possible, I'm told so. I'm never told so when there is one.
-3. No whole-pixel center at an allowed zoom scores more than a newly chosen view.
-4. A view's score is the weight of the places that it shows whole. A partly hidden one earns nothing.
-5. During a drive, the map moves only if it has to or the gain is worthwhile, and then it does move.
+1. The car, the next turn and any other required marker are never clipped or covered by a panel, in
+   a new view or in one that's kept.
+2. No required marker overlaps another if any allowed view would keep them all apart and clear of the
+   panels and edges. When they do overlap, I'm told.
+3. If no view is possible, I'm told so. I'm never told so when there is one.
+4. No view that may be used (README.md says which) scores more than a newly chosen one.
+5. A view's score is the weight of the places that it shows whole. A partly hidden one earns nothing.
+6. During a drive, the map moves only if it has to or the gain is worthwhile, and then it does move.
 
 ## Other rules
 - Of views with the same score, the closest zoom wins, and then the center that's nearest to putting
@@ -23,6 +22,8 @@
   car. The better score decides. In a tie at that zoom, the narrowest box around the required markers
   wins, before it's centered.
 - A marker may touch a panel or the screen's edge. To keep a margin, give it a larger box.
+- A required point that's given twice overlaps itself.
+- Where the map is narrower than the screen, markers at its opposite ends don't overlap.
 - A pixel is covered if a panel covers any part of it. A polygon that crosses itself covers all that
   it winds around.
 - A new view doesn't give up score for room ahead of the car. So it may have a required marker at the

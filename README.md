@@ -32,10 +32,20 @@ It prints a line for each step. One view counts as a drive of one step.
 | `status` | Meaning |
 |-|-|
 | `first` | The first view. |
-| `kept` | The last view still shows the required markers, and no other gains `min_gain`. |
-| `forced` | A new view, since the last one would clip or cover a required marker. |
+| `kept` | The last view may still be used, and no other gains `min_gain`. |
+| `forced` | A new view, since the last one may not be used at this step. |
 | `improved` | A new view, which scores at least `min_gain` more than the last one. |
 | `impossible` | No view keeps the required markers clear. The line has only `step` and `status`. |
+
+Two markers overlap when their boxes, as the view draws them, share a pixel. Touching isn't
+overlapping. Take the views, at allowed zooms, that keep a step's required markers clear of the panels
+and edges:
+
+- If some have no two required markers overlapping, only those may be used, whatever the others score.
+- Otherwise only those at the closest zoom among them may be used, and the line ends with
+  `"overlap":true`. No other line has that field, and it doesn't change the exit code.
+
+A new view has the best score of those that may be used.
 
 `center` is given both in degrees and in the map's pixels at that zoom. Draw it at half the screen's
 width and height, rounded down, and draw each marker at the whole pixel nearest to its position.

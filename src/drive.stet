@@ -1,8 +1,8 @@
 // Chooses a view for each step of a drive, and keeps the last one for as long as that's sensible.
 import parallel
 import ./rects { AnyPoint }
-import ./screens { Marker, are_apart }
-import ./search { Scene, Scored, can_be_apart, is_best, is_valid, score_of, shows_all }
+import ./screens { Marker, View, are_apart }
+import ./search { Scene, Scored, can_be_apart, is_best, is_valid, may_use, score_of, shows_all }
 
 pub type Gain = Int where it >= 1
 
@@ -12,7 +12,7 @@ pub type Required = List<Marker> where it.size > 0
 pub type Choice =
   | first(Scored)  // Nothing was on the screen yet.
   | kept(Scored)
-  | forced(Scored)    // The last view would hide a required marker.
+  | forced(Scored)    // The last view may not be used at this step.
   | improved(Scored)  // The last view would do, but this one gains enough.
   | impossible
 
@@ -24,16 +24,16 @@ pub fn Choice.scored(self) -> Scored? {
 }
 
 // The view that's on the screen after these choices. An impossible step doesn't change it.
-spec fn last_view(choices: [Choice]) -> Scored? {
+spec fn last_view(choices: [Choice]) -> View? {
   latest = choices.last() else return none
-  latest.scored() else last_view(choices[..choices.size - 1])
+  latest.scored()?.view else last_view(choices[..choices.size - 1])
 }
 
-// Every view that shows the required markers scores less than `limit`.
+// Every view that may be used scores less than `limit`.
 spec fn all_score_under(scene: Scene, required: [Marker], limit: Int) -> Bool {
   every zoom in scene.zooms {
     every p: AnyPoint {
-      if shows_all(scene.screen, required, zoom, p.x, p.y) {
+      if may_use(scene, required, zoom, p.x, p.y) {
         score_of(scene.screen, scene.places, zoom, p.x, p.y) < limit
       }
     }
@@ -44,21 +44,22 @@ spec fn is_right_choice(
   scene: Scene,
   required: [Marker],
   min_gain: Gain,
-  last: Scored?,
+  last: View?,
   choice: Choice,
 ) -> Bool {
   match choice {
     :first(chosen) => last is none and is_best(scene, required, chosen)
-    :kept(kept) => last == kept
+    :kept(kept) => last == kept.view
+      and may_use(scene, required, kept.view.zoom, kept.view.x, kept.view.y)
       and is_valid(scene, required, kept)
       and all_score_under(scene, required, kept.score + min_gain)
     :forced(chosen) => is_best(scene, required, chosen)
       and last is some(left)
-      and not shows_all(scene.screen, required, left.view.zoom, left.view.x, left.view.y)
+      and not may_use(scene, required, left.zoom, left.x, left.y)
     :improved(chosen) => is_best(scene, required, chosen)
       and last is some(left)
-      and is_valid(scene, required, left)
-      and chosen.score >= left.score + min_gain
+      and may_use(scene, required, left.zoom, left.x, left.y)
+      and chosen.score >= score_of(scene.screen, scene.places, left.zoom, left.x, left.y) + min_gain
     :impossible => is_best(scene, required, none)
   }
 }
@@ -99,16 +100,15 @@ pub fn plan(scene: Scene, steps: [Required], min_gain: Gain) -> List<Choice> {
   // A step's best view doesn't depend on the steps before it.
   bests = parallel.map(steps, required => search.best_view(scene, required))
 
-  var choices = List<Choice>(), last: Scored? = none
+  var choices = List<Choice>(), last: View? = none
   for at, required in steps {
     invariant choices.size == at and last == last_view(choices)
 
-    // The view on the screen still has an allowed zoom and its true score.
-    invariant if last is some(held) { is_valid(scene, [], held) }
+    invariant if last is some(view) { scene.zooms.has(view.zoom) }
 
     choice = choose(scene, required, min_gain, last, bests[at])
     choices.push(choice)
-    last = choice.scored() else last
+    last = choice.scored()?.view else last
   }
 
   choices
@@ -130,22 +130,13 @@ pub proof fn standing_still_never_moves(
   prove is_right_choice(scene, steps[at], min_gain, last_view(choices[..at]), choices[at])
 }
 
-fn choose(
-  scene: Scene,
-  required: [Marker],
-  min_gain: Gain,
-  last: Scored?,
-  best: Scored?,
-) -> Choice {
+fn choose(scene: Scene, required: [Marker], min_gain: Gain, last: View?, best: Scored?) -> Choice {
   proved require is_best(scene, required, best)
-  proved require if last is some(held) { is_valid(scene, [], held) }
+  proved require if last is some(view) { scene.zooms.has(view.zoom) }
   claim is_right_choice(scene, required, min_gain, last, result)
-  claim if result.scored() is some(shown) { is_valid(scene, [], shown) }
 
   chosen = best else return :impossible
   held = last else return :first(chosen)
-  if not required.all(marker => scene.screen.shows(marker, held.view)) { return :forced(chosen) }
-
-  // Places don't move, so a view keeps its score from step to step.
-  if chosen.score - held.score >= min_gain { :improved(chosen) } else { :kept(held) }
+  kept = search.rescore(scene, required, held, chosen) else return :forced(chosen)
+  if chosen.score - kept.score >= min_gain { :improved(chosen) } else { :kept(kept) }
 }

@@ -128,7 +128,8 @@ test "a view is found whichever required point comes first" with scenarios {
 test "a drive goes on past the far side of the world from its first step" with scenarios {
   // A receiver with no fix yet reports 0, 0. The car is really by the 180th meridian.
   steps = [point(0), "{point(179)}, {point(-179)}", point(-170)]
-  across = `"zoom":0,"center":{"lat":0,"lon":-180,"x":0,"y":128},"score":0,"shown":[]}`
+  across =
+    `"zoom":0,"center":{"lat":0,"lon":-180,"x":0,"y":128},"score":0,"shown":[],` + `"overlap":true}`
   beyond = `"zoom":0,"center":{"lat":0,"lon":-149.0625,"x":22,"y":128},"score":3,"shown":["West"]}`
   with_tool(() => {
     expect run_command("", input: whole_drive(steps)) == CommandResult {

@@ -113,12 +113,13 @@ fn plain_usable(scene: Scene, required: [Marker]) -> List<Scored> {
     for down in -most_down..=most_down {
       for across in -most_across..=most_across {
         view = View { zoom, x: x + across, y: y + down }
-        if plain_score(scene, required, view) is some(score) { found.push(Scored { view, score }) }
+        score = plain_score(scene, required, view) else continue
+        found.push(Scored { view, score, is_crowded: plain_overlap(scene.screen, required, view) })
       }
     }
   }
 
-  apart = found.filter(candidate => not plain_overlap(scene.screen, required, candidate.view))
+  apart = found.filter(candidate => not candidate.is_crowded)
   if not apart.is_empty() { return apart }
 
   closest = found.map(candidate => candidate.view.zoom).max()

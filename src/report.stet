@@ -13,6 +13,7 @@ data ViewLine is Json {
   center: Center,
   score: Int,
   shown: List<Text>,
+  overlap: Bool?,  // It's true, or else it's left out.
 }
 
 data Center { lat: F64, lon: F64, x: Int, y: Int }
@@ -46,6 +47,7 @@ spec fn describes(told: ViewLine, scene: Scene, scored: Scored) -> Bool {
     and identical(told.center.lat, degrees.lat)
     and identical(told.center.lon, degrees.lon)
     and told.score == scored.score
+    and if scored.is_crowded { told.overlap == true } else { told.overlap is none }
     and told.shown
       == scene.places
         .filter(place => is_shown(scene.screen, place.marker, view.zoom, view.x, view.y))
@@ -83,6 +85,7 @@ pub fn line(scene: Scene, step: Int, choice: Choice) -> Text {
     shown: scene.places
       .filter(place => scene.screen.shows(place.marker, view))
       .map(place => place.name),
+    overlap: if scored.is_crowded { true } else { none },
   })
 }
 

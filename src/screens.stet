@@ -278,6 +278,39 @@ pub fn Screen.shows(self, marker: Marker, view: View) -> Bool {
     and @panels.all(panel => not spots_under(panel, marker.icon).has(x, y))
 }
 
+// Whether the markers overlap, which is the same in every view at this zoom that shows them both.
+pub fn Screen.overlaps(self, a: Marker, b: Marker, zoom: Zoom) -> Bool {
+  claim every p: AnyPoint {
+    if is_shown(self, a, zoom, p.x, p.y) and is_shown(self, b, zoom, p.x, p.y) {
+      result == share_pixel(self, a, b, zoom, p.x)
+    }
+  }
+
+  down = (pixel(b.y, zoom) - b.icon.anchor_y) - (pixel(a.y, zoom) - a.icon.anchor_y)
+  if not -b.icon.height < down < a.icon.height { return false }
+
+  across = (pixel(b.x, zoom) - b.icon.anchor_x) - (pixel(a.x, zoom) - a.icon.anchor_x)
+  if not @repeats(zoom) { return -b.icon.width < across < a.icon.width }
+
+  // Only b's nearest copy to the east, or its nearest to the west, could be on the screen with a.
+  east = across.floor_mod(world_size(zoom))
+  east < a.icon.width or world_size(zoom) - east < b.icon.width
+}
+
+pub fn Screen.any_overlap(self, markers: [Marker], zoom: Zoom) -> Bool {
+  claim every p: AnyPoint {
+    if every marker in markers { is_shown(self, marker, zoom, p.x, p.y) } {
+      result != are_apart(self, markers, zoom, p.x)
+    }
+  }
+
+  for at, marker in markers {
+    if markers[..at].any(other => @overlaps(other, marker, zoom)) { return true }
+  }
+
+  false
+}
+
 // The harm itself, pixel by pixel: nothing of a marker that counts as shown is cut off or covered.
 pub proof fn no_pixel_is_hidden(screen: Screen, marker: Marker, view: View, column: Int, row: Int) {
   require is_shown(screen, marker, view.zoom, view.x, view.y)

@@ -9,7 +9,8 @@ pub data Place { name: Text, marker: Marker, weight: Weight }
 // All that stays the same during a drive.
 pub data Scene { screen: Screen, zooms: List<Zoom>, places: List<Place> }
 
-pub data Scored { view: View, score: Int }
+// A view at one step. It's crowded if some of the step's required markers overlap.
+pub data Scored { view: View, score: Int, is_crowded: Bool = false }
 
 pub spec fn shows_all(screen: Screen, markers: [Marker], zoom: Zoom, x: Int, y: Int) -> Bool {
   every marker in markers { is_shown(screen, marker, zoom, x, y) }
@@ -25,16 +26,34 @@ pub spec fn can_be_apart(scene: Scene, required: [Marker]) -> Bool {
   }
 }
 
+// The view shows the required markers, and has them apart. If no view can, it has the closest zoom
+// that shows them.
+pub spec fn may_use(scene: Scene, required: [Marker], zoom: Zoom, x: Int, y: Int) -> Bool {
+  scene.zooms.has(zoom)
+    and shows_all(scene.screen, required, zoom, x, y)
+    and (are_apart(scene.screen, required, zoom, x)
+      or (not can_be_apart(scene, required) and fits_no_closer(scene, required, zoom)))
+}
+
+spec fn fits_no_closer(scene: Scene, required: [Marker], zoom: Zoom) -> Bool {
+  every other in scene.zooms {
+    every p: AnyPoint {
+      other <= zoom or not shows_all(scene.screen, required, other, p.x, p.y)
+    }
+  }
+}
+
 pub spec fn score_of(screen: Screen, places: [Place], zoom: Zoom, x: Int, y: Int) -> Int {
   places.sum(place => if is_shown(screen, place.marker, zoom, x, y) { place.weight } else { 0 })
 }
 
-// The view has an allowed zoom, shows every required marker, and has the score that it says.
+// The view has an allowed zoom and shows every required marker, and what it says of itself is true.
 pub spec fn is_valid(scene: Scene, required: [Marker], scored: Scored) -> Bool {
   view = scored.view
   scene.zooms.has(view.zoom)
     and shows_all(scene.screen, required, view.zoom, view.x, view.y)
     and scored.score == score_of(scene.screen, scene.places, view.zoom, view.x, view.y)
+    and scored.is_crowded != are_apart(scene.screen, required, view.zoom, view.x)
 }
 
 // The smallest box around some markers, in the map's pixels, as a view with center `x` draws them.
@@ -123,9 +142,19 @@ spec fn is_unbeaten_by(
     and (score < found.score or wins_tie(scene.screen, required, found.view, zoom, x, y))
 }
 
+// The view may be used, and no other that may be used beats it. If `best` is none, then no view
+// shows the required markers.
 pub spec fn is_best(scene: Scene, required: [Marker], best: Scored?) -> Bool {
-  (best is not some(found) or is_valid(scene, required, found))
-    and every zoom in scene.zooms { is_unbeaten_at(scene, required, zoom, best) }
+  found = best else return every zoom in scene.zooms { is_unbeaten_at(scene, required, zoom, none) }
+  is_valid(scene, required, found)
+    and may_use(scene, required, found.view.zoom, found.view.x, found.view.y)
+    and every zoom in scene.zooms {
+      every p: AnyPoint {
+        if may_use(scene, required, zoom, p.x, p.y) {
+          is_unbeaten_by(scene, required, zoom, best, p.x, p.y)
+        }
+      }
+    }
 }
 
 // Returns none if no view is possible.
@@ -139,15 +168,50 @@ pub fn best_view(scene: Scene, required: [Marker]) -> Scored? {
       is_valid(scene, required, held) and is_unbeaten_at(scene, required, held.view.zoom, best)
     }
 
-    invariant every done in scene.zooms[..at] { is_unbeaten_at(scene, required, done, best) }
+    invariant every done in scene.zooms[..at] { is_preferred_to(scene, required, done, best) }
 
     found = best_at_zoom(scene, required, zoom) else continue
-    if best is not some(rival) or (found.score, zoom) > (rival.score, rival.view.zoom) {
-      best = found
-    }
+    if best is not some(rival) or found.merit() > rival.merit() { best = found }
   }
 
   best
+}
+
+// Compares the best views of different zooms. A crowded view's score counts for nothing.
+fn Scored.merit(self) -> (Bool, Int, Int) {
+  (not @is_crowded, if @is_crowded { 0 } else { @score }, @view.zoom)
+}
+
+spec fn is_preferred_to(scene: Scene, required: [Marker], zoom: Zoom, best: Scored?) -> Bool {
+  every p: AnyPoint {
+    if shows_all(scene.screen, required, zoom, p.x, p.y) {
+      best is some(found)
+        and if are_apart(scene.screen, required, zoom, p.x) {
+          not found.is_crowded and is_unbeaten_by(scene, required, zoom, best, p.x, p.y)
+        } else {
+          not found.is_crowded or zoom <= found.view.zoom
+        }
+    }
+  }
+}
+
+// Scores an earlier step's view at this one, whose best view is `best`. Returns none unless it may
+// be used.
+pub fn rescore(scene: Scene, required: [Marker], view: View, best: Scored) -> Scored? {
+  proved require scene.zooms.has(view.zoom), is_best(scene, required, best)
+  claim (result is not none) == may_use(scene, required, view.zoom, view.x, view.y)
+  claim if result is some(kept) { kept.view == view and is_valid(scene, required, kept) }
+
+  screen = scene.screen
+  if not required.all(marker => screen.shows(marker, view)) { return none }
+
+  // If the best view is apart, so are all at its zoom. If it isn't, no other zoom may be used.
+  is_crowded = screen.any_overlap(required, view.zoom)
+  if is_crowded and view.zoom != best.view.zoom { return none }
+
+  score =
+    scene.places.sum(place => if screen.shows(place.marker, view) { Int(place.weight) } else { 0 })
+  Scored { view, score, is_crowded }
 }
 
 fn best_at_zoom(scene: Scene, required: [Marker], zoom: Zoom) -> Scored? {
@@ -266,7 +330,11 @@ fn best_in(scene: Scene, required: [Marker], zoom: Zoom, window: Rect) -> Ranked
   blocks = pile_of_blocks(scene.screen, required, zoom, window)
   peak = try sweep.highest_free_point(gains, blocks)
   Ranked {
-    scored: Scored { view: View { zoom, x: peak.x, y: peak.y }, score: peak.height },
+    scored: Scored {
+      view: View { zoom, x: peak.x, y: peak.y },
+      score: peak.height,
+      is_crowded: scene.screen.any_overlap(required, zoom),
+    },
     spread: scene.screen.width + 1 - (window.right - window.left),
     off_center: peak.off_middle(window),
   }

@@ -56,6 +56,14 @@ test "no weight is worth covering the car" {
   expect best_view(scene, [car]) == Scored { view: View { zoom: 10, x: 101, y: 101 }, score: 0 }
 }
 
+test "a wider zoom wins if only that one has the required markers apart" {
+  // The turn's box is west of its position, so zooming in slides it under the car.
+  turn = marker_at(104, 100)
+  offset = Marker { ..turn, icon: screens.Icon { ..turn.icon, anchor_x: 4 } }
+  best = best_view(scene_of([], zooms: [10, 9]), [car, offset])
+  expect best?.view.zoom == 9 and best?.is_crowded == false
+}
+
 test "it finds the one gap that the car fits" {
   panels = [box(0, 0, 20, 3), box(0, 5, 20, 5), box(0, 0, 4, 10), box(6, 0, 14, 10)]
   expect best_view(scene_of([], panels), [car])?.view == View { zoom: 10, x: 106, y: 102 }
