@@ -235,6 +235,49 @@ test "an impossible step says nothing of an overlap" with scenarios {
   })
 }
 
+test "a place that's under a required marker earns nothing, but one may touch it" with scenarios {
+  places = [
+    pin("Under the car", 9, 13.3765411, 52.5170304),
+    pin("Corner under the turn", 4, 13.3773136, 52.5171023),
+    pin("Touching the car", 2, 13.3763802, 52.5170304),
+    pin("Touching the turn", 1, 13.3771849, 52.516926),
+  ]
+
+  required = requiring([marker("car", 13.3765411), marker("turn", 13.3771849)])
+  view = on_street(17, 13.37685227394104, 18024029)
+    + `"score":3,"shown":["Touching the car","Touching the turn"]}`
+  expect_printed(dashboard([17], places, required), [line(1, "first", view)])
+}
+
+test "a kept view loses a place while the car passes over it" with scenarios {
+  places = [pin("Cafe", 3, 13.3769703, 52.5170304), pin("Fuel", 5, 13.3773994, 52.5172524)]
+  steps = [13.3765411, 13.3769703, 13.3772922].map(lon => marker("car", lon))
+  view = on_street(17, 13.376541137695312, 18024000)
+  expect_printed(dashboard([17], places, driving(1, steps)), [
+    line(1, "first", view + `"score":8,"shown":["Cafe","Fuel"]}`),
+    line(2, "kept", view + `"score":5,"shown":["Fuel"]}`),
+    line(3, "kept", view + `"score":8,"shown":["Cafe","Fuel"]}`),
+  ])
+}
+
+test "a gain is measured against the kept view's present score" with scenarios {
+  places = [
+    pin("Cafe", 5, 13.3769703, 52.5170304),
+    pin("Fuel", 1, 13.3754683),
+    pin("Parking", 0, 13.3777213),
+    pin("Charger", 4, 13.3784723),
+  ]
+
+  steps = [13.3763266, 13.3769703, 13.3769703].map(lon => marker("car", lon))
+  before = on_street(17, 13.376326560974121, 18023980) + `"score":6,"shown":["Cafe","Fuel"]}`
+  after = on_street(17, 13.377453088760376, 18024085) + `"score":4,"shown":["Parking","Charger"]}`
+  expect_printed(dashboard([17], places, driving(3, steps)), [
+    line(1, "first", before),
+    line(2, "improved", after),
+    line(3, "kept", after),
+  ])
+}
+
 test "a wrong request prints no view" with scenarios {
   with_tool(() => {
     expect run_command("x")
