@@ -1,7 +1,7 @@
 // Chooses a view for each step of a drive, and keeps the last one for as long as that's sensible.
 import parallel
 import ./rects { AnyPoint }
-import ./screens { Marker, View, are_apart }
+import ./screens { Marker, View, are_apart, is_seen }
 import ./search { Scene, Scored, can_be_apart, is_best, is_valid, may_use, score_of, shows_all }
 
 pub type Gain = Int where it >= 1
@@ -94,6 +94,21 @@ pub fn plan(scene: Scene, steps: [Required], min_gain: Gain) -> List<Choice> {
   claim every at in 0..steps.size {
     if result[at].scored() is some(shown) and can_be_apart(scene, steps[at]) {
       are_apart(scene.screen, steps[at], shown.view.zoom, shown.view.x)
+    }
+  }
+
+  // A score is for just the places that the driver can see at that step, even in a kept view.
+  claim every at in 0..steps.size {
+    if result[at].scored() is some(shown) {
+      view = shown.view
+      shown.score
+        == scene.places.sum(
+          place => if is_seen(scene.screen, steps[at], place.marker, view.zoom, view.x, view.y) {
+            place.weight
+          } else {
+            0
+          }
+        )
     }
   }
 

@@ -312,7 +312,7 @@ fn expect_line(printed: Str, drawn: Scene, required: [Marker], step: Int, choice
   expect lon == sketch.longitude(F64(view.x) / F64(size))
 
   x = if size < drawn.screen.width { view.x } else { view.x.floor_mod(size) }
-  shown = drawn.places.filter(place => model.plain_shows(drawn.screen, place.marker, view))
+  shown = model.plain_seen(drawn, required, view)
   overlap = if model.plain_overlap(drawn.screen, required, view) { `,"overlap":true` } else { "" }
   expect printed
     == "\{\"step\":{step},\"status\":\"{status}\",\"zoom\":{view.zoom},"

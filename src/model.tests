@@ -57,7 +57,7 @@ fn plain_corner(screen: Screen, marker: Marker, view: View) -> (Int, Int) {
   (left, top)
 }
 
-pub fn plain_shows(screen: Screen, marker: Marker, view: View) -> Bool {
+fn plain_shows(screen: Screen, marker: Marker, view: View) -> Bool {
   (left, top) = plain_corner(screen, marker, view)
   for y in top..top + marker.icon.height {
     for x in left..left + marker.icon.width {
@@ -81,10 +81,18 @@ pub fn plain_overlap(screen: Screen, markers: [Marker], view: View) -> Bool {
   Set.of(pixels).size < pixels.size
 }
 
+// The places that no edge, panel or required marker hides any part of.
+pub fn plain_seen(scene: Scene, required: [Marker], view: View) -> List<Place> {
+  scene.places.filter(
+    place => plain_shows(scene.screen, place.marker, view)
+      and not required.any(marker => plain_overlap(scene.screen, [marker, place.marker], view))
+  )
+}
+
 // Returns none if the view hides a required marker.
 fn plain_score(scene: Scene, required: [Marker], view: View) -> Int? {
   if not required.all(marker => plain_shows(scene.screen, marker, view)) { return none }
-  scene.places.sum(p => if plain_shows(scene.screen, p.marker, view) { Int(p.weight) } else { 0 })
+  plain_seen(scene, required, view).sum(place => Int(place.weight))
 }
 
 // How wide the box around the markers is, and how far it is from the middle of the screen. That's

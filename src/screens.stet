@@ -120,6 +120,19 @@ pub spec fn are_apart(screen: Screen, markers: [Marker], zoom: Zoom, x: Int) -> 
   }
 }
 
+// No edge, panel or required marker hides any part of a place's marker.
+pub spec fn is_seen(
+  screen: Screen,
+  required: [Marker],
+  marker: Marker,
+  zoom: Zoom,
+  x: Int,
+  y: Int,
+) -> Bool {
+  is_shown(screen, marker, zoom, x, y)
+    and every above in required { not share_pixel(screen, above, marker, zoom, x) }
+}
+
 pub proof fn only_copy_on_screen(screen: Screen, marker: Marker, zoom: Zoom, shift: Int, x: Int) {
   about is_shift(screen, zoom, shift), shift_at(screen, marker, zoom, x)
   claim if is_shift(screen, zoom, shift)
