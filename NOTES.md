@@ -1,8 +1,7 @@
 # Notes
 
 ## Open questions
-- **Can a required marker hide a place?** A place that's right under the car still earns its full
-  weight.
+None.
 
 ## Rules that must always hold
 1. The car, the next turn and any other required marker are never clipped or covered by a panel, in
@@ -11,7 +10,8 @@
    panels and edges. When they do overlap, I'm told.
 3. If no view is possible, I'm told so. I'm never told so when there is one.
 4. No view that may be used (README.md says which) scores more than a newly chosen one.
-5. A view's score is the weight of the places that it shows whole. A partly hidden one earns nothing.
+5. At every step, in a new view or a kept one, the score is the weight of just those places that no
+   edge, panel or required marker hides any part of.
 6. During a drive, the map moves only if it has to or the gain is worthwhile, and then it does move.
 
 ## Other rules

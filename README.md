@@ -45,7 +45,9 @@ and edges:
 - Otherwise only those at the closest zoom among them may be used, and the line ends with
   `"overlap":true`. No other line has that field, and it doesn't change the exit code.
 
-A new view has the best score of those that may be used.
+A new view has the best score of those that may be used. A place that overlaps a required marker is
+hidden at that step, but places don't hide each other. So a kept view's `score` and `shown` change as
+the car passes over a place, and a gain is measured against that present score.
 
 `center` is given both in degrees and in the map's pixels at that zoom. Draw it at half the screen's
 width and height, rounded down, and draw each marker at the whole pixel nearest to its position.

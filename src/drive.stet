@@ -1,8 +1,8 @@
 // Chooses a view for each step of a drive, and keeps the last one for as long as that's sensible.
 import parallel
 import ./rects { AnyPoint }
-import ./screens { Marker, View, are_apart, is_seen }
-import ./search { Scene, Scored, can_be_apart, is_best, is_valid, may_use, score_of, shows_all }
+import ./screens { Marker, View, are_apart, is_seen, shows_all }
+import ./search { Scene, Scored, can_be_apart, is_best, is_valid, may_use, score_of }
 
 pub type Gain = Int where it >= 1
 
@@ -34,7 +34,7 @@ spec fn all_score_under(scene: Scene, required: [Marker], limit: Int) -> Bool {
   every zoom in scene.zooms {
     every p: AnyPoint {
       if may_use(scene, required, zoom, p.x, p.y) {
-        score_of(scene.screen, scene.places, zoom, p.x, p.y) < limit
+        score_of(scene, required, zoom, p.x, p.y) < limit
       }
     }
   }
@@ -59,7 +59,7 @@ spec fn is_right_choice(
     :improved(chosen) => is_best(scene, required, chosen)
       and last is some(left)
       and may_use(scene, required, left.zoom, left.x, left.y)
-      and chosen.score >= score_of(scene.screen, scene.places, left.zoom, left.x, left.y) + min_gain
+      and chosen.score >= score_of(scene, required, left.zoom, left.x, left.y) + min_gain
     :impossible => is_best(scene, required, none)
   }
 }

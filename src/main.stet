@@ -42,10 +42,11 @@ fn main() -> u8 {
 fn answer(source: [u8]) -> u8 {
   claim never uses Stdout except [report.print]
   claim report.print.calls.size <= 1
-  claim before report.print(scene, choices) {
+  claim before report.print(scene, steps, choices) {
     any request.parse(given) returned asked {
       given == source
         and identical(scene, asked.scene)
+        and steps == asked.steps
         and drive.is_right_plan(scene, asked.steps, asked.min_gain, choices)
     }
   }
@@ -57,11 +58,13 @@ fn answer(source: [u8]) -> u8 {
   }
 
   claim if report.print failed _ { result == 3 }
-  claim every report.print(_, choices) returned _ { result == Int(choices.has(:impossible)) }
+  claim every report.print(_, _, choices) returned _ { result == Int(choices.has(:impossible)) }
 
   asked = request.parse(source) catch e { return complain(2, e.message) }
   choices = drive.plan(asked.scene, asked.steps, asked.min_gain)
-  report.print(asked.scene, choices) catch e { return complain(3, "the output is incomplete: {e}") }
+  report.print(asked.scene, asked.steps, choices) catch e {
+    return complain(3, "the output is incomplete: {e}")
+  }
 
   first = choices.find(:impossible) else return 0
   others = choices.count(choice => choice is :impossible) - 1

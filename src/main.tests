@@ -63,7 +63,7 @@ test "an impossible view is reported" with scenarios {
 
 test "a drive goes on past its impossible steps" with scenarios {
   apart = "{point(0)}, {point(92)}"
-  steps = [point(0), point(45), apart, "{point(0)}, {point(-90)}", apart, point(0)]
+  steps = [point(0), point(45), apart, "{point(0)}, {point(-45)}", apart, point(0)]
   with_tool(() => {
     expect run_command("", input: whole_drive(steps)) == CommandResult {
       exit_code: 1,

@@ -1,9 +1,9 @@
 // Writes each step's choice as a line of JSON.
 import io
 import json { Json }
-import ./drive { Choice }
+import ./drive { Choice, Required }
 import ./mercator { Degrees }
-import ./screens { View, is_shown }
+import ./screens { Marker, View, is_seen }
 import ./search { Scene, Scored }
 
 data ViewLine is Json {
@@ -37,8 +37,9 @@ spec fn is_status_of(word: Str, choice: Choice) -> Bool {
   }
 }
 
-// The line has this view and its score, and names every place that it shows, in the scene's order.
-spec fn describes(told: ViewLine, scene: Scene, scored: Scored) -> Bool {
+// The line has this view and its score, and names every place that can be seen, in the scene's
+// order.
+spec fn describes(told: ViewLine, scene: Scene, required: [Marker], scored: Scored) -> Bool {
   view = scored.view
   (degrees, world) = (mercator.center_of(view), 256 << view.zoom)
   told.zoom == view.zoom
@@ -50,18 +51,24 @@ spec fn describes(told: ViewLine, scene: Scene, scored: Scored) -> Bool {
     and if scored.is_crowded { told.overlap == true } else { told.overlap is none }
     and told.shown
       == scene.places
-        .filter(place => is_shown(scene.screen, place.marker, view.zoom, view.x, view.y))
+        .filter(place => is_seen(scene.screen, required, place.marker, view.zoom, view.x, view.y))
         .map(place => place.name)
 }
 
 // The text is one line of JSON, which tells any reader this step's choice.
-pub spec fn is_line_for(text: [u8], scene: Scene, step: Int, choice: Choice) -> Bool {
+pub spec fn is_line_for(
+  text: [u8],
+  scene: Scene,
+  required: [Marker],
+  step: Int,
+  choice: Choice,
+) -> Bool {
   if choice.scored() is some(scored) {
     any told: ViewLine {
       json.spells(text, told)
         and told.step == step
         and is_status_of(told.status, choice)
-        and describes(told, scene, scored)
+        and describes(told, scene, required, scored)
     }
   } else {
     any told: ImpossibleLine {
@@ -70,8 +77,14 @@ pub spec fn is_line_for(text: [u8], scene: Scene, step: Int, choice: Choice) -> 
   }
 }
 
-pub fn line(scene: Scene, step: Int, choice: Choice) -> Text {
-  claim is_line_for(result, scene, step, choice)
+pub spec fn shows_required(scene: Scene, required: [Marker], choice: Choice) -> Bool {
+  choice.scored() is not some(scored)
+    or screens.shows_all(scene.screen, required, scored.view.zoom, scored.view.x, scored.view.y)
+}
+
+pub fn line(scene: Scene, required: [Marker], step: Int, choice: Choice) -> Text {
+  proved require shows_required(scene, required, choice)
+  claim is_line_for(result, scene, required, step, choice)
 
   scored = choice.scored() else return json.encode(ImpossibleLine { step, status: status(choice) })
   view = scored.view
@@ -83,18 +96,22 @@ pub fn line(scene: Scene, step: Int, choice: Choice) -> Text {
     center: Center { lat, lon, x: mercator.column_of(view, scene.screen.width), y: view.y },
     score: scored.score,
     shown: scene.places
-      .filter(place => scene.screen.shows(place.marker, view))
+      .filter(place => scene.screen.sees(place.marker, required, view))
       .map(place => place.name),
     overlap: if scored.is_crowded { true } else { none },
   })
 }
 
 // Prints a line for each step, in order, and nothing else.
-pub fn print(scene: Scene, choices: [Choice]) {
+pub fn print(scene: Scene, steps: [Required], choices: [Choice]) {
+  proved require steps.size == choices.size
+    and every at in 0..steps.size { shows_required(scene, steps[at], choices[at]) }
   claim if succeeds {
-    io.printed()
-      == range_list(0, choices.size).flat_map(at => line(scene, at + 1, choices[at]).bytes + ['\n'])
+    io.printed() == range_list(0, choices.size)
+      .flat_map(at => line(scene, steps[at], at + 1, choices[at]).bytes + ['\n'])
   }
 
-  io.with_stdout(add => for at in 0..choices.size { add(line(scene, at + 1, choices[at]) + "\n") })
+  io.with_stdout(
+    add => for at in 0..choices.size { add(line(scene, steps[at], at + 1, choices[at]) + "\n") }
+  )
 }

@@ -57,6 +57,10 @@ pub spec fn is_shown(screen: Screen, marker: Marker, zoom: Zoom, x: Int, y: Int)
   is_copy_shown(screen, marker, zoom, shift_at(screen, marker, zoom, x), x, y)
 }
 
+pub spec fn shows_all(screen: Screen, markers: [Marker], zoom: Zoom, x: Int, y: Int) -> Bool {
+  every marker in markers { is_shown(screen, marker, zoom, x, y) }
+}
+
 // The world repeats from east to west, and so does a marker. A copy is named by its shift, which is
 // how many pixels east of the marker's position it is.
 pub spec fn is_copy_shown(
@@ -310,15 +314,30 @@ pub fn Screen.overlaps(self, a: Marker, b: Marker, zoom: Zoom) -> Bool {
   east < a.icon.width or world_size(zoom) - east < b.icon.width
 }
 
-pub fn Screen.any_overlap(self, markers: [Marker], zoom: Zoom) -> Bool {
+pub fn Screen.is_under(self, marker: Marker, required: [Marker], zoom: Zoom) -> Bool {
   claim every p: AnyPoint {
-    if every marker in markers { is_shown(self, marker, zoom, p.x, p.y) } {
-      result != are_apart(self, markers, zoom, p.x)
+    if is_shown(self, marker, zoom, p.x, p.y) and shows_all(self, required, zoom, p.x, p.y) {
+      result != is_seen(self, required, marker, zoom, p.x, p.y)
     }
   }
 
+  required.any(above => @overlaps(above, marker, zoom))
+}
+
+pub fn Screen.sees(self, marker: Marker, required: [Marker], view: View) -> Bool {
+  proved require shows_all(self, required, view.zoom, view.x, view.y)
+  claim result == is_seen(self, required, marker, view.zoom, view.x, view.y)
+
+  @shows(marker, view) and not @is_under(marker, required, view.zoom)
+}
+
+pub fn Screen.any_overlap(self, markers: [Marker], zoom: Zoom) -> Bool {
+  claim every p: AnyPoint {
+    if shows_all(self, markers, zoom, p.x, p.y) { result != are_apart(self, markers, zoom, p.x) }
+  }
+
   for at, marker in markers {
-    if markers[..at].any(other => @overlaps(other, marker, zoom)) { return true }
+    if @is_under(marker, markers[..at], zoom) { return true }
   }
 
   false

@@ -1,6 +1,8 @@
 // Chooses the best view for one set of required markers.
 import ./rects { AnyPoint, Rect, any_holds, depth, holds }
-import ./screens { Marker, Screen, View, Zoom, are_apart, is_shift, is_shown, pixel, shift_at }
+import ./screens {
+  Marker, Screen, View, Zoom, are_apart, is_seen, is_shift, is_shown, pixel, shift_at, shows_all,
+}
 import ./sweep { Pile, height_at }
 
 pub type Weight = Int where 0 <= it <= 1_000_000_000
@@ -11,10 +13,6 @@ pub data Scene { screen: Screen, zooms: List<Zoom>, places: List<Place> }
 
 // A view at one step. It's crowded if some of the step's required markers overlap.
 pub data Scored { view: View, score: Int, is_crowded: Bool = false }
-
-pub spec fn shows_all(screen: Screen, markers: [Marker], zoom: Zoom, x: Int, y: Int) -> Bool {
-  every marker in markers { is_shown(screen, marker, zoom, x, y) }
-}
 
 // Some view at an allowed zoom shows the required markers with no two overlapping.
 pub spec fn can_be_apart(scene: Scene, required: [Marker]) -> Bool {
@@ -43,8 +41,12 @@ spec fn fits_no_closer(scene: Scene, required: [Marker], zoom: Zoom) -> Bool {
   }
 }
 
-pub spec fn score_of(screen: Screen, places: [Place], zoom: Zoom, x: Int, y: Int) -> Int {
-  places.sum(place => if is_shown(screen, place.marker, zoom, x, y) { place.weight } else { 0 })
+pub spec fn score_of(scene: Scene, required: [Marker], zoom: Zoom, x: Int, y: Int) -> Int {
+  scene.places.sum(place => if is_seen(scene.screen, required, place.marker, zoom, x, y) {
+    place.weight
+  } else {
+    0
+  })
 }
 
 // The view has an allowed zoom and shows every required marker, and what it says of itself is true.
@@ -52,7 +54,7 @@ pub spec fn is_valid(scene: Scene, required: [Marker], scored: Scored) -> Bool {
   view = scored.view
   scene.zooms.has(view.zoom)
     and shows_all(scene.screen, required, view.zoom, view.x, view.y)
-    and scored.score == score_of(scene.screen, scene.places, view.zoom, view.x, view.y)
+    and scored.score == score_of(scene, required, view.zoom, view.x, view.y)
     and scored.is_crowded != are_apart(scene.screen, required, view.zoom, view.x)
 }
 
@@ -136,7 +138,7 @@ spec fn is_unbeaten_by(
 ) -> Bool {
   if not shows_all(scene.screen, required, zoom, x, y) { return true }
 
-  score = score_of(scene.screen, scene.places, zoom, x, y)
+  score = score_of(scene, required, zoom, x, y)
   best is some(found)
     and score <= found.score
     and (score < found.score or wins_tie(scene.screen, required, found.view, zoom, x, y))
@@ -209,8 +211,12 @@ pub fn rescore(scene: Scene, required: [Marker], view: View, best: Scored) -> Sc
   is_crowded = screen.any_overlap(required, view.zoom)
   if is_crowded and view.zoom != best.view.zoom { return none }
 
-  score =
-    scene.places.sum(place => if screen.shows(place.marker, view) { Int(place.weight) } else { 0 })
+  score = scene.places.sum(place => if screen.sees(place.marker, required, view) {
+    Int(place.weight)
+  } else {
+    0
+  })
+
   Scored { view, score, is_crowded }
 }
 
@@ -255,8 +261,7 @@ proof fn shift_changes_nothing(
 
   spec screen = scene.screen
   claim shows_all(screen, required, zoom, x - shift, y) == shows_all(screen, required, zoom, x, y)
-  claim score_of(screen, scene.places, zoom, x - shift, y)
-    == score_of(screen, scene.places, zoom, x, y)
+  claim score_of(scene, required, zoom, x - shift, y) == score_of(scene, required, zoom, x, y)
   claim spread(screen, required, zoom, x - shift) == spread(screen, required, zoom, x)
   claim off_center(screen, required, zoom, x - shift, y) == off_center(screen, required, zoom, x, y)
   claim easting(screen, required, zoom, x - shift) == easting(screen, required, zoom, x)
@@ -326,7 +331,7 @@ fn best_in(scene: Scene, required: [Marker], zoom: Zoom, window: Rect) -> Ranked
     }
   }
 
-  gains = pile_of_gains(scene.screen, scene.places, zoom, window)
+  gains = pile_of_gains(scene, required, zoom, window)
   blocks = pile_of_blocks(scene.screen, required, zoom, window)
   peak = try sweep.highest_free_point(gains, blocks)
   Ranked {
@@ -419,20 +424,21 @@ spec fn is_reach_of(window: Rect, screen: Screen, bounds: Bounds) -> Bool {
     and window.bottom == bounds.top + screen.height / 2 + 1
 }
 
-// A pile whose height at each center is that center's score.
-fn pile_of_gains(screen: Screen, places: [Place], zoom: Zoom, window: Rect) -> Pile {
+// A pile whose height is the score, at each center that shows the required markers.
+fn pile_of_gains(scene: Scene, required: [Marker], zoom: Zoom, window: Rect) -> Pile {
   require not window.is_empty()
-  proved require window.right - window.left <= screen.width
+  proved require window.right - window.left <= scene.screen.width
   claim result.window == window
   claim every p: AnyPoint {
-    if holds(window, p.x, p.y) {
-      height_at(result, p.x, p.y) == score_of(screen, places, zoom, p.x, p.y)
+    if holds(window, p.x, p.y) and shows_all(scene.screen, required, zoom, p.x, p.y) {
+      height_at(result, p.x, p.y) == score_of(scene, required, zoom, p.x, p.y)
     }
   }
 
   var pile = Pile(window)
-  for place in places {
-    add_where_shown(edit pile, screen, place.marker, zoom, place.weight)
+  for place in scene.places {
+    if scene.screen.is_under(place.marker, required, zoom) { continue }
+    add_where_shown(edit pile, scene.screen, place.marker, zoom, place.weight)
   }
 
   pile

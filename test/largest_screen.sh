@@ -7,10 +7,11 @@ set -eu
   "screen": {"width": 65535, "height": 65535},
   "panels": [{"shape": "rectangle", "x": -65535, "y": -65535, "width": 65535, "height": 65535}],
   "zooms": [0, 30],
-  "markers": {"dot": {"width": 1, "height": 1}},
+  "markers": {"dot": {"width": 1, "height": 1}, "flag": {"width": 1, "height": 1, "anchor": [0, 1]}},
   "places": [
-    {"name": "a", "lat": 0, "lon": 180, "marker": "dot", "weight": 1000000000},
-    {"name": "b", "lat": 0, "lon": -180, "marker": "dot", "weight": 1000000000}
+    {"name": "a", "lat": 0, "lon": 180, "marker": "flag", "weight": 1000000000},
+    {"name": "b", "lat": 0, "lon": -180, "marker": "flag", "weight": 1000000000},
+    {"name": "under the car", "lat": 0, "lon": -180, "marker": "dot", "weight": 1000000000}
   ],
   "required": [{"lat": 0, "lon": 180, "marker": "dot"}]
 }

@@ -33,15 +33,41 @@ def pixel(point, zoom):
     return [math.floor(share * (256 << zoom) + 0.5) for share in shares]
 
 
-def is_shown(point, view, screen):
+def box(point, view, screen):
     (x, y), (center_x, center_y) = pixel(point, view["zoom"]), pixel(view["center"], view["zoom"])
     world, icon = 256 << view["zoom"], MARKERS[point["marker"]]
     east = (x - center_x + world // 2) % world - world // 2
     left = east + screen["width"] // 2 - icon["anchor"][0]
     top = y - center_y + screen["height"] // 2 - icon["anchor"][1]
-    right, bottom = left + icon["width"], top + icon["height"]
+    return left, top, left + icon["width"], top + icon["height"]
+
+
+def overlap(a, b):
+    return a[0] < b[2] and b[0] < a[2] and a[1] < b[3] and b[1] < a[3]
+
+
+def is_clear(drawn, screen):
+    left, top, right, bottom = drawn
     is_inside = 0 <= left and 0 <= top and right <= screen["width"] and bottom <= screen["height"]
     return is_inside and not is_covered(left, top, right, bottom)
+
+
+def seen(places, required, view, screen):
+    above = [box(each, view, screen) for each in required]
+    return [
+        place
+        for place in places
+        if is_clear(drawn := box(place, view, screen), screen)
+        and not any(overlap(drawn, each) for each in above)
+    ]
+
+
+def weight(places):
+    return sum(place["weight"] for place in places)
+
+
+def is_crowded(required, view, screen):
+    return overlap(*(box(each, view, screen) for each in required))
 
 
 # The roads and places are in Fiji, on both sides of the 180th meridian.
@@ -57,7 +83,8 @@ def check(place_count, step_count, zooms):
         for n in range(place_count)
     ]
     road = [(0.03 * math.sin(n / 50), n / 1000 - 0.3) for n in range(step_count + 10)]
-    steps = [[point(*road[n], "car"), point(*road[n + 10], "car")] for n in range(step_count)]
+    turns = [road[n + 10 - n % 11] for n in range(step_count)]  # The car reaches each in turn.
+    steps = [[point(*road[n], "car"), point(*turns[n], "car")] for n in range(step_count)]
     screen, min_gain = {"width": 1920, "height": 720}, 3 * 10**9
     request = {
         "screen": screen,
@@ -74,20 +101,27 @@ def check(place_count, step_count, zooms):
     last = None
     for required, line in zip(steps, run.stdout.splitlines(), strict=True):
         view = json.loads(line)
-        assert all(is_shown(each, view, screen) for each in required), line
-        if view["status"] == "kept":
-            assert all(view[key] == last[key] for key in ["zoom", "center", "score", "shown"]), line
+        assert all(is_clear(box(each, view, screen), screen) for each in required), line
+
+        # On this road, the car and the turn overlap only if they're too near for the closest zoom.
+        crowded = is_crowded(required, view, screen)
+        assert view.get("overlap") == (True if crowded else None), line
+        assert not crowded or view["zoom"] == max(zooms), line
+
+        shown = seen(places, required, view, screen)
+        assert view["shown"] == [place["name"] for place in shown], line
+        assert view["score"] == weight(shown) > 0, line
+        if last is None:
+            assert view["status"] == "first", line
+        elif not all(is_clear(box(each, last, screen), screen) for each in required) or (
+            is_crowded(required, last, screen) and not (crowded and last["zoom"] == view["zoom"])
+        ):
+            assert view["status"] == "forced", line
+        elif view["status"] == "kept":
+            assert all(view[key] == last[key] for key in ["zoom", "center"]), line
         else:
-            shown = [place for place in places if is_shown(place, view, screen)]
-            assert view["shown"] == [place["name"] for place in shown], line
-            assert view["score"] == sum(place["weight"] for place in shown) > 0, line
-            if last is None:
-                assert view["status"] == "first", line
-            elif all(is_shown(each, last, screen) for each in required):
-                assert view["status"] == "improved", line
-                assert view["score"] >= last["score"] + min_gain, line
-            else:
-                assert view["status"] == "forced", line
+            assert view["status"] == "improved", line
+            assert view["score"] >= weight(seen(places, required, last, screen)) + min_gain, line
         last = view
 
 
