@@ -154,8 +154,9 @@ pub proof fn shift_follows_center(screen: Screen, marker: Marker, zoom: Zoom, x:
 fn Screen.shift(self, marker: Marker, zoom: Zoom, x: Int) -> Int {
   claim result == shift_at(self, marker, zoom, x)
 
+  // This runs for every place at every step, and a mask is much quicker than a division.
   left = pixel(marker.x, zoom) - marker.icon.anchor_x - x + @width / 2
-  if @repeats(zoom) { left.floor_mod(world_size(zoom)) - left } else { 0 }
+  if @repeats(zoom) { (left & (world_size(zoom) - 1)) - left } else { 0 }
 }
 
 // The nearest whole pixel at this zoom. Halfway between two, it's the later one.

@@ -437,8 +437,9 @@ fn pile_of_gains(scene: Scene, required: [Marker], zoom: Zoom, window: Rect) -> 
 
   var pile = Pile(window)
   for place in scene.places {
-    if scene.screen.is_under(place.marker, required, zoom) { continue }
-    add_where_shown(edit pile, scene.screen, place.marker, zoom, place.weight)
+    centers = scene.screen.centers_showing(place.marker, zoom, window)
+    if centers.is_empty() or scene.screen.is_under(place.marker, required, zoom) { continue }
+    add_all(edit pile, centers, place.weight)
   }
 
   pile
@@ -465,24 +466,20 @@ fn pile_of_blocks(screen: Screen, markers: [Marker], zoom: Zoom, window: Rect) -
     }
 
     pile.add(window, 1)
-    add_where_shown(edit pile, screen, marker, zoom, -1)
+    add_all(edit pile, screen.centers_showing(marker, zoom, window), -1)
   }
 
   pile
 }
 
-fn add_where_shown(edit pile: Pile, screen: Screen, marker: Marker, zoom: Zoom, weight: Int) {
-  proved require pile.window.right - pile.window.left <= screen.width
+fn add_all(edit pile: Pile, centers: [Rect], weight: Int) {
   claim pile.window == old pile.window
   claim every p: AnyPoint {
     if holds(pile.window, p.x, p.y) {
-      height_at(pile, p.x, p.y)
-        == height_at(old pile, p.x, p.y)
-          + if is_shown(screen, marker, zoom, p.x, p.y) { weight } else { 0 }
+      height_at(pile, p.x, p.y) == height_at(old pile, p.x, p.y) + weight * depth(centers, p.x, p.y)
     }
   }
 
-  centers = screen.centers_showing(marker, zoom, pile.window)
   for at, piece in centers {
     invariant every p: AnyPoint {
       if holds(pile.window, p.x, p.y) {
