@@ -3,6 +3,7 @@ import io
 import json { Json }
 import ./drive { Choice, Required }
 import ./mercator { Degrees }
+import ./overlay { Overlay }
 import ./screens { Marker, View, is_seen }
 import ./search { Scene, Scored }
 
@@ -89,6 +90,7 @@ pub fn line(scene: Scene, required: [Marker], step: Int, choice: Choice) -> Text
   scored = choice.scored() else return json.encode(ImpossibleLine { step, status: status(choice) })
   view = scored.view
   Degrees { lat, lon } = mercator.center_of(view)
+  overlay = Overlay(required, view.zoom)
   json.encode(ViewLine {
     step,
     status: status(choice),
@@ -96,7 +98,7 @@ pub fn line(scene: Scene, required: [Marker], step: Int, choice: Choice) -> Text
     center: Center { lat, lon, x: mercator.column_of(view, scene.screen.width), y: view.y },
     score: scored.score,
     shown: scene.places
-      .filter(place => scene.screen.sees(place.marker, required, view))
+      .filter(place => overlay.leaves_whole(scene.screen, place.marker, view))
       .map(place => place.name),
     overlap: if scored.is_crowded { true } else { none },
   })

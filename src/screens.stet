@@ -296,6 +296,9 @@ pub fn Screen.shows(self, marker: Marker, view: View) -> Bool {
     and @panels.all(panel => not spots_under(panel, marker.icon).has(x, y))
 }
 
+// The map's row where the marker's box starts.
+pub fn top_of(marker: Marker, zoom: Zoom) -> Int { pixel(marker.y, zoom) - marker.icon.anchor_y }
+
 // Whether the markers overlap, which is the same in every view at this zoom that shows them both.
 pub fn Screen.overlaps(self, a: Marker, b: Marker, zoom: Zoom) -> Bool {
   claim every p: AnyPoint {
@@ -304,8 +307,7 @@ pub fn Screen.overlaps(self, a: Marker, b: Marker, zoom: Zoom) -> Bool {
     }
   }
 
-  down = (pixel(b.y, zoom) - b.icon.anchor_y) - (pixel(a.y, zoom) - a.icon.anchor_y)
-  if not -b.icon.height < down < a.icon.height { return false }
+  if not -b.icon.height < top_of(b, zoom) - top_of(a, zoom) < a.icon.height { return false }
 
   across = (pixel(b.x, zoom) - b.icon.anchor_x) - (pixel(a.x, zoom) - a.icon.anchor_x)
   if not @repeats(zoom) { return -b.icon.width < across < a.icon.width }
@@ -313,35 +315,6 @@ pub fn Screen.overlaps(self, a: Marker, b: Marker, zoom: Zoom) -> Bool {
   // Only b's nearest copy to the east, or its nearest to the west, could be on the screen with a.
   east = across.floor_mod(world_size(zoom))
   east < a.icon.width or world_size(zoom) - east < b.icon.width
-}
-
-pub fn Screen.is_under(self, marker: Marker, required: [Marker], zoom: Zoom) -> Bool {
-  claim every p: AnyPoint {
-    if is_shown(self, marker, zoom, p.x, p.y) and shows_all(self, required, zoom, p.x, p.y) {
-      result != is_seen(self, required, marker, zoom, p.x, p.y)
-    }
-  }
-
-  required.any(above => @overlaps(above, marker, zoom))
-}
-
-pub fn Screen.sees(self, marker: Marker, required: [Marker], view: View) -> Bool {
-  proved require shows_all(self, required, view.zoom, view.x, view.y)
-  claim result == is_seen(self, required, marker, view.zoom, view.x, view.y)
-
-  @shows(marker, view) and not @is_under(marker, required, view.zoom)
-}
-
-pub fn Screen.any_overlap(self, markers: [Marker], zoom: Zoom) -> Bool {
-  claim every p: AnyPoint {
-    if shows_all(self, markers, zoom, p.x, p.y) { result != are_apart(self, markers, zoom, p.x) }
-  }
-
-  for at, marker in markers {
-    if @is_under(marker, markers[..at], zoom) { return true }
-  }
-
-  false
 }
 
 // The harm itself, pixel by pixel: nothing of a marker that counts as shown is cut off or covered.

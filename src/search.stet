@@ -1,4 +1,5 @@
 // Chooses the best view for one set of required markers.
+import ./overlay { Overlay }
 import ./rects { AnyPoint, Rect, any_holds, depth, holds }
 import ./screens {
   Marker, Screen, View, Zoom, are_apart, is_seen, is_shift, is_shown, pixel, shift_at, shows_all,
@@ -208,10 +209,11 @@ pub fn rescore(scene: Scene, required: [Marker], view: View, best: Scored) -> Sc
   if not required.all(marker => screen.shows(marker, view)) { return none }
 
   // If the best view is apart, so are all at its zoom. If it isn't, no other zoom may be used.
-  is_crowded = screen.any_overlap(required, view.zoom)
+  overlay = Overlay(required, view.zoom)
+  is_crowded = overlay.is_crowded(screen)
   if is_crowded and view.zoom != best.view.zoom { return none }
 
-  score = scene.places.sum(place => if screen.sees(place.marker, required, view) {
+  score = scene.places.sum(place => if overlay.leaves_whole(screen, place.marker, view) {
     Int(place.weight)
   } else {
     0
@@ -331,14 +333,15 @@ fn best_in(scene: Scene, required: [Marker], zoom: Zoom, window: Rect) -> Ranked
     }
   }
 
-  gains = pile_of_gains(scene, required, zoom, window)
+  overlay = Overlay(required, zoom)
+  gains = pile_of_gains(scene, overlay, window)
   blocks = pile_of_blocks(scene.screen, required, zoom, window)
   peak = try sweep.highest_free_point(gains, blocks)
   Ranked {
     scored: Scored {
       view: View { zoom, x: peak.x, y: peak.y },
       score: peak.height,
-      is_crowded: scene.screen.any_overlap(required, zoom),
+      is_crowded: overlay.is_crowded(scene.screen),
     },
     spread: scene.screen.width + 1 - (window.right - window.left),
     off_center: peak.off_middle(window),
@@ -425,20 +428,21 @@ spec fn is_reach_of(window: Rect, screen: Screen, bounds: Bounds) -> Bool {
 }
 
 // A pile whose height is the score, at each center that shows the required markers.
-fn pile_of_gains(scene: Scene, required: [Marker], zoom: Zoom, window: Rect) -> Pile {
+fn pile_of_gains(scene: Scene, overlay: Overlay, window: Rect) -> Pile {
   require not window.is_empty()
   proved require window.right - window.left <= scene.screen.width
   claim result.window == window
   claim every p: AnyPoint {
-    if holds(window, p.x, p.y) and shows_all(scene.screen, required, zoom, p.x, p.y) {
-      height_at(result, p.x, p.y) == score_of(scene, required, zoom, p.x, p.y)
+    if holds(window, p.x, p.y)
+        and shows_all(scene.screen, overlay.markers, overlay.zoom, p.x, p.y) {
+      height_at(result, p.x, p.y) == score_of(scene, overlay.markers, overlay.zoom, p.x, p.y)
     }
   }
 
   var pile = Pile(window)
   for place in scene.places {
-    centers = scene.screen.centers_showing(place.marker, zoom, window)
-    if centers.is_empty() or scene.screen.is_under(place.marker, required, zoom) { continue }
+    centers = scene.screen.centers_showing(place.marker, overlay.zoom, window)
+    if centers.is_empty() or overlay.hides(scene.screen, place.marker) { continue }
     add_all(edit pile, centers, place.weight)
   }
 
