@@ -69,8 +69,9 @@ pub fn Overlay.hides(self, screen: Screen, marker: Marker) -> Bool {
 
 // All of a place's marker can be seen in this view.
 pub fn Overlay.leaves_whole(self, screen: Screen, marker: Marker, view: View) -> Bool {
-  proved require view.zoom == @zoom, shows_all(screen, @markers, @zoom, view.x, view.y)
-  claim result == is_seen(screen, @markers, marker, @zoom, view.x, view.y)
+  claim if view.zoom == @zoom and shows_all(screen, @markers, @zoom, view.x, view.y) {
+    result == is_seen(screen, @markers, marker, @zoom, view.x, view.y)
+  }
 
   screen.shows(marker, view) and not @hides(screen, marker)
 }

@@ -4,7 +4,7 @@ import json { Json }
 import ./drive { Choice, Required }
 import ./mercator { Degrees }
 import ./overlay { Overlay }
-import ./screens { Marker, View, is_seen }
+import ./screens { Marker, View, is_seen, shows_all }
 import ./search { Scene, Scored }
 
 data ViewLine is Json {
@@ -50,10 +50,14 @@ spec fn describes(told: ViewLine, scene: Scene, required: [Marker], scored: Scor
     and identical(told.center.lon, degrees.lon)
     and told.score == scored.score
     and if scored.is_crowded { told.overlap == true } else { told.overlap is none }
-    and told.shown
-      == scene.places
-        .filter(place => is_seen(scene.screen, required, place.marker, view.zoom, view.x, view.y))
-        .map(place => place.name)
+    and are_names_seen(told.shown, scene, required, view)
+}
+
+spec fn are_names_seen(names: [Text], scene: Scene, required: [Marker], view: View) -> Bool {
+  names
+    == scene.places
+      .filter(place => is_seen(scene.screen, required, place.marker, view.zoom, view.x, view.y))
+      .map(place => place.name)
 }
 
 // The text is one line of JSON, which tells any reader this step's choice.
@@ -80,7 +84,7 @@ pub spec fn is_line_for(
 
 pub spec fn shows_required(scene: Scene, required: [Marker], choice: Choice) -> Bool {
   choice.scored() is not some(scored)
-    or screens.shows_all(scene.screen, required, scored.view.zoom, scored.view.x, scored.view.y)
+    or shows_all(scene.screen, required, scored.view.zoom, scored.view.x, scored.view.y)
 }
 
 pub fn line(scene: Scene, required: [Marker], step: Int, choice: Choice) -> Text {
@@ -90,18 +94,25 @@ pub fn line(scene: Scene, required: [Marker], step: Int, choice: Choice) -> Text
   scored = choice.scored() else return json.encode(ImpossibleLine { step, status: status(choice) })
   view = scored.view
   Degrees { lat, lon } = mercator.center_of(view)
-  overlay = Overlay(required, view.zoom)
   json.encode(ViewLine {
     step,
     status: status(choice),
     zoom: view.zoom,
     center: Center { lat, lon, x: mercator.column_of(view, scene.screen.width), y: view.y },
     score: scored.score,
-    shown: scene.places
-      .filter(place => overlay.leaves_whole(scene.screen, place.marker, view))
-      .map(place => place.name),
+    shown: names_seen(scene, required, view),
     overlap: if scored.is_crowded { true } else { none },
   })
+}
+
+fn names_seen(scene: Scene, required: [Marker], view: View) -> List<Text> {
+  proved require shows_all(scene.screen, required, view.zoom, view.x, view.y)
+  claim are_names_seen(result, scene, required, view)
+
+  overlay = Overlay(required, view.zoom)
+  scene.places
+    .filter(place => overlay.leaves_whole(scene.screen, place.marker, view))
+    .map(place => place.name)
 }
 
 // Prints a line for each step, in order, and nothing else.

@@ -174,6 +174,7 @@ pub fn best_view(scene: Scene, required: [Marker]) -> Scored? {
     invariant every done in scene.zooms[..at] { is_preferred_to(scene, required, done, best) }
 
     found = best_at_zoom(scene, required, zoom) else continue
+    proof screens.apart_in_every_view(scene.screen, required, found.view)
     if best is not some(rival) or found.merit() > rival.merit() { best = found }
   }
 
