@@ -118,7 +118,6 @@ pub fn plan(scene: Scene, steps: [Required], min_gain: Gain) -> List<Choice> {
   var choices = List<Choice>(), last: View? = none
   for at, required in steps {
     invariant choices.size == at and last == last_view(choices)
-
     invariant if last is some(view) { scene.zooms.has(view.zoom) }
 
     choice = choose(scene, required, min_gain, last, bests[at])

@@ -307,37 +307,23 @@ pub fn Screen.overlaps(self, a: Marker, b: Marker, zoom: Zoom) -> Bool {
     }
   }
 
-  prove every p: AnyPoint {
-    if is_shown(self, a, zoom, p.x, p.y) and is_shown(self, b, zoom, p.x, p.y) and @repeats(zoom) {
-      is_drawn_within_a_world(self, a, b, zoom, p.x)
-    }
-  } by {
-    drawn_within_a_world(self, a, b, zoom, p.x)
-  }
-
   if not -b.icon.height < top_of(b, zoom) - top_of(a, zoom) < a.icon.height { return false }
 
   across = (pixel(b.x, zoom) - b.icon.anchor_x) - (pixel(a.x, zoom) - a.icon.anchor_x)
   if not @repeats(zoom) { return -b.icon.width < across < a.icon.width }
 
-  // Only b's nearest copy to the east, or its nearest to the west, could be on the screen with a.
   east = across.floor_mod(world_size(zoom))
+
+  // A view draws b's nearest copy to the east of a, or else its nearest to the west.
+  prove every p: AnyPoint {
+    drawn = across + shift_at(self, b, zoom, p.x) - shift_at(self, a, zoom, p.x)
+    drawn == east or drawn == east - world_size(zoom)
+  }
+
   east < a.icon.width or world_size(zoom) - east < b.icon.width
 }
 
-// The view draws b's nearest copy to the east of a, or else its nearest to the west.
-spec fn is_drawn_within_a_world(screen: Screen, a: Marker, b: Marker, zoom: Zoom, x: Int) -> Bool {
-  across = (pixel(b.x, zoom) - b.icon.anchor_x) - (pixel(a.x, zoom) - a.icon.anchor_x)
-  drawn = across + shift_at(screen, b, zoom, x) - shift_at(screen, a, zoom, x)
-  across.floor_mod(world_size(zoom)) == if drawn >= 0 { drawn } else { drawn + world_size(zoom) }
-}
-
-proof fn drawn_within_a_world(screen: Screen, a: Marker, b: Marker, zoom: Zoom, x: Int) {
-  require screen.repeats(zoom)
-  claim is_drawn_within_a_world(screen, a, b, zoom, x)
-}
-
-// So it's the zoom that decides whether the required markers overlap.
+// The zoom alone decides whether the required markers overlap.
 pub proof fn apart_in_every_view(screen: Screen, markers: [Marker], view: View) {
   require shows_all(screen, markers, view.zoom, view.x, view.y)
   claim every p: AnyPoint {
@@ -346,6 +332,7 @@ pub proof fn apart_in_every_view(screen: Screen, markers: [Marker], view: View) 
     }
   }
 
+  // `overlaps` answers for both views, and isn't given a center.
   prove every a in markers {
     every b in markers {
       screen.overlaps(a, b, view.zoom) == share_pixel(screen, a, b, view.zoom, view.x)

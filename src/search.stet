@@ -186,6 +186,7 @@ fn Scored.merit(self) -> (Bool, Int, Int) {
   (not @is_crowded, if @is_crowded { 0 } else { @score }, @view.zoom)
 }
 
+// No view at this zoom should be chosen over `best`, whether or not its markers are apart.
 spec fn is_preferred_to(scene: Scene, required: [Marker], zoom: Zoom, best: Scored?) -> Bool {
   every p: AnyPoint {
     if shows_all(scene.screen, required, zoom, p.x, p.y) {
@@ -485,14 +486,5 @@ fn add_all(edit pile: Pile, centers: [Rect], weight: Int) {
     }
   }
 
-  for at, piece in centers {
-    invariant every p: AnyPoint {
-      if holds(pile.window, p.x, p.y) {
-        height_at(pile, p.x, p.y)
-          == height_at(old pile, p.x, p.y) + weight * depth(centers[..at], p.x, p.y)
-      }
-    }
-
-    pile.add(piece, weight)
-  }
+  for piece in centers { pile.add(piece, weight) }
 }
