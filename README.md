@@ -35,7 +35,7 @@ It prints a line for each step. One view counts as a drive of one step.
 | `kept` | The last view may still be used, and no other gains `min_gain`. |
 | `forced` | A new view, since the last one may not be used at this step. |
 | `improved` | A new view, which scores at least `min_gain` more than the last one. |
-| `impossible` | No view keeps the required markers clear. The line has only `step` and `status`. |
+| `impossible` | No view keeps the required markers clear of the panels and edges. The line has only `step` and `status`. |
 
 Two markers overlap when their boxes, as the view draws them, share a pixel. Touching isn't
 overlapping. Take the views, at allowed zooms, that keep a step's required markers clear of the panels
@@ -65,7 +65,9 @@ output was lost. A closed pipe, as with `| head`, ends it quietly with 141.
 
 The centers that show a marker whole form a few rectangles that don't overlap (src/screens.stet). For
 each zoom, these are piled up by weight and swept row by row for the highest center that shows every
-required marker (src/sweep.stet, src/search.stet). src/drive.stet decides when to move.
+required marker (src/sweep.stet, src/search.stet). Whether two markers overlap depends only on the
+zoom, so a place that's under a required marker is just left out of that zoom's pile
+(src/overlay.stet). src/drive.stet decides when to move.
 
 With a 1920 by 720 screen, five zooms and four cores, a drive of 3,600 steps took 1 s with 300 places
 and rectangular panels, and 40 s with 10,000 places and round and slanted ones. One view among a
@@ -81,15 +83,18 @@ rectangles, circles and polygons of any size:
 - Every panel, zoom, place and required point reaches the search as it was given. A request whose
   JSON has the right fields and ranges is refused only if it names an unknown marker, or doesn't have
   just one of `required` and `drive`.
-- A marker counts as shown exactly when all its pixels are on the screen, and no panel covers any
+- A marker counts as clear exactly when all its pixels are on the screen, and no panel covers any
   part of one. Where the map is at least as wide as the screen, any copy of the marker will do.
-- Every required marker is shown, in a new view or a kept one.
-- A step is called impossible exactly when no whole-pixel center at an allowed zoom would do.
-- A new view has an allowed zoom, and no center that shows the required markers, at any allowed zoom,
-  scores more. Ties go as NOTES.md says.
-- A view's score is the weight of the places that it shows, and `shown` names just those, in order.
-- The view moves exactly when it would hide a required marker, or another gains at least `min_gain`.
-  So it never moves when a step repeats the one before it.
+- Every required marker is clear, in a new view or a kept one.
+- No two required markers overlap if any allowed view has them all clear and apart. If they do
+  overlap, the zoom is the closest that has them clear. The line has `"overlap":true` just then.
+- A step is called impossible exactly when no whole-pixel center at an allowed zoom has the required
+  markers clear.
+- A new view may be used, and no other that may be used scores more. Ties go as NOTES.md says.
+- At every step, in a new view or a kept one, the score is the weight of the places that are clear
+  and overlap no required marker. `shown` names just those, in order.
+- The view moves exactly when it may no longer be used, or another that may be used beats its present
+  score by at least `min_gain`. So it never moves when a step repeats the one before it.
 - Unless output is lost, there's one line for each step, in order, with that step's status, zoom,
   `x`, `y` and score. Drawn from that `x` and `y`, every marker is where the search had it. A refused
   request prints no line, and the exit code is 0, 1, 2 or 3 as above.
@@ -100,12 +105,12 @@ only tested:
 
 - Turning degrees into a position, and turning a center back into `lat` and `lon`.
 - Which copy of a marker is the one on a map that's narrower than the screen.
-- That the JSON's field names and limits are the ones above.
+- That the JSON's field names, their order and their limits are the ones above.
 - The command line, which file is read, and the wording of errors.
 
 The tests also compare the whole program, on random requests, with a model that looks at every pixel.
-Some are in one town, and some go all round the world. A script redraws the built program's views from
-their printed degrees, on large requests.
+Some are in one town, some go all round the world, and some heap their markers on opposite sides of
+it. A script redraws the built program's views from their printed degrees, on large requests.
 
 The proofs rely on the standard library's claims, such as those of its JSON reader and writer. They
 don't say that a run finishes, or how long it takes. Overflow and indexes are checked at run time.
