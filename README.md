@@ -75,6 +75,10 @@ million places took 3 s and 300 MB. The time grows with the places near the car,
 of the round and slanted edges. With two dials 640 pixels across, and all the places in one town, such
 a drive took 55 s with 300 places. With 10,000 it took a third of a second for each step.
 
+Each marker is compared with the required ones that are in its rows, so thousands of those on one line
+of latitude are slow: a view with 15,000 of them, and as many places between, took 1.6 s. A screen
+that shows nearly the whole world repeats that work for each way of fitting them on it.
+
 ## What's proved, and what's tested
 
 These are proved for every request, from the bytes that are read to the lines that are printed, with
