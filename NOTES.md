@@ -11,8 +11,12 @@ None.
 3. If no view is possible, I'm told so. I'm never told so when there is one.
 4. No view that may be used (README.md says which) scores more than a newly chosen one.
 5. At every step, in a new view or a kept one, the score is the weight of just those places that no
-   edge, panel or required marker hides any part of.
+   edge, panel or required marker hides any part of. With `declutter`, only leaders count.
 6. During a drive, the map moves only if it has to or the gain is worthwhile, and then it does move.
+7. With `declutter`, no two shown places ever crowd each other.
+8. With `declutter`, at each allowed zoom every place is in exactly one group, whose leader weighs at
+   least as much. A leader at one allowed zoom is a leader at every closer one.
+9. Groups depend on neither the center nor the step. No place takes over from a hidden leader.
 
 ## Other rules
 - Of views with the same score, the closest zoom wins, and then the center that's nearest to putting
@@ -35,3 +39,5 @@ None.
 - A center may be north or south of the map's edge. Its `lat` is then beyond 85.051129, and far
   enough out it rounds to 90 degrees, so that only `y` is exact.
 - Places may share a name. `shown` has them in the request's order, including those of weight 0.
+- A place whose marker is too large for the screen still crowds others, and may lead them.
+- `"declutter":null` is the same as leaving it out, as it is for `required`, `drive` and `anchor`.
