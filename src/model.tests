@@ -81,6 +81,19 @@ pub fn plain_overlap(screen: Screen, markers: [Marker], view: View) -> Bool {
   Set.of(pixels).size < pixels.size
 }
 
+// Tries each copy of b that's near enough for the tests' sizes, against a's grown box.
+pub fn plain_crowd(screen: Screen, zoom: Zoom, gap: Int, a: Marker, b: Marker) -> Bool {
+  view = View { zoom, x: 0, y: 0 }
+  (a_left, a_top) = plain_corner(screen, a, view)
+  (b_left, b_top) = plain_corner(screen, b, view)
+  world = 256 * Int(2).pow(zoom)
+  laps: List<Int> = if world >= screen.width { [-3, -2, -1, 0, 1, 2, 3] } else { [0] }
+  columns = laps.flat_map(lap => List.filled_by(b.icon.width, at => b_left + lap * world + at))
+  rows = List.filled_by(b.icon.height, at => b_top + at)
+  columns.any(x => a_left - gap <= x < a_left + a.icon.width + gap)
+    and rows.any(y => a_top - gap <= y < a_top + a.icon.height + gap)
+}
+
 // The places that no edge, panel or required marker hides any part of.
 pub fn plain_seen(scene: Scene, required: [Marker], view: View) -> List<Place> {
   scene.places.filter(
