@@ -94,6 +94,34 @@ pub fn plain_crowd(screen: Screen, zoom: Zoom, gap: Int, a: Marker, b: Marker) -
     and rows.any(y => a_top - gap <= y < a_top + a.icon.height + gap)
 }
 
+// The groups at one zoom, in their leaders' order. Each has its leader first, and the rest rising.
+pub fn plain_groups(
+  screen: Screen,
+  zooms: [Zoom],
+  places: [Place],
+  gap: Int,
+  wanted: Zoom,
+) -> List<List<Size>> {
+  var groups = List<List<Size>>()
+  for at in 0..places.size { groups.push([at]) }
+  groups.sort_by_int(group => -places[group[0]].weight)
+
+  for zoom in reverse Set.of(zooms).keys().filter(zoom => zoom >= wanted).sorted() {
+    var wider = List<List<Size>>()
+    for group in groups {
+      marker = places[group[0]].marker
+      crowded =
+        wider.find_where(led => plain_crowd(screen, zoom, gap, marker, places[led[0]].marker))
+      if crowded is some(at) { wider[at].extend(group) } else { wider.push(group) }
+    }
+
+    groups = wider
+  }
+
+  for edit group in groups { group[1..].sort() }
+  groups.sorted()
+}
+
 // The places that no edge, panel or required marker hides any part of.
 pub fn plain_seen(scene: Scene, required: [Marker], view: View) -> List<Place> {
   scene.places.filter(
