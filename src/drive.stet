@@ -1,8 +1,8 @@
 // Chooses a view for each step of a drive, and keeps the last one for as long as that's sensible.
 import parallel
 import ./rects { AnyPoint }
-import ./screens { Marker, View, are_apart, is_seen, shows_all }
-import ./search { Scene, Scored, can_be_apart, is_best, is_valid, may_use, score_of }
+import ./screens { Marker, View, are_apart, shows_all }
+import ./search { Scene, Scored, can_be_apart, counts, is_best, is_valid, may_use, score_of }
 
 pub type Gain = Int where it >= 1
 
@@ -102,13 +102,12 @@ pub fn plan(scene: Scene, steps: [Required], min_gain: Gain) -> List<Choice> {
     if result[at].scored() is some(shown) {
       view = shown.view
       shown.score
-        == scene.places.sum(
-          place => if is_seen(scene.screen, steps[at], place.marker, view.zoom, view.x, view.y) {
-            place.weight
+        == range_list(0, scene.places.size)
+          .sum(place => if counts(scene, steps[at], place, view.zoom, view.x, view.y) {
+            scene.places[place].weight
           } else {
             0
-          }
-        )
+          })
     }
   }
 

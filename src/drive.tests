@@ -1,4 +1,5 @@
 import random
+import ./declutter
 import ./model
 import ./samples { marker_at }
 import ./screens { Screen, View }
@@ -42,4 +43,14 @@ test "a drive agrees with a look at every center" (seed: u32) {
   )
 
   expect plan(scene, steps, min_gain) == model.plain_plan(scene, steps, min_gain)
+}
+
+test "so does a drive among groups" (seed: u32) {
+  var rng = random.new(seed)
+  scene = model.random_scene(edit rng)
+  (min_gain, gap) = (Gain(1 + rng.below(4)), rng.below(5))
+  steps = List.filled_by(5, _ => Required([model.random_marker(edit rng)]))
+  groupings = declutter.group(scene.screen, scene.zooms, scene.places, gap)
+  expect plan(Scene { ..scene, groupings }, steps, min_gain)
+    == model.plain_plan(scene, steps, min_gain, gap)
 }

@@ -122,6 +122,13 @@ pub fn plain_groups(
   groups.sorted()
 }
 
+// The scene with just the places that have a marker at this zoom. `gap` is that of `declutter`.
+pub fn plain_thinned(scene: Scene, gap: Int?, zoom: Zoom) -> Scene {
+  given = gap else return scene
+  groups = plain_groups(scene.screen, scene.zooms, scene.places, given, zoom)
+  Scene { ..scene, places: groups.map(group => scene.places[group[0]]) }
+}
+
 // The places that no edge, panel or required marker hides any part of.
 pub fn plain_seen(scene: Scene, required: [Marker], view: View) -> List<Place> {
   scene.places.filter(
@@ -154,15 +161,16 @@ fn plain_box(screen: Screen, markers: [Marker], view: View) -> (Int, Int) {
 
 // The views that may be used. No center that's further from the first marker than these could show
 // it.
-fn plain_usable(scene: Scene, required: [Marker]) -> List<Scored> {
+fn plain_usable(scene: Scene, required: [Marker], gap: Int?) -> List<Scored> {
   (most_across, most_down) = (scene.screen.width / 2 + 5, scene.screen.height / 2 + 5)
   var found = List<Scored>()
   for zoom in scene.zooms {
     (x, y) = (plain_pixel(required[0].x, zoom), plain_pixel(required[0].y, zoom))
+    thinned = plain_thinned(scene, gap, zoom)
     for down in -most_down..=most_down {
       for across in -most_across..=most_across {
         view = View { zoom, x: x + across, y: y + down }
-        score = plain_score(scene, required, view) else continue
+        score = plain_score(thinned, required, view) else continue
         found.push(Scored { view, score, is_crowded: plain_overlap(scene.screen, required, view) })
       }
     }
@@ -176,8 +184,8 @@ fn plain_usable(scene: Scene, required: [Marker]) -> List<Scored> {
 }
 
 // Ties go as NOTES.md says.
-pub fn plain_best(scene: Scene, required: [Marker]) -> Scored? {
-  plain_usable(scene, required).min_by(candidate => {
+pub fn plain_best(scene: Scene, required: [Marker], gap: Int? = none) -> Scored? {
+  plain_usable(scene, required, gap).min_by(candidate => {
     view = candidate.view
     (width, off_middle) = plain_box(scene.screen, required, view)
     (car_left, _) = plain_corner(scene.screen, required[0], view)
@@ -185,15 +193,20 @@ pub fn plain_best(scene: Scene, required: [Marker]) -> Scored? {
   })
 }
 
-pub fn plain_plan(scene: Scene, steps: [Required], min_gain: Int) -> List<Choice> {
+pub fn plain_plan(
+  scene: Scene,
+  steps: [Required],
+  min_gain: Int,
+  gap: Int? = none,
+) -> List<Choice> {
   var choices = List<Choice>(), last: View? = none
   for required in steps {
-    best = plain_best(scene, required) else {
+    best = plain_best(scene, required, gap) else {
       choices.push(:impossible)
       continue
     }
 
-    if last is some(view) and plain_kept(scene, required, view) is some(kept) {
+    if last is some(view) and plain_kept(scene, required, view, gap) is some(kept) {
       if best.score - kept.score < min_gain {
         choices.push(:kept(kept))
         continue
@@ -211,9 +224,9 @@ pub fn plain_plan(scene: Scene, steps: [Required], min_gain: Int) -> List<Choice
 }
 
 // Returns none unless the view draws the same picture as one that may be used.
-fn plain_kept(scene: Scene, required: [Marker], view: View) -> Scored? {
+fn plain_kept(scene: Scene, required: [Marker], view: View, gap: Int?) -> Scored? {
   (screen, car) = (scene.screen, required[0])
-  same = try plain_usable(scene, required).first_where(
+  same = try plain_usable(scene, required, gap).first_where(
     usable => usable.view.zoom == view.zoom
       and plain_corner(screen, car, usable.view) == plain_corner(screen, car, view)
   )

@@ -4,8 +4,8 @@ import json { Json }
 import ./drive { Choice, Required }
 import ./mercator { Degrees }
 import ./overlay { Overlay }
-import ./screens { Marker, View, is_seen, shows_all }
-import ./search { Scene, Scored }
+import ./screens { Marker, View, shows_all }
+import ./search { Scene, Scored, counted }
 
 data ViewLine is Json {
   step: Int,
@@ -38,8 +38,8 @@ spec fn is_status_of(word: Str, choice: Choice) -> Bool {
   }
 }
 
-// The line has this view and its score, and names every place that can be seen, in the scene's
-// order.
+// The line has this view and its score, and names every place whose marker can be seen, in the
+// scene's order.
 spec fn describes(told: ViewLine, scene: Scene, required: [Marker], scored: Scored) -> Bool {
   view = scored.view
   (degrees, world) = (mercator.center_of(view), 256 << view.zoom)
@@ -54,10 +54,9 @@ spec fn describes(told: ViewLine, scene: Scene, required: [Marker], scored: Scor
 }
 
 spec fn are_names_seen(names: [Text], scene: Scene, required: [Marker], view: View) -> Bool {
-  names
-    == scene.places
-      .filter(place => is_seen(scene.screen, required, place.marker, view.zoom, view.x, view.y))
-      .map(place => place.name)
+  shown = counted(scene, required, view)
+  names.size == shown.size
+    and every at, place in shown { scene.places.get(place)?.name == names[at] }
 }
 
 // The text is one line of JSON, which tells any reader this step's choice.
@@ -94,25 +93,16 @@ pub fn line(scene: Scene, required: [Marker], step: Int, choice: Choice) -> Text
   scored = choice.scored() else return json.encode(ImpossibleLine { step, status: status(choice) })
   view = scored.view
   Degrees { lat, lon } = mercator.center_of(view)
+  shown = search.shown_in(scene, Overlay(required, view.zoom), view)
   json.encode(ViewLine {
     step,
     status: status(choice),
     zoom: view.zoom,
     center: Center { lat, lon, x: mercator.column_of(view, scene.screen.width), y: view.y },
     score: scored.score,
-    shown: names_seen(scene, required, view),
+    shown: shown.map(at => scene.places[at].name),
     overlap: if scored.is_crowded { true } else { none },
   })
-}
-
-fn names_seen(scene: Scene, required: [Marker], view: View) -> List<Text> {
-  proved require shows_all(scene.screen, required, view.zoom, view.x, view.y)
-  claim are_names_seen(result, scene, required, view)
-
-  overlay = Overlay(required, view.zoom)
-  scene.places
-    .filter(place => overlay.leaves_whole(scene.screen, place.marker, view))
-    .map(place => place.name)
 }
 
 // Prints a line for each step, in order, and nothing else.

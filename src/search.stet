@@ -1,4 +1,5 @@
 // Chooses the best view for one set of required markers.
+import ./declutter { Grouping }
 import ./overlay { Overlay }
 import ./rects { AnyPoint, Rect, any_holds, depth, holds }
 import ./screens {
@@ -10,7 +11,12 @@ pub type Weight = Int where 0 <= it <= 1_000_000_000
 pub data Place { name: Text, marker: Marker, weight: Weight }
 
 // All that stays the same during a drive.
-pub data Scene { screen: Screen, zooms: List<Zoom>, places: List<Place> }
+pub data Scene {
+  screen: Screen,
+  zooms: List<Zoom>,
+  places: List<Place>,
+  groupings: Map<Zoom, Grouping> = Map(),  // It's empty unless the request has `declutter`.
+}
 
 // A view at one step. It's crowded if some of the step's required markers overlap.
 pub data Scored { view: View, score: Int, is_crowded: Bool = false }
@@ -42,12 +48,16 @@ spec fn fits_no_closer(scene: Scene, required: [Marker], zoom: Zoom) -> Bool {
   }
 }
 
+// The place with this index has a marker at this zoom, and all of that can be seen.
+pub spec fn counts(scene: Scene, required: [Marker], at: Int, zoom: Zoom, x: Int, y: Int) -> Bool {
+  0 <= at < scene.places.size
+    and (scene.groupings.get(zoom) is not some(grouping) or grouping.leaders.get(at) == at)
+    and is_seen(scene.screen, required, scene.places[at].marker, zoom, x, y)
+}
+
 pub spec fn score_of(scene: Scene, required: [Marker], zoom: Zoom, x: Int, y: Int) -> Int {
-  scene.places.sum(place => if is_seen(scene.screen, required, place.marker, zoom, x, y) {
-    place.weight
-  } else {
-    0
-  })
+  range_list(0, scene.places.size)
+    .sum(at => if counts(scene, required, at, zoom, x, y) { scene.places[at].weight } else { 0 })
 }
 
 // The view has an allowed zoom and shows every required marker, and what it says of itself is true.
@@ -215,13 +225,29 @@ pub fn rescore(scene: Scene, required: [Marker], view: View, best: Scored) -> Sc
   is_crowded = overlay.is_crowded(screen)
   if is_crowded and view.zoom != best.view.zoom { return none }
 
-  score = scene.places.sum(place => if overlay.leaves_whole(screen, place.marker, view) {
-    Int(place.weight)
-  } else {
-    0
-  })
-
+  score = shown_in(scene, overlay, view).sum(at => Int(scene.places[at].weight))
   Scored { view, score, is_crowded }
+}
+
+// The indexes of the places that count, rising.
+pub spec fn counted(scene: Scene, required: [Marker], view: View) -> [Int] {
+  range_list(0, scene.places.size)
+    .filter(at => counts(scene, required, at, view.zoom, view.x, view.y))
+}
+
+pub fn shown_in(scene: Scene, overlay: Overlay, view: View) -> List<Size> {
+  proved require overlay.zoom == view.zoom
+  proved require shows_all(scene.screen, overlay.markers, view.zoom, view.x, view.y)
+  claim result == counted(scene, overlay.markers, view)
+
+  grouping = scene.groupings.get(view.zoom)
+  var shown = List<Size>()
+  for at, place in scene.places {
+    if grouping is some(groups) and groups.leaders[at] != at { continue }
+    if overlay.leaves_whole(scene.screen, place.marker, view) { shown.push(at) }
+  }
+
+  shown
 }
 
 fn best_at_zoom(scene: Scene, required: [Marker], zoom: Zoom) -> Scored? {
@@ -441,8 +467,10 @@ fn pile_of_gains(scene: Scene, overlay: Overlay, window: Rect) -> Pile {
     }
   }
 
+  grouping = scene.groupings.get(overlay.zoom)
   var pile = Pile(window)
-  for place in scene.places {
+  for at, place in scene.places {
+    if grouping is some(groups) and groups.leaders[at] != at { continue }
     centers = scene.screen.centers_showing(place.marker, overlay.zoom, window)
     if centers.is_empty() or overlay.hides(scene.screen, place.marker) { continue }
     add_all(edit pile, centers, place.weight)

@@ -42,6 +42,14 @@ test "two light places together beat a heavier one" {
   expect best_view(scene, [car]) == Scored { view: View { zoom: 10, x: 110, y: 101 }, score: 6 }
 }
 
+test "a heap earns only its leader's weight, so the view goes elsewhere" {
+  var scene = scene_of([place_at(85, 100, 5), place_at(117, 100, 3), place_at(118, 100, 3)])
+  expect best_view(scene, [car])?.score == 6
+
+  scene.groupings = declutter.group(scene.screen, scene.zooms, scene.places, 0)
+  expect best_view(scene, [car]) == Scored { view: View { zoom: 10, x: 95, y: 101 }, score: 5 }
+}
+
 test "a place that would lose one pixel earns nothing" {
   expect best_view(scene_of([place_at(119, 100, 7)]), [car])?.score == 0
 }
