@@ -156,9 +156,9 @@ fn marker(kind: Str, lon: F64, lat: F64 = street) -> Text {
   "\{\"lat\": {lat}, \"lon\": {lon}, \"marker\": \"{kind}\"}"
 }
 
-fn pin(name: Str, weight: Int, lon: F64, lat: F64 = street) -> Text {
+fn pin(name: Str, weight: Int, lon: F64, lat: F64 = street, kind: Str = "pin") -> Text {
   "\{\"name\": \"{name}\", \"weight\": {weight}, \"lat\": {lat}, \"lon\": {lon}, "
-    + `"marker": "pin"}`
+    + "\"marker\": \"{kind}\"}"
 }
 
 fn requiring(points: [Text]) -> Text { "\"required\": [{points.join(", ")}]" }
@@ -276,6 +276,182 @@ test "a gain is measured against the kept view's present score" with scenarios {
     line(2, "improved", after),
     line(3, "kept", after),
   ])
+}
+
+// Each of the places is a name, a weight, a latitude, a longitude and a marker.
+fn decluttered(gap: Int, map: Str, places: [(Str, Int, F64, F64, Str)], rest: Str) -> Text {
+  markers = `
+    "car": {"width": 20, "height": 20},
+    "turn": {"width": 16, "height": 16},
+    "pin": {"width": 10, "height": 10},
+    "flag": {"width": 8, "height": 14, "anchor": [0, 14]}
+    `
+
+  list =
+    places.map(((name, weight, lat, lon, kind)) => pin(name, weight, lon, lat, kind)).join(", ")
+  "\{{map}, \"markers\": \{{markers}}, \"declutter\": \{\"gap\": {gap}}, "
+    + "\"places\": [{list}], {rest}}"
+}
+
+fn map_of(zooms: [Int], width: Int = 200, height: Int = 100) -> Text {
+  "\"screen\": \{\"width\": {width}, \"height\": {height}}, \"zooms\": {zooms}"
+}
+
+// The start of a view.
+fn centered(zoom: Int, lat: F64, lon: F64, x: Int, y: Int) -> Text {
+  "\"zoom\":{zoom},\"center\":\{\"lat\":{lat},\"lon\":{lon},\"x\":{x},\"y\":{y}},"
+}
+
+fn heap_and_pair(gap: Int) -> Text {
+  places = [
+    ("Cafe", 3, street, 13.3829784, "pin"),
+    ("Bakery", 4, 52.5170043, 13.3831072, "pin"),
+    ("Bank", 2, 52.5171349, 13.3828497, "pin"),
+    ("Fuel", 5, street, 13.3701038, "pin"),
+    ("Parking", 2, 52.5165342, 13.3709621, "pin"),
+  ]
+
+  decluttered(gap, map_of([15]), places, requiring([marker("car", 13.3765411)]))
+}
+
+test "the view is chosen for the leaders, and not for a heap" with scenarios {
+  view = centered(15, 52.51705655410404, 13.374180793762207, 4505945, 2751200)
+    + `"score":7,"shown":["Fuel","Parking"],"groups":[[3],[4]]}`
+  asked = heap_and_pair(0)
+  expect_printed(asked, [line(1, "first", view)])
+}
+
+test "a gap is kept between places, and not from the car" with scenarios {
+  places = [
+    ("Fuel", 2, 52.51784, 13.3731079, "pin"),
+    ("Fuel", 2, 52.51784, 13.3737087, "pin"),
+    ("Cafe", 2, 52.51784, 13.3748245, "pin"),
+    ("Cafe", 2, 52.51784, 13.3753824, "pin"),
+    ("Bank", 1, 52.51784, 13.3773994, "pin"),
+    ("Hotel", 3, 52.5175005, 13.3779573, "pin"),
+    ("Shop", 1, 52.51784, 13.3791161, "pin"),
+    ("Park", 0, 52.5174744, 13.379674, "pin"),
+    ("Museum", 5, 52.5167954, 13.3739662, "pin"),
+    ("View", 1, 52.5162209, 13.3739662, "flag"),
+    ("Kiosk", 1, 52.5167954, 13.3771849, "pin"),
+  ]
+
+  view = centered(15, 52.516795402632305, 13.376541137695312, 4506000, 2751210)
+    + `"score":16,"shown":["Fuel","Fuel","Cafe","Hotel","Shop","Park","Museum","Kiosk"],`
+    + `"groups":[[0],[1],[2,3],[5,4],[6],[7],[8,9],[10]]}`
+  asked = decluttered(4, map_of([15]), places, requiring([marker("car", 13.3765411, 52.5167954)]))
+  expect_printed(asked, [line(1, "first", view)])
+}
+
+test "a place joins the first-taken leader, and never takes over from it" with scenarios {
+  places = [
+    ("C", 3, street, 13.3785152, "pin"),
+    ("B", 4, street, 13.3781719, "pin"),
+    ("A", 5, street, 13.3778286, "pin"),
+    ("Near", 6, 52.5165342, 13.3748245, "pin"),
+    ("Between", 1, 52.516482, 13.3749533, "pin"),
+    ("Heavy", 7, 52.5165342, 13.3752966, "pin"),
+    ("Inside", 9, 52.5175789, 13.3695459, "pin"),
+    ("Outside", 10, 52.5175789, 13.3692026, "pin"),
+  ]
+
+  map = map_of([15])
+    + `, "panels": [{"shape": "rectangle", "x": 180, "y": 0, "width": 20, "height": 100}]`
+  view = centered(15, 52.51705655410404, 13.376541137695312, 4506000, 2751200)
+    + `"score":21,"shown":["C","A","Near","Heavy"],"groups":[[0],[2,1],[3],[5,4]]}`
+  asked = decluttered(0, map, places, requiring([marker("car", 13.3765411)]))
+  expect_printed(asked, [line(1, "first", view)])
+}
+
+test "groups merge as a drive zooms out" with scenarios {
+  places = [
+    ("A", 5, street, 13.3778286, "pin"),
+    ("B", 4, street, 13.3785152, "pin"),
+    ("C", 3, street, 13.3788586, "pin"),
+    ("D", 2, street, 13.3799744, "pin"),
+  ]
+
+  steps = [
+    "{marker("car", 13.3765411)}, {marker("turn", 13.3765411, 52.5160119)}",
+    "{marker("car", 13.3765411)}, {marker("turn", 13.3765411, 52.5139226)}",
+  ]
+
+  closer = centered(15, 52.51656036498061, 13.376541137695312, 4506000, 2751219)
+    + `"score":11,"shown":["A","B","D"],"groups":[[0],[1,2],[3]]}`
+  wider = centered(14, 52.51554185396127, 13.376541137695312, 2253000, 1375629)
+    + `"score":7,"shown":["A","D"],"groups":[[0,1,2],[3]]}`
+  asked = decluttered(0, map_of([14, 15]), places, driving(100, steps))
+  expect_printed(asked, [line(1, "first", closer), line(2, "forced", wider)])
+}
+
+test "groups stay as the car passes, and come before an overlap" with scenarios {
+  places = [
+    ("Cafe", 3, street, 13.3781719, "pin"),
+    ("Fuel", 5, street, 13.3778286, "pin"),
+    ("Bank", 1, street, 13.3748245, "pin"),
+  ]
+
+  steps = [
+    "{marker("car", 13.3765411)}, {marker("turn", 13.3795452)}",
+    "{marker("car", 13.3773994)}, {marker("turn", 13.3795452)}",
+    "{marker("car", 13.3773994)}, {marker("turn", 13.3937073)}",
+    "{marker("car", 13.3793736)}, {marker("turn", 13.3795452)}",
+    "{marker("car", 13.3778286)}, {marker("turn", 13.3748245)}",
+  ]
+
+  view = centered(15, 52.51705655410404, 13.378000259399414, 4506034, 2751200)
+  asked = decluttered(0, map_of([15]), places, driving(2, steps))
+  with_tool(() => {
+    run = run_command("", input: asked)
+    expect run.exit_code == 1
+    expect run.stdout
+      == [
+        line(1, "first", view + `"score":6,"shown":["Fuel","Bank"],"groups":[[1,0],[2]]}`),
+        line(2, "kept", view + `"score":1,"shown":["Bank"],"groups":[[2]]}`),
+        `{"step":3,"status":"impossible"}` + "\n",
+        line(
+          4,
+          "kept",
+          view + `"score":6,"shown":["Fuel","Bank"],"groups":[[1,0],[2]],"overlap":true}`,
+        ),
+        line(5, "kept", view + `"score":0,"shown":[],"groups":[]}`),
+      ].join("")
+  })
+}
+
+test "places crowd each other across the 180th meridian" with scenarios {
+  places = [
+    ("West", 2, -16.2568673, 179.9931335, "pin"),
+    ("East", 3, -16.2568673, -179.9917603, "pin"),
+    ("Further west", 1, -16.2568673, 179.9766541, "pin"),
+  ]
+
+  view = centered(10, -16.28323319595884, 179.945068359375, 262104, 143092)
+    + `"score":4,"shown":["East","Further west"],"groups":[[1,0],[2]]}`
+  asked = decluttered(2, map_of([10]), places, requiring([marker("car", 179.9450684, -16.2832332)]))
+  expect_printed(asked, [line(1, "first", view)])
+}
+
+test "places at opposite ends of a narrow map don't crowd each other" with scenarios {
+  places = [
+    ("West end", 2, 0.0, -177.1875, "pin"),
+    ("East end", 3, 0.0, 177.1875, "pin"),
+    ("Near the east end", 1, -4.2149431, 171.5625, "pin"),
+  ]
+
+  view = centered(0, 0.0, 0.0, 128, 128)
+    + `"score":5,"shown":["West end","East end"],"groups":[[0],[1,2]]}`
+  asked = decluttered(0, map_of([0], 300, 60), places, requiring([marker("car", 0.0, 0.0)]))
+  expect_printed(asked, [line(1, "first", view)])
+}
+
+test "a gap below 0 is refused" with scenarios {
+  with_tool(() => {
+    expect run_command("", input: heap_and_pair(-1)) == CommandResult {
+      exit_code: 2,
+      stderr: "best-view: \"declutter.gap\": must be 0 to 65535\n",
+    }
+  })
 }
 
 test "a wrong request prints no view" with scenarios {

@@ -1,6 +1,7 @@
 // Writes each step's choice as a line of JSON.
 import io
 import json { Json }
+import ./declutter { followers_of }
 import ./drive { Choice, Required }
 import ./mercator { Degrees }
 import ./overlay { Overlay }
@@ -14,7 +15,8 @@ data ViewLine is Json {
   center: Center,
   score: Int,
   shown: List<Text>,
-  overlap: Bool?,  // It's true, or else it's left out.
+  groups: List<List<Size>>?,  // It's left out unless the request has `declutter`.
+  overlap: Bool?,             // It's true, or else it's left out.
 }
 
 data Center { lat: F64, lon: F64, x: Int, y: Int }
@@ -51,6 +53,17 @@ spec fn describes(told: ViewLine, scene: Scene, required: [Marker], scored: Scor
     and told.score == scored.score
     and if scored.is_crowded { told.overlap == true } else { told.overlap is none }
     and are_names_seen(told.shown, scene, required, view)
+    and if scene.groupings.get(view.zoom) is some(grouping) {
+      told.groups is some(groups)
+        and are_groups_of(groups, counted(scene, required, view), grouping.leaders)
+    } else {
+      told.groups is none
+    }
+}
+
+spec fn are_groups_of(groups: [List<Size>], shown: [Int], leaders: [Size]) -> Bool {
+  groups.size == shown.size
+    and every at, leader in shown { groups[at] == [leader] + followers_of(leaders, leader) }
 }
 
 spec fn are_names_seen(names: [Text], scene: Scene, required: [Marker], view: View) -> Bool {
@@ -101,6 +114,7 @@ pub fn line(scene: Scene, required: [Marker], step: Int, choice: Choice) -> Text
     center: Center { lat, lon, x: mercator.column_of(view, scene.screen.width), y: view.y },
     score: scored.score,
     shown: shown.map(at => scene.places[at].name),
+    groups: scene.groupings.get(view.zoom).map(grouping => shown.map(at => grouping.members(at))),
     overlap: if scored.is_crowded { true } else { none },
   })
 }

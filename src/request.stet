@@ -1,5 +1,7 @@
 // Reads the supplier's JSON, and turns its degrees and marker names into pixels and icons.
 import json { Json }
+import ./crowding { Gap }
+import ./declutter
 import ./drive { Gain, Required }
 import ./mercator { Latitude, Longitude }
 import ./screens { Icon, Marker, Offset, Screen, Side, Zoom }
@@ -17,6 +19,7 @@ pub data Input is Json {
   zooms: Zooms,
   markers: Map<Text, IconInput>,
   places: List<PlaceInput> = [],
+  declutter: DeclutterInput?,
   required: Points?,
   drive: DriveInput?,
 }
@@ -24,6 +27,7 @@ pub data Input is Json {
 data ScreenInput { width: Side, height: Side }
 data IconInput { width: Side, height: Side, anchor: (Offset, Offset)? }
 data PlaceInput { name: Text, lat: Latitude, lon: Longitude, marker: Text, weight: Weight }
+data DeclutterInput { gap: Gap }
 data PointInput { lat: Latitude, lon: Longitude, marker: Text }
 data DriveInput { min_gain: Gain, steps: List<Points> }
 type Zooms = List<Zoom> where it.size > 0, "needs at least one zoom"
@@ -64,6 +68,11 @@ pub spec fn is_request_for(request: Request, input: Input) -> Bool {
     and scene.places.size == input.places.size
     and (every at in 0..input.places.size {
       is_place_for(scene.places[at], input.places[at], placer)
+    })
+    and (if input.declutter is some(asked) {
+      declutter.are_groupings(scene.groupings, scene.screen, scene.zooms, scene.places, asked.gap)
+    } else {
+      scene.groupings.is_empty()
     })
     and request.steps.size == steps.size
     and every at in 0..steps.size { is_step_for(request.steps[at], steps[at], placer) }
@@ -140,7 +149,12 @@ fn lay_out(input: Input) -> Request {
   })
 
   steps = trip.steps.map(points => placer.step(points))
-  Request { scene: Scene { screen, zooms: input.zooms, places }, steps, min_gain: trip.min_gain }
+  var scene = Scene { screen, zooms: input.zooms, places }
+  if input.declutter is some(asked) {
+    scene.groupings = declutter.group(scene.screen, scene.zooms, scene.places, asked.gap)
+  }
+
+  Request { scene, steps, min_gain: trip.min_gain }
 }
 
 fn IconInput.icon(self) -> Icon {

@@ -81,6 +81,26 @@ test "there has to be a car, and just one of required and drive" {
     == `give either "required" or "drive", and not both`
 }
 
+fn decluttering(value: Str) -> Text { "\"declutter\": {value}, {required}" }
+
+test "declutter has a gap from 0 to 65,535, and nothing else" {
+  expect complaint(required, decluttering(each(`{"gap": 0}`, `{"gap": 65535}`))) == "none"
+  expect complaint(required, decluttering(each(`{"gap": -1}`, `{"gap": 65536}`)))
+    == `"declutter.gap": must be 0 to 65535`
+  expect complaint(required, decluttering(`{"gap": 1.5}`))
+    == `"declutter.gap": must be a whole number`
+  expect complaint(required, decluttering(each(`{}`, `{"gap": null}`, `{"gap": "4"}`)))
+    .contains("gap")
+  expect complaint(required, decluttering(`{"gap": 4, "most": 9}`))
+    == `"declutter": line 10: the name at column 27 isn't allowed here`
+  expect complaint(required, decluttering(each(`true`, `4`, `[4]`))).starts_with(`"declutter"`)
+}
+
+test "a request with no declutter has no groups" {
+  expect parse(each(valid, valid.replace(required, decluttering("null")))).scene.groupings
+    .is_empty()
+}
+
 test "damaged input is refused or read, and never panics" (position: u16, new_byte: u8?) {
   var source = copy valid.bytes
   at = Int(position) % source.size
