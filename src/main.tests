@@ -468,7 +468,14 @@ test "a wrong request prints no view" with scenarios {
   })
 }
 
-fn expect_line(printed: Str, drawn: Scene, required: [Marker], step: Int, choice: Choice) {
+fn expect_line(
+  printed: Str,
+  drawn: Scene,
+  gap: Int?,
+  required: [Marker],
+  step: Int,
+  choice: Choice,
+) {
   (status, scored) = match choice {
     :first(scored) => ("first", scored)
     :kept(scored) => ("kept", scored)
@@ -488,16 +495,23 @@ fn expect_line(printed: Str, drawn: Scene, required: [Marker], step: Int, choice
   expect lon == sketch.longitude(F64(view.x) / F64(size))
 
   x = if size < drawn.screen.width { view.x } else { view.x.floor_mod(size) }
-  shown = model.plain_seen(drawn, required, view)
+  shown = model.plain_seen(model.plain_thinned(drawn, gap, view.zoom), required, view)
+  groups = if gap is some(given) {
+    ",\"groups\":{json.encode(model.plain_groups_seen(drawn, required, view, given))}"
+  } else {
+    ""
+  }
+
   overlap = if model.plain_overlap(drawn.screen, required, view) { `,"overlap":true` } else { "" }
   expect printed
     == "\{\"step\":{step},\"status\":\"{status}\",\"zoom\":{view.zoom},"
       + "\"center\":\{\"lat\":{lat},\"lon\":{lon},\"x\":{x},\"y\":{view.y}},"
-      + "\"score\":{scored.score},\"shown\":{json.encode(shown.map(place => place.name))}{overlap}}"
+      + "\"score\":{scored.score},\"shown\":{json.encode(shown.map(place => place.name))}"
+      + "{groups}{overlap}}"
 }
 
 fn expect_answer(asked: Sketch) {
-  choices = model.plain_plan(asked.scene, asked.steps, asked.min_gain)
+  choices = model.plain_plan(asked.scene, asked.steps, asked.min_gain, asked.gap)
   with_tool(() => {
     run = run_command("", input: asked.text)
     expect run.exit_code == u8(choices.has(:impossible))
@@ -505,7 +519,7 @@ fn expect_answer(asked: Sketch) {
     lines = run.stdout.lines()
     expect lines.size == choices.size
     for at, choice in choices {
-      expect_line(lines[at], asked.scene, asked.steps[at], at + 1, choice)
+      expect_line(lines[at], asked.scene, asked.gap, asked.steps[at], at + 1, choice)
     }
   })
 }
@@ -523,4 +537,19 @@ test "it agrees where the screen shows most of the world, or more" (seed: u32) w
 test "it agrees where markers overlap on both sides of the world" (seed: u32) with scenarios {
   var rng = random.new(seed)
   expect_answer(sketch.random_antipodes(edit rng))
+}
+
+test "it agrees with declutter, in a town" (seed: u32) with scenarios {
+  var rng = random.new(seed)
+  expect_answer(sketch.random_town(edit rng).decluttered(rng.below(4)))
+}
+
+test "it agrees with declutter, all round the world" (seed: u32) with scenarios {
+  var rng = random.new(seed)
+  expect_answer(sketch.random_world(edit rng).decluttered(rng.below(80)))
+}
+
+test "it agrees with declutter, where a narrow map is cut" (seed: u32) with scenarios {
+  var rng = random.new(seed)
+  expect_answer(sketch.random_antipodes(edit rng).decluttered(rng.below(3)))
 }

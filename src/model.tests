@@ -137,6 +137,17 @@ pub fn plain_seen(scene: Scene, required: [Marker], view: View) -> List<Place> {
   )
 }
 
+// The groups whose leaders can be seen.
+pub fn plain_groups_seen(
+  scene: Scene,
+  required: [Marker],
+  view: View,
+  gap: Int,
+) -> List<List<Size>> {
+  plain_groups(scene.screen, scene.zooms, scene.places, gap, view.zoom)
+    .filter(group => plain_seen(scene, required, view).has(scene.places[group[0]]))
+}
+
 // Returns none if the view hides a required marker.
 fn plain_score(scene: Scene, required: [Marker], view: View) -> Int? {
   if not required.all(marker => plain_shows(scene.screen, marker, view)) { return none }

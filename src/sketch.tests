@@ -11,7 +11,12 @@ import ./search { Place, Scene }
 import ./shape_model { plain_covers }
 import ./shapes { Circle, Polygon, Rectangle, Shape }
 
-pub data Sketch { text: Text, scene: Scene, steps: List<Required>, min_gain: Int }
+pub data Sketch { text: Text, scene: Scene, steps: List<Required>, min_gain: Int, gap: Int? = none }
+
+// The same request, with `declutter`.
+pub fn Sketch.decluttered(self, gap: Int) -> Sketch {
+  Sketch { ..self, gap, text: "\{\"declutter\": \{\"gap\": {gap}}, {@text.trim_prefix("\{")}" }
+}
 
 // The width of the world, in the units of a marker's position.
 const world = 1 << 40
