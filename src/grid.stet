@@ -14,9 +14,6 @@ pub type Grid {
   bounds: Rect,  // No box reaches outside this.
 }
   claim every box in @boxes { is_inside(box, @bounds) }
-  claim every _, listed in @cells {
-    every at in listed { at < @boxes.size }
-  }
   claim every at, box in @boxes { is_listed(@cells, cells_under(box, @cell_size), at) }
 
 spec fn is_inside(box: Rect, bounds: Rect) -> Bool {
@@ -28,8 +25,12 @@ spec fn is_inside(box: Rect, bounds: Rect) -> Bool {
 
 spec fn is_listed(cells: Map<Cell, List<Size>>, block: Rect, at: Int) -> Bool {
   every cell: Cell {
-    if holds(block, cell.column, cell.row) { cells.get(cell) is some(listed) and listed.has(at) }
+    if holds(block, cell.column, cell.row) { lists(cells, cell, at) }
   }
+}
+
+spec fn lists(cells: Map<Cell, List<Size>>, cell: Cell, at: Int) -> Bool {
+  cells.get(cell) is some(listed) and listed.has(at)
 }
 
 // The columns and rows of the cells that the rectangle has a pixel in.
@@ -67,13 +68,7 @@ fn cell_length(lengths: [Int]) -> Length {
 pub fn Grid.add(edit self, box: Rect) {
   claim @boxes == old @boxes + [box]
 
-  block = cells_under(box, @cell_size)
-  for row in block.top..block.bottom {
-    for column in block.left..block.right {
-      @cells.get_or_insert(Cell { column, row }, []).push(@boxes.size)
-    }
-  }
-
+  list_in(edit @cells, cells_under(box, @cell_size), @boxes.size)
   @boxes.push(box)
   @bounds = Rect {
     left: min(@bounds.left, box.left),
@@ -81,6 +76,54 @@ pub fn Grid.add(edit self, box: Rect) {
     right: max(@bounds.right, box.right),
     bottom: max(@bounds.bottom, box.bottom),
   }
+}
+
+fn list_in(edit cells: Map<Cell, List<Size>>, block: Rect, at: Size) {
+  claim is_listed(cells, block, at) and keeps_all(cells, old cells)
+
+  for row in block.top..block.bottom {
+    invariant is_listed(cells, Rect { ..block, bottom: row }, at) and keeps_all(cells, old cells)
+
+    for column in block.left..block.right {
+      invariant is_listed(cells, Rect { ..block, bottom: row }, at) and keeps_all(cells, old cells)
+      invariant every done in block.left..column { lists(cells, Cell { column: done, row }, at) }
+
+      cells.get_or_insert(Cell { column, row }, []).push(at)
+    }
+  }
+}
+
+spec fn keeps_all(cells: Map<Cell, List<Size>>, earlier: Map<Cell, List<Size>>) -> Bool {
+  every cell: Cell {
+    every at: Size {
+      if lists(earlier, cell, at) { lists(cells, cell, at) }
+    }
+  }
+}
+
+// The cell of the top left pixel that two rectangles share.
+spec fn first_shared(a: Rect, b: Rect, size: CellSize) -> Cell {
+  opaque
+
+  claim if a.overlaps(b) {
+    holds(cells_under(a, size), result.column, result.row)
+      and holds(cells_under(b, size), result.column, result.row)
+  } by {
+    cell_is_between(a.left, max(a.left, b.left), a.right, size.width)
+    cell_is_between(b.left, max(a.left, b.left), b.right, size.width)
+    cell_is_between(a.top, max(a.top, b.top), a.bottom, size.height)
+    cell_is_between(b.top, max(a.top, b.top), b.bottom, size.height)
+  }
+
+  Cell {
+    column: max(a.left, b.left).floor_div(size.width),
+    row: max(a.top, b.top).floor_div(size.height),
+  }
+}
+
+proof fn cell_is_between(from: Int, pixel: Int, to: Int, length: Length) {
+  require from <= pixel < to
+  claim from.floor_div(length) <= pixel.floor_div(length) < to.ceil_div(length)
 }
 
 // The index of the first box that shares a pixel with `rect`, or else the number of boxes.
@@ -93,9 +136,24 @@ pub fn Grid.find_or_end(self, rect: Rect) -> Size {
 
   block = cells_under(rect, @cell_size)
   for row in block.top..block.bottom {
+    invariant every at in 0..first {
+      if @boxes[at].overlaps(rect) { first_shared(@boxes[at], rect, @cell_size).row >= row }
+    }
+
     for column in block.left..block.right {
+      invariant every at in 0..first {
+        cell = first_shared(@boxes[at], rect, @cell_size)
+        if @boxes[at].overlaps(rect) {
+          cell.row > row or (cell.row == row and cell.column >= column)
+        }
+      }
+
       listed = @cells.get(Cell { column, row }) else continue
-      for at in listed {
+      spec before = first
+      for nth, at in listed {
+        invariant first <= before
+          and every done in listed[..nth] { done >= first or not @boxes[done].overlaps(rect) }
+
         if at < first and @boxes[at].overlaps(rect) { first = at }
       }
     }

@@ -1,9 +1,12 @@
 import cli
 import io
 import system
+import ./crowding
 import ./drive { Choice }
 import ./report
 import ./request { Input, Request }
+import ./screens { Marker, View }
+import ./search { counted }
 import ./shapes
 
 // Chooses the center and zoom of a dashboard map. It reads a request in JSON, and prints a line of
@@ -96,5 +99,44 @@ pub proof fn required_markers_are_whole(
     } by {
       shapes.shown_means_whole(asked.scene.screen, input.panels, marker, scored.view)
     }
+  }
+}
+
+// With `declutter`, any two places that a line names are at least `gap` pixels apart on the screen.
+pub proof fn shown_places_keep_the_gap(
+  input: Input,
+  asked: Request,
+  required: [Marker],
+  view: View,
+  a: Int,
+  b: Int,
+) {
+  require request.is_request_for(asked, input), input.zooms.has(view.zoom)
+  require a != b,
+    counted(asked.scene, required, view).has(a),
+    counted(asked.scene, required, view).has(b)
+
+  spec screen = asked.scene.screen
+  spec places = asked.scene.places
+  claim if input.declutter is some(given) {
+    crowding.are_drawn_apart(
+      screen,
+      places[a].marker,
+      places[b].marker,
+      view.zoom,
+      view.x,
+      given.gap,
+    )
+  }
+
+  if input.declutter is some(given) {
+    crowding.apart_unless_crowding(
+      screen,
+      places[a].marker,
+      places[b].marker,
+      view.zoom,
+      view.x,
+      given.gap,
+    )
   }
 }

@@ -4,7 +4,6 @@ import random
 import server/scenarios { CommandResult, run_command }
 import ./drive { Choice }
 import ./model
-import ./screens { Marker }
 import ./search { Scene }
 import ./sketch { Sketch }
 

@@ -27,7 +27,7 @@ pub data Input is Json {
 data ScreenInput { width: Side, height: Side }
 data IconInput { width: Side, height: Side, anchor: (Offset, Offset)? }
 data PlaceInput { name: Text, lat: Latitude, lon: Longitude, marker: Text, weight: Weight }
-data DeclutterInput { gap: Gap }
+pub data DeclutterInput { gap: Gap }
 data PointInput { lat: Latitude, lon: Longitude, marker: Text }
 data DriveInput { min_gain: Gain, steps: List<Points> }
 type Zooms = List<Zoom> where it.size > 0, "needs at least one zoom"
