@@ -118,7 +118,7 @@ pub proof fn crowding_is_mutual(spacing: Spacing, a: Marker, b: Marker) {
   claim crowd(spacing, a, b) == crowd(spacing, b, a)
 
   crowding_is_rooms_meeting(spacing, a, b)
-  crowding_is_rooms_meeting(spacing, b, a)
+  crowding_is_rooms_meeting(spacing, b, a)  // Rooms meet in the same way from either side.
 }
 
 // The markers that have been put on the map so far, at one zoom.

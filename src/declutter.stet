@@ -182,6 +182,7 @@ pub fn group(screen: Screen, zooms: [Zoom], places: [Place], gap: Gap) -> Map<Zo
       }
     }
 
+    // `leaders` is that of the last allowed zoom, if there's been one.
     invariant if has_none_between(zooms, zoom - 1, max_zoom + 1) {
       leaders == range_list(0, places.size)
     }
@@ -225,6 +226,7 @@ fn heaviest_first(places: [Place]) -> List<Size> {
   order
 }
 
+// The leaders at one zoom, from those at the allowed zoom before it.
 fn regrouped(places: [Place], order: [Size], spacing: Spacing, before: [Size]) -> List<Size> {
   proved require is_order(order, places), are_well_led(places, before)
   claim is_regrouping(places, spacing, before, result)
@@ -253,7 +255,7 @@ fn regrouped(places: [Place], order: [Size], spacing: Spacing, before: [Size]) -
     invariant is_in_turn(taken, places)
     invariant every done in order[..turn] {
       if before[done] == done {
-        taken.has(joined[done]) and is_right_leader(places, spacing, taken, done, joined[done])
+        taken.has(joined[done]) and is_right_so_far(places, spacing, taken, done, joined[done])
       }
     }
 
@@ -270,7 +272,8 @@ fn regrouped(places: [Place], order: [Size], spacing: Spacing, before: [Size]) -
   before.map(leader => joined[leader])
 }
 
-spec fn is_right_leader(
+// `has_right_leader`, while only the leaders in `taken` have been found.
+spec fn is_right_so_far(
   places: [Place],
   spacing: Spacing,
   taken: [Size],

@@ -136,11 +136,8 @@ pub fn Grid.find_or_end(self, rect: Rect) -> Size {
 
   block = cells_under(rect, @cell_size)
   for row in block.top..block.bottom {
-    invariant every at in 0..first {
-      if @boxes[at].overlaps(rect) { first_shared(@boxes[at], rect, @cell_size).row >= row }
-    }
-
     for column in block.left..block.right {
+      // Any earlier box that overlaps is listed in a cell that's still to come.
       invariant every at in 0..first {
         cell = first_shared(@boxes[at], rect, @cell_size)
         if @boxes[at].overlaps(rect) {
