@@ -70,12 +70,35 @@ def is_crowded(required, view, screen):
     return overlap(*(box(each, view, screen) for each in required))
 
 
+def groups_by_zoom(places, zooms, gap):
+    """Every place is a pin, so two crowd if they're less than a pin and a gap apart both ways."""
+    across, down = MARKERS["pin"]["width"] + gap, MARKERS["pin"]["height"] + gap
+    groups = [[n] for n in sorted(range(len(places)), key=lambda n: -places[n]["weight"])]
+    found = {}
+    for zoom in sorted(zooms, reverse=True):
+        wider, leaders, world = [], {}, 256 << zoom
+        for group in groups:
+            x, y = pixel(places[group[0]], zoom)
+            x = (x + world // 2) % world  # This joins the two sides of the 180th meridian.
+            column, row = x // across, y // down
+            near = (leaders.get((column + i, row + j)) for i in (-1, 0, 1) for j in (-1, 0, 1))
+            crowded = [n for n, a, b in filter(None, near) if abs(a - x) < across and abs(b - y) < down]
+            if crowded:
+                wider[min(crowded)] += group
+            else:
+                leaders[column, row] = (len(wider), x, y)
+                wider.append(group)
+        groups = wider
+        found[zoom] = sorted(group[:1] + sorted(group[1:]) for group in groups)
+    return found
+
+
 # The roads and places are in Fiji, on both sides of the 180th meridian.
 def point(north, east, marker):
     return {"lat": north - 16.8, "lon": east % 360 - 180, "marker": marker}
 
 
-def check(place_count, step_count, zooms):
+def check(place_count, step_count, zooms, gap=None):
     rng = random.Random(place_count)
     places = [
         point(rng.uniform(-0.2, 0.2), rng.uniform(-0.5, 0.5), "pin")
@@ -94,6 +117,11 @@ def check(place_count, step_count, zooms):
         "places": places,
         "drive": {"min_gain": min_gain, "steps": steps},
     }
+    marked = {zoom: places for zoom in zooms}
+    if gap is not None:
+        request["declutter"] = {"gap": gap}
+        groups = groups_by_zoom(places, zooms, gap)
+        marked = {zoom: [places[group[0]] for group in groups[zoom]] for zoom in zooms}
     run = subprocess.run(
         [os.environ["PROGRAM"]], input=json.dumps(request).encode(), stdout=subprocess.PIPE, check=True
     )
@@ -108,9 +136,16 @@ def check(place_count, step_count, zooms):
         assert view.get("overlap") == (True if crowded else None), line
         assert not crowded or view["zoom"] == max(zooms), line
 
-        shown = seen(places, required, view, screen)
+        shown = seen(marked[view["zoom"]], required, view, screen)
         assert view["shown"] == [place["name"] for place in shown], line
         assert view["score"] == weight(shown) > 0, line
+        if gap is None:
+            assert "groups" not in view, line
+        else:
+            names = set(view["shown"])
+            led = [group for group in groups[view["zoom"]] if places[group[0]]["name"] in names]
+            assert view["groups"] == led, line
+
         if last is None:
             assert view["status"] == "first", line
         elif not all(is_clear(box(each, last, screen), screen) for each in required) or (
@@ -121,9 +156,12 @@ def check(place_count, step_count, zooms):
             assert all(view[key] == last[key] for key in ["zoom", "center"]), line
         else:
             assert view["status"] == "improved", line
-            assert view["score"] >= weight(seen(places, required, last, screen)) + min_gain, line
+            kept = seen(marked[last["zoom"]], required, last, screen)
+            assert view["score"] >= weight(kept) + min_gain, line
         last = view
 
 
 check(place_count=2_000, step_count=600, zooms=[13, 14, 15])
 check(place_count=100_000, step_count=1, zooms=list(range(8, 31)))
+check(place_count=2_000, step_count=600, zooms=[13, 14, 15], gap=40)
+check(place_count=100_000, step_count=1, zooms=list(range(8, 31)), gap=4)
