@@ -7,6 +7,7 @@ or when the gain is worthwhile.
     stet build                       # writes tmp/main
     tmp/main examples/view.json      # one view. With no file, it reads standard input
     tmp/main examples/drive.json     # a drive, whose fifth step is impossible
+    tmp/main examples/declutter.json # one marker for each heap of places
 
 ## The request
 
@@ -20,6 +21,7 @@ A request is one JSON object, as in [examples/](examples). Sizes are whole pixel
 | `zooms` | The allowed zooms, whole numbers from 0 to 30. The map is Web Mercator, 256 pixels wide at zoom 0. |
 | `markers` | Each kind of marker by name, with its `width` and `height`. `anchor` is the `[x, y]` in its box that sits on the position, and is the middle by default. |
 | `places` | Optional. Each has a `name`, `lat`, `lon`, `marker` and a whole `weight` from 0 to 1,000,000,000. |
+| `declutter` | Optional. It has just `gap`, the free pixels to keep between places, from 0 to 65,535. See [Decluttering](#decluttering). |
 | `required` | For one view: at least one point, each with `lat`, `lon` and `marker`. |
 | `drive` | In place of `required`: `steps`, each a list of required points, and `min_gain`, the least extra weight that's worth a move. |
 
@@ -46,8 +48,8 @@ and edges:
   `"overlap":true`. No other line has that field, and it doesn't change the exit code.
 
 A new view has the best score of those that may be used. A place that overlaps a required marker is
-hidden at that step, but places don't hide each other. So a kept view's `score` and `shown` change as
-the car passes over a place, and a gain is measured against that present score.
+hidden at that step, so a kept view's `score` and `shown` change as the car passes over a place, and a
+gain is measured against that present score. Without `declutter`, places don't hide each other.
 
 `center` is given both in degrees and in the map's pixels at that zoom. Draw it at half the screen's
 width and height, rounded down, and draw each marker at the whole pixel nearest to its position.
@@ -61,13 +63,38 @@ brings it nearer to the request's first required point.
 The exit code is 0 if every step has a view, 1 if any is impossible, 2 for a wrong request, and 3 if
 output was lost. A closed pipe, as with `| head`, ends it quietly with 141.
 
+## Decluttering
+
+With `"declutter":{"gap":4}`, places that crowd each other are put in a group, and only its leader has
+a marker. In [examples/declutter.json](examples/declutter.json) the places are Cafe, Fuel and Bank,
+with weights 3, 5 and 1, and the first two are next door to each other:
+
+    {"step":1,"status":"first","zoom":15,"center":{"lat":52.516299210559694,"lon":13.377013206481934,"x":4506011,"y":2751229},"score":6,"shown":["Fuel","Bank"],"groups":[[1,0],[2]]}
+
+`groups` has a list for each name in `shown`: the leader's index in `places`, counted from 0, and then
+the rest of its group, rising, even if they're off the screen. So draw Fuel with a "+1" badge. Only
+leaders are shown, and each earns just its own weight. Views are chosen and kept by that score.
+
+Two places crowd each other if one's box, grown by `gap` on all four sides, shares a pixel with the
+other's. Any copies count, unless the map is narrower than the screen. The gap is only between places.
+
+- At the closest allowed zoom, places are taken from heaviest to lightest, and equal weights in the
+  request's order. Each joins the first-taken leader that it crowds, or else becomes a leader.
+- Each wider allowed zoom does the same with the leaders of the one before it, which bring their whole
+  groups along.
+
+Groups depend on neither the center nor the step. If an edge, a panel or a required marker hides a
+leader, no other place takes over.
+
 ## How it works
 
 The centers that show a marker whole form a few rectangles that don't overlap (src/screens.stet). For
 each zoom, these are piled up by weight and swept row by row for the highest center that shows every
 required marker (src/sweep.stet, src/search.stet). Whether two markers overlap depends only on the
 zoom, so a place that's under a required marker is just left out of that zoom's pile
-(src/overlay.stet). src/drive.stet decides when to move.
+(src/overlay.stet). src/drive.stet decides when to move. Groups are made once for the whole request
+(src/declutter.stet), by comparing each place with the leaders near it (src/crowding.stet,
+src/grid.stet).
 
 With a 1920 by 720 screen, five zooms and four cores, a drive of 3,600 steps took 1 s with 300 places
 and rectangular panels, and 40 s with 10,000 places and round and slanted ones. One view among a
@@ -78,6 +105,11 @@ a drive took 55 s with 300 places. With 10,000 it took a third of a second for e
 Each marker is compared with the required ones that are in its rows, so thousands of those on one line
 of latitude are slow: a view with 15,000 of them, and as many places between, took 1.6 s. A screen
 that shows nearly the whole world repeats that work for each way of fitting them on it.
+
+With `declutter`, one view among 100,000 places in a city took 0.2 s with five zooms and 0.6 s with all
+31, and one among a million took 1.4 s and 430 MB. It took 3 s when half of the 100,000 had 1-pixel
+markers and half had the largest. A city drive of 3,600 steps among 10,000 places took 6 s, and 8 s
+without `declutter`.
 
 ## What's proved, and what's tested
 
@@ -96,7 +128,14 @@ rectangles, circles and polygons of any size:
   markers clear.
 - A new view may be used, and no other that may be used scores more. Ties go as NOTES.md says.
 - At every step, in a new view or a kept one, the score is the weight of the places that are clear
-  and overlap no required marker. `shown` names just those, in order.
+  and overlap no required marker. `shown` names just those, in order. With `declutter`, only those
+  that lead at the view's zoom count.
+- With `declutter`, the groups at every allowed zoom are made by the rules above, and are the same at
+  every center and step. Each place is in just one, whose leader weighs at least as much. A leader at
+  one allowed zoom is a leader at every closer one.
+- No two leaders crowd each other, so any two places in `shown` are drawn at least `gap` pixels apart.
+- A line with a view has `groups` just if the request has `declutter`. It lists each shown leader, and
+  then all the rest of its group, rising.
 - The view moves exactly when it may no longer be used, or another that may be used beats its present
   score by at least `min_gain`. So it never moves when a step repeats the one before it.
 - Unless output is lost, there's one line for each step, in order, with that step's status, zoom,
@@ -114,7 +153,8 @@ only tested:
 
 The tests also compare the whole program, on random requests, with a model that looks at every pixel.
 Some are in one town, some go all round the world, and some heap their markers on opposite sides of
-it. A script redraws the built program's views from their printed degrees, on large requests.
+it. Each kind is tried with and without `declutter`. A script redraws the built program's views from
+their printed degrees, on large requests, and works out their groups again.
 
 The proofs rely on the standard library's claims, such as those of its JSON reader and writer. They
 don't say that a run finishes, or how long it takes. Overflow and indexes are checked at run time.
