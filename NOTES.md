@@ -1,7 +1,11 @@
 # Notes
 
 ## Open questions
-None.
+- **What should happen when two favorites crowd each other?** The ticket for favorites says that each
+  leads its own group at every allowed zoom. But then both would be shown, against rule 7, which that
+  ticket doesn't name. So rule 7 stands: a favorite joins the first-taken favorite leader that it
+  crowds. Home and work may share a marker at a wide zoom, and only the leader earns. If their markers
+  should be drawn over each other instead, rule 7 needs an exception.
 
 ## Rules that must always hold
 1. The car, the next turn and any other required marker are never clipped or covered by a panel, in
@@ -15,8 +19,12 @@ None.
 6. During a drive, the map moves only if it has to or the gain is worthwhile, and then it does move.
 7. With `declutter`, no two shown places ever crowd each other.
 8. With `declutter`, at each allowed zoom every place is in exactly one group, whose leader weighs at
-   least as much. A leader at one allowed zoom is a leader at every closer one.
+   least as much, unless it's a favorite and the place isn't. A leader at one allowed zoom is a leader
+   at every closer one.
 9. Groups depend on neither the center nor the step. No place takes over from a hidden leader.
+10. With `declutter`, a favorite keeps its marker, however heavy the ordinary places around it are.
+    It can only ever join another favorite.
+11. Being a favorite changes only the groups. It earns nothing more, and the view needn't show it.
 
 ## Other rules
 - Of views with the same score, the closest zoom wins, and then the center that's nearest to putting
@@ -40,4 +48,5 @@ None.
   enough out it rounds to 90 degrees, so that only `y` is exact.
 - Places may share a name. `shown` has them in the request's order, including those of weight 0.
 - A place whose marker is too large for the screen still crowds others, and may lead them.
+- A favorite that has joined another stays in that group at wider zooms, and draws no places to itself.
 - `"declutter":null` is the same as leaving it out, as it is for `required`, `drive` and `anchor`.
