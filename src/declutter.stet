@@ -45,11 +45,16 @@ pub fn Grouping.members(self, leader: Size) -> List<Size> {
   members
 }
 
-// Places are taken from heaviest to lightest, and equal weights in the request's order.
+// Favorites are taken before the rest. Each kind is taken from heaviest to lightest, and equal
+// weights in the request's order.
 spec fn is_taken_before(places: [Place], a: Int, b: Int) -> Bool {
   0 <= a < places.size
     and 0 <= b < places.size
-    and (places[a].weight > places[b].weight or (places[a].weight == places[b].weight and a < b))
+    and if places[a].is_favorite != places[b].is_favorite {
+      places[a].is_favorite
+    } else {
+      places[a].weight > places[b].weight or (places[a].weight == places[b].weight and a < b)
+    }
 }
 
 // The rule for one zoom. Each of the leaders `before` it joins the first-taken leader that it
@@ -114,10 +119,14 @@ spec fn has_none_between(zooms: [Zoom], low: Int, high: Int) -> Bool {
   every zoom in zooms { zoom <= low or high <= zoom }
 }
 
-// Each place is in just one group, whose leader is in it too and weighs at least as much.
+// Each place is in just one group, whose leader is in it too. A favorite's leader is a favorite. A
+// leader weighs at least as much as the place, unless it's a favorite and the place isn't.
 spec fn are_well_led(places: [Place], leaders: [Size]) -> Bool {
   leaders.size == places.size and every at, leader in leaders {
-    leaders.get(leader) == leader and places[leader].weight >= places[at].weight
+    leaders.get(leader) == leader
+      and (places[leader].is_favorite or not places[at].is_favorite)
+      and (places[leader].weight >= places[at].weight
+        or (places[leader].is_favorite and not places[at].is_favorite))
   }
 }
 
@@ -159,14 +168,14 @@ spec fn still_lead(wider: [Size], closer: [Size]) -> Bool {
 pub fn group(screen: Screen, zooms: [Zoom], places: [Place], gap: Gap) -> Map<Zoom, Grouping> {
   claim are_groupings(result, screen, zooms, places, gap)
 
-  // The harms, whatever the rule above says: a place that's lost, or hidden behind a lighter one,
-  // and a marker that vanishes as the map zooms in.
+  // The harms, whatever the rule above says: a place that's lost, or hidden behind one that
+  // matters less, and a marker that vanishes as the map zooms in.
   claim every _, grouping in result { are_well_led(places, grouping.leaders) }
   claim every zoom, wider in result {
     every other, closer in result { other <= zoom or still_lead(wider.leaders, closer.leaders) }
   }
 
-  order = heaviest_first(places)
+  order = taking_order(places)
   var groupings = Map<Zoom, Grouping>(), leaders = List.filled_by(places.size, at => Size(at))
   for zoom in reverse 0..max_zoom + 1 {
     invariant are_well_led(places, leaders)
@@ -218,11 +227,11 @@ spec fn is_in_turn(order: [Size], places: [Place]) -> Bool {
   }
 }
 
-fn heaviest_first(places: [Place]) -> List<Size> {
+fn taking_order(places: [Place]) -> List<Size> {
   claim is_order(result, places)
 
   var order = List.filled_by(places.size, at => Size(at))
-  order.sort_by(at => (-places[at].weight, at))
+  order.sort_by(at => (not places[at].is_favorite, -places[at].weight, at))
   order
 }
 

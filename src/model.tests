@@ -105,6 +105,8 @@ pub fn plain_groups(
   var groups = List<List<Size>>()
   for at in 0..places.size { groups.push([at]) }
   groups.sort_by_int(group => -places[group[0]].weight)
+  groups = groups.filter(group => places[group[0]].is_favorite)
+    + groups.filter(group => not places[group[0]].is_favorite)
 
   for zoom in reverse Set.of(zooms).keys().filter(zoom => zoom >= wanted).sorted() {
     var wider = List<List<Size>>()
