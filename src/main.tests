@@ -453,6 +453,136 @@ test "a gap below 0 is refused" with scenarios {
   })
 }
 
+// Gives each place with one of these names a `favorite` field.
+fn favoring(names: [Str], asked: Str, value: Str = "true") -> Text {
+  var text = "{asked}"
+  for name in names {
+    field = "\"name\": \"{name}\""
+    text = text.replace(field, "{field}, \"favorite\": {value}")
+  }
+
+  text
+}
+
+fn home_next_to_fuel() -> Text {
+  places = [
+    ("Fuel", 5, street, 13.3786011, "pin"),
+    ("Home", 1, street, 13.3782578, "pin"),
+    ("Bank", 2, street, 13.3791161, "pin"),
+  ]
+
+  decluttered(4, map_of([15]), places, requiring([marker("car", 13.3765411)]))
+}
+
+test "a favorite leads a heavier place, and earns just its own weight" with scenarios {
+  view = centered(15, 52.51705655410404, 13.376541137695312, 4506000, 2751200)
+    + `"score":3,"shown":["Home","Bank"],"groups":[[1,0],[2]]}`
+  expect_printed(favoring(["Home"], home_next_to_fuel()), [line(1, "first", view)])
+}
+
+test "a favorite takes in a whole group at a wider zoom" with scenarios {
+  places = [
+    ("Cafe", 3, 52.5183623, 13.381176, "pin"),
+    ("Fuel", 5, 52.5183623, 13.3808327, "pin"),
+    ("Home", 1, 52.5183623, 13.3799744, "pin"),
+    ("Bank", 2, 52.5160119, 13.3825493, "pin"),
+  ]
+
+  required = requiring([marker("car", 13.3765411), marker("turn", 13.3868408)])
+  view = centered(14, 52.51705655410404, 13.38160514831543, 2253059, 1375600)
+    + `"score":3,"shown":["Home","Bank"],"groups":[[2,0,1],[3]]}`
+  asked = decluttered(4, map_of([14, 15]), places, required)
+  expect_printed(favoring(["Home"], asked), [line(1, "first", view)])
+}
+
+test "a place between two favorites joins the heavier, or else the first" with scenarios {
+  places = [
+    ("Home", 1, 52.51784, 13.3778286, "pin"),
+    ("Fuel", 9, 52.51784, 13.3782578, "pin"),
+    ("Work", 2, 52.51784, 13.3786869, "pin"),
+    ("School", 3, 52.5162731, 13.3786869, "pin"),
+    ("Cafe", 9, 52.5162731, 13.3782578, "pin"),
+    ("Gym", 3, 52.5162731, 13.3778286, "pin"),
+  ]
+
+  view = centered(15, 52.51705655410404, 13.376541137695312, 4506000, 2751200)
+    + `"score":9,"shown":["Home","Work","School","Gym"],"groups":[[0],[2,1],[3,4],[5]]}`
+  asked = decluttered(4, map_of([15]), places, requiring([marker("car", 13.3765411)]))
+  expect_printed(favoring(["Home", "Work", "School", "Gym"], asked), [line(1, "first", view)])
+}
+
+test "the view doesn't chase a favorite, or the weight in its group" with scenarios {
+  places = [
+    ("Home", 1, street, 13.3829784, "pin"),
+    ("Fuel", 9, street, 13.3832359, "pin"),
+    ("Bank", 2, street, 13.3701038, "pin"),
+  ]
+
+  view = centered(15, 52.51705655410404, 13.374180793762207, 4505945, 2751200)
+    + `"score":2,"shown":["Bank"],"groups":[[2]]}`
+  asked = decluttered(4, map_of([15]), places, requiring([marker("car", 13.3765411)]))
+  expect_printed(favoring(["Home"], asked), [line(1, "first", view)])
+}
+
+test "the car hides a favorite, and no other place takes over" with scenarios {
+  places = [
+    ("Fuel", 5, street, 13.3778286, "pin"),
+    ("Home", 0, 52.5167171, 13.3778286, "pin"),
+    ("Bank", 2, street, 13.3748245, "pin"),
+  ]
+
+  steps = [13.3765411, 13.3778286, 13.3786869].map(lon => marker("car", lon, 52.5165342))
+  view = centered(15, 52.51653424960837, 13.376541137695312, 4506000, 2751220)
+  asked = decluttered(4, map_of([15]), places, driving(1, steps))
+  expect_printed(favoring(["Home"], asked), [
+    line(1, "first", view + `"score":2,"shown":["Home","Bank"],"groups":[[1,0],[2]]}`),
+    line(2, "kept", view + `"score":2,"shown":["Bank"],"groups":[[2]]}`),
+    line(3, "kept", view + `"score":2,"shown":["Home","Bank"],"groups":[[1,0],[2]]}`),
+  ])
+}
+
+fn fuel_between_home_and_work() -> Text {
+  places = [
+    ("Home", 1, street, 13.3782578, "pin"),
+    ("Fuel", 5, street, 13.3786011, "pin"),
+    ("Work", 2, street, 13.3789444, "pin"),
+  ]
+
+  decluttered(4, map_of([15]), places, requiring([marker("car", 13.3765411)]))
+}
+
+test "false and null make no favorite" with scenarios {
+  view = centered(15, 52.51705655410404, 13.376541137695312, 4506000, 2751200)
+    + `"score":5,"shown":["Fuel"],"groups":[[1,0,2]]}`
+  asked = favoring(["Work"], favoring(["Home"], fuel_between_home_and_work(), "false"), "null")
+  expect_printed(asked, [line(1, "first", view)])
+}
+
+test "without declutter, a favorite changes nothing" with scenarios {
+  view = centered(15, 52.51705655410404, 13.376541137695312, 4506000, 2751200)
+    + `"score":8,"shown":["Fuel","Home","Bank"]}`
+  asked = home_next_to_fuel().replace(`"declutter": {"gap": 4}, `, "")
+  expect_printed(favoring(["Home"], asked), [line(1, "first", view)])
+}
+
+test "any other value for favorite is refused" with scenarios {
+  places = [("Home", 1, street, 13.3782578, "pin")]
+  asked = decluttered(4, map_of([15]), places, requiring([marker("car", 13.3765411)]))
+  with_tool(() => {
+    expect run_command("", input: favoring(["Home"], asked, `"yes"`)) == CommandResult {
+      exit_code: 2,
+      stderr: "best-view: \"places[0].favorite\": must be true or false\n",
+    }
+  })
+}
+
+// This is rule 7 of NOTES.md, and its open question.
+test "two favorites that crowd each other aren't both shown" with scenarios {
+  view = centered(15, 52.51705655410404, 13.376541137695312, 4506000, 2751200)
+    + `"score":5,"shown":["Fuel"],"groups":[[0,1,2]]}`
+  expect_printed(favoring(["Home", "Fuel"], home_next_to_fuel()), [line(1, "first", view)])
+}
+
 test "a wrong request prints no view" with scenarios {
   with_tool(() => {
     expect run_command("x")

@@ -26,7 +26,16 @@ pub data Input is Json {
 
 data ScreenInput { width: Side, height: Side }
 data IconInput { width: Side, height: Side, anchor: (Offset, Offset)? }
-data PlaceInput { name: Text, lat: Latitude, lon: Longitude, marker: Text, weight: Weight }
+
+data PlaceInput {
+  name: Text,
+  lat: Latitude,
+  lon: Longitude,
+  marker: Text,
+  weight: Weight,
+  favorite: Bool?,
+}
+
 pub data DeclutterInput { gap: Gap }
 data PointInput { lat: Latitude, lon: Longitude, marker: Text }
 data DriveInput { min_gain: Gain, steps: List<Points> }
@@ -81,6 +90,7 @@ pub spec fn is_request_for(request: Request, input: Input) -> Bool {
 spec fn is_place_for(place: Place, given: PlaceInput, placer: Placer) -> Bool {
   place.name == given.name
     and place.weight == given.weight
+    and place.is_favorite == (given.favorite == true)
     and is_marker_for(place.marker, given.lat, given.lon, given.marker, placer)
 }
 
@@ -146,6 +156,7 @@ fn lay_out(input: Input) -> Request {
     name: place.name,
     marker: placer.marker(place.lat, place.lon, place.marker),
     weight: place.weight,
+    is_favorite: place.favorite else false,
   })
 
   steps = trip.steps.map(points => placer.step(points))

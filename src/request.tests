@@ -101,6 +101,21 @@ test "a request with no declutter has no groups" {
     .is_empty()
 }
 
+fn favoring(value: Str) -> Text { "\"weight\": 7, \"favorite\": {value}" }
+
+test "favorite is true, false or null, and is checked without declutter too" {
+  weight = `"weight": 7`
+  expect parse(valid.replace(weight, favoring("true"))).scene.places[0].is_favorite
+  expect parse(valid.replace(weight, favoring(each("false", "null")))).scene.places
+    == parse(valid).scene.places
+  expect complaint(weight, favoring(each("0", "1", `"true"`, `""`, "[]", "[true]", "\{}")))
+    == `"places[0].favorite": must be true or false`
+}
+
+test "only a place can be a favorite" {
+  expect complaint(`"lon": 90`, `"lon": 90, "favorite": true`).contains("isn't allowed here")
+}
+
 test "damaged input is refused or read, and never panics" (position: u16, new_byte: u8?) {
   var source = copy valid.bytes
   at = Int(position) % source.size
