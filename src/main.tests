@@ -682,3 +682,15 @@ test "it agrees with declutter, where a narrow map is cut" (seed: u32) with scen
   var rng = random.new(seed)
   expect_answer(sketch.random_antipodes(edit rng).decluttered(rng.below(3)))
 }
+
+test "it agrees with favorites, in a town" (seed: u32) with scenarios {
+  var rng = random.new(seed)
+  asked = sketch.random_town(edit rng).with_favorites(edit rng)
+  expect_answer(asked)
+  expect_answer(asked.decluttered(rng.below(4)))
+}
+
+test "it agrees with favorites, all round the world" (seed: u32) with scenarios {
+  var rng = random.new(seed)
+  expect_answer(sketch.random_world(edit rng).with_favorites(edit rng).decluttered(rng.below(80)))
+}

@@ -18,6 +18,21 @@ pub fn Sketch.decluttered(self, gap: Int) -> Sketch {
   Sketch { ..self, gap, text: "\{\"declutter\": \{\"gap\": {gap}}, {@text.trim_prefix("\{")}" }
 }
 
+// The same request, in which the places with some of the names are favorites.
+pub fn Sketch.with_favorites(self, edit rng: random.Rng) -> Sketch {
+  var changed = self
+  for name in Set.of(@scene.places.map(place => place.name)) {
+    value = ["true", "false", "null"][rng.below(3)]
+    field = "\"name\": {json.quote(name)}"
+    changed.text = changed.text.replace(field, "{field}, \"favorite\": {value}")
+    for edit place in changed.scene.places {
+      if place.name == name { place.is_favorite = value == "true" }
+    }
+  }
+
+  changed
+}
+
 // The width of the world, in the units of a marker's position.
 const world = 1 << 40
 

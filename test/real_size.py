@@ -73,7 +73,8 @@ def is_crowded(required, view, screen):
 def groups_by_zoom(places, zooms, gap):
     """Every place is a pin, so two crowd if they're less than a pin and a gap apart both ways."""
     across, down = MARKERS["pin"]["width"] + gap, MARKERS["pin"]["height"] + gap
-    groups = [[n] for n in sorted(range(len(places)), key=lambda n: -places[n]["weight"])]
+    ranks = [(not place.get("favorite"), -place["weight"]) for place in places]
+    groups = [[n] for n in sorted(range(len(places)), key=lambda n: ranks[n])]
     found = {}
     for zoom in sorted(zooms, reverse=True):
         wider, leaders, world = [], {}, 256 << zoom
@@ -98,13 +99,15 @@ def point(north, east, marker):
     return {"lat": north - 16.8, "lon": east % 360 - 180, "marker": marker}
 
 
-def check(place_count, step_count, zooms, gap=None):
+def check(place_count, step_count, zooms, gap=None, favorite_count=0):
     rng = random.Random(place_count)
     places = [
         point(rng.uniform(-0.2, 0.2), rng.uniform(-0.5, 0.5), "pin")
         | {"name": f"p{n}", "weight": rng.randint(0, 10**9)}
         for n in range(place_count)
     ]
+    for place in rng.sample(places, favorite_count):
+        place["favorite"] = True
     road = [(0.03 * math.sin(n / 50), n / 1000 - 0.3) for n in range(step_count + 10)]
     turns = [road[n + 10 - n % 11] for n in range(step_count)]  # The car reaches each in turn.
     steps = [[point(*road[n], "car"), point(*turns[n], "car")] for n in range(step_count)]
@@ -165,3 +168,5 @@ check(place_count=2_000, step_count=600, zooms=[13, 14, 15])
 check(place_count=100_000, step_count=1, zooms=list(range(8, 31)))
 check(place_count=2_000, step_count=600, zooms=[13, 14, 15], gap=40)
 check(place_count=100_000, step_count=1, zooms=list(range(8, 31)), gap=4)
+check(place_count=2_000, step_count=100, zooms=[13, 14, 15], gap=40, favorite_count=200)
+check(place_count=100_000, step_count=1, zooms=[8, 12, 14, 16, 30], gap=4, favorite_count=5_000)
