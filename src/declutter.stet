@@ -164,6 +164,31 @@ spec fn still_lead(wider: [Size], closer: [Size]) -> Bool {
   every at, leader in wider { leader != at or closer.get(at) == at }
 }
 
+// No other favorite crowds the place with this index.
+spec fn is_clear_of_favorites(places: [Place], spacing: Spacing, at: Int) -> Bool {
+  0 <= at < places.size and every other, rival in places {
+    other == at or not rival.is_favorite or not crowd(spacing, rival.marker, places[at].marker)
+  }
+}
+
+// Each favorite leads, unless another favorite crowds it at an allowed zoom of `widest` or closer.
+spec fn favorites_lead(
+  screen: Screen,
+  zooms: [Zoom],
+  places: [Place],
+  gap: Gap,
+  widest: Int,
+  leaders: [Size],
+) -> Bool {
+  every at, place in places {
+    if place.is_favorite and leaders.get(at) != at {
+      any zoom in zooms {
+        zoom >= widest and not is_clear_of_favorites(places, Spacing(screen, zoom, gap), at)
+      }
+    }
+  }
+}
+
 // `zooms` may repeat, and be in any order.
 pub fn group(screen: Screen, zooms: [Zoom], places: [Place], gap: Gap) -> Map<Zoom, Grouping> {
   claim are_groupings(result, screen, zooms, places, gap)
@@ -173,6 +198,11 @@ pub fn group(screen: Screen, zooms: [Zoom], places: [Place], gap: Gap) -> Map<Zo
   claim every _, grouping in result { are_well_led(places, grouping.leaders) }
   claim every zoom, wider in result {
     every other, closer in result { other <= zoom or still_lead(wider.leaders, closer.leaders) }
+  }
+
+  // Nor does any ordinary place, however heavy, cost a favorite its marker.
+  claim every zoom, grouping in result {
+    favorites_lead(screen, zooms, places, gap, zoom, grouping.leaders)
   }
 
   order = taking_order(places)
@@ -189,6 +219,11 @@ pub fn group(screen: Screen, zooms: [Zoom], places: [Place], gap: Gap) -> Map<Zo
       every other, closer in groupings {
         other <= done or still_lead(wider.leaders, closer.leaders)
       }
+    }
+
+    invariant favorites_lead(screen, zooms, places, gap, zoom, leaders)
+    invariant every done, grouping in groupings {
+      favorites_lead(screen, zooms, places, gap, done, grouping.leaders)
     }
 
     // `leaders` is that of the last allowed zoom, if there's been one.
@@ -240,6 +275,12 @@ fn regrouped(places: [Place], order: [Size], spacing: Spacing, before: [Size]) -
   proved require is_order(order, places), are_well_led(places, before)
   claim is_regrouping(places, spacing, before, result)
   claim are_well_led(places, result) and still_lead(result, before)
+  claim every at, place in places {
+    if place.is_favorite and before[at] == at and is_clear_of_favorites(places, spacing, at) {
+      result[at] == at
+    }
+  }
+
   claim are_spaced(places, spacing, result) by {
     regrouping_spaces_leaders(places, spacing, before, result)
   }
