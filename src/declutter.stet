@@ -4,7 +4,7 @@
 // leader has itself.
 import ./crowding { Gap, Layout, Spacing, crowd }
 import ./screens { Screen, Zoom, max_zoom }
-import ./search { Place }
+import ./search { Place, max_weight }
 
 // The groups at one zoom.
 pub type Grouping {
@@ -266,8 +266,13 @@ fn taking_order(places: [Place]) -> List<Size> {
   claim is_order(result, places)
 
   var order = List.filled_by(places.size, at => Size(at))
-  order.sort_by(at => (not places[at].is_favorite, -places[at].weight, at))
+  order.sort_by_int(at => -priority(places[at]))
   order
+}
+
+// The lightest favorite is above the heaviest ordinary place. One number sorts faster than a tuple.
+fn priority(place: Place) -> Int {
+  if place.is_favorite { max_weight + 1 + place.weight } else { place.weight }
 }
 
 // The leaders at one zoom, from those at the allowed zoom before it.

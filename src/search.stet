@@ -7,7 +7,8 @@ import ./screens {
 }
 import ./sweep { Pile, height_at }
 
-pub type Weight = Int where 0 <= it <= 1_000_000_000
+pub const max_weight = 1_000_000_000
+pub type Weight = Int where 0 <= it <= max_weight
 pub data Place { name: Text, marker: Marker, weight: Weight, is_favorite: Bool = false }
 
 // All that stays the same during a drive.
