@@ -48,5 +48,4 @@
   enough out it rounds to 90 degrees, so that only `y` is exact.
 - Places may share a name. `shown` has them in the request's order, including those of weight 0.
 - A place whose marker is too large for the screen still crowds others, and may lead them.
-- A favorite that has joined another stays in that group at wider zooms, and draws no places to itself.
 - `"declutter":null` is the same as leaving it out, as it is for `required`, `drive` and `anchor`.

@@ -20,7 +20,7 @@ A request is one JSON object, as in [examples/](examples). Sizes are whole pixel
 | `panels` | Optional. Each has a `shape`: `"rectangle"` with `x`, `y`, `width` and `height`; `"circle"` with `x`, `y` and `radius`; or `"polygon"` with `points`, a list of `[x, y]`. They may overlap or hang off the screen. |
 | `zooms` | The allowed zooms, whole numbers from 0 to 30. The map is Web Mercator, 256 pixels wide at zoom 0. |
 | `markers` | Each kind of marker by name, with its `width` and `height`. `anchor` is the `[x, y]` in its box that sits on the position, and is the middle by default. |
-| `places` | Optional. Each has a `name`, `lat`, `lon`, `marker` and a whole `weight` from 0 to 1,000,000,000. |
+| `places` | Optional. Each has a `name`, `lat`, `lon`, `marker` and a whole `weight` from 0 to 1,000,000,000. It may have `favorite`. See [Favorites](#favorites). |
 | `declutter` | Optional. It has just `gap`, the free pixels to keep between places, from 0 to 65,535. See [Decluttering](#decluttering). |
 | `required` | For one view: at least one point, each with `lat`, `lon` and `marker`. |
 | `drive` | In place of `required`: `steps`, each a list of required points, and `min_gain`, the least extra weight that's worth a move. |
@@ -78,13 +78,30 @@ leaders are shown, and each earns just its own weight. Views are chosen and kept
 Two places crowd each other if one's box, grown by `gap` on all four sides, shares a pixel with the
 other's. Any copies count, unless the map is narrower than the screen. The gap is only between places.
 
-- At the closest allowed zoom, places are taken from heaviest to lightest, and equal weights in the
-  request's order. Each joins the first-taken leader that it crowds, or else becomes a leader.
+- At the closest allowed zoom, favorites are taken first, and then the other places. Each kind is taken
+  from heaviest to lightest, and equal weights in the request's order. Each place joins the first-taken
+  leader that it crowds, or else becomes a leader.
 - Each wider allowed zoom does the same with the leaders of the one before it, which bring their whole
   groups along.
 
 Groups depend on neither the center nor the step. If an edge, a panel or a required marker hides a
 leader, no other place takes over.
+
+### Favorites
+
+A place with `"favorite":true` keeps its marker, however heavy the ordinary places around it are. They
+join its group, even if it weighs less. Make Cafe a favorite in the example above, and the line ends:
+
+    "score":4,"shown":["Cafe","Bank"],"groups":[[0,1],[2]]}
+
+A favorite earns just its own weight, which may be 0. The view needn't show it, and it's hidden like
+any other leader.
+
+**Two favorites that crowd each other still share a marker,** since shown places always keep their gap.
+The one that's taken later joins the other, at that zoom and every wider one.
+
+`false` or `null` is the same as leaving the field out, and any other value is an error. Without
+`declutter`, it's checked but changes nothing.
 
 ## How it works
 
@@ -98,7 +115,7 @@ src/grid.stet).
 
 With a 1920 by 720 screen, five zooms and four cores, a drive of 3,600 steps took 1 s with 300 places
 and rectangular panels, and 40 s with 10,000 places and round and slanted ones. One view among a
-million places took 3 s and 300 MB. The time grows with the places near the car, and with the height
+million places took 3 s and 320 MB. The time grows with the places near the car, and with the height
 of the round and slanted edges. With two dials 640 pixels across, and all the places in one town, such
 a drive took 55 s with 300 places. With 10,000 it took a third of a second for each step.
 
@@ -107,7 +124,7 @@ of latitude are slow: a view with 15,000 of them, and as many places between, to
 that shows nearly the whole world repeats that work for each way of fitting them on it.
 
 With `declutter`, one view among 100,000 places in a city took 0.2 s with five zooms and 0.6 s with all
-31, and one among a million took 1.4 s and 430 MB. It took 3 s when half of the 100,000 had 1-pixel
+31, and one among a million took 1.4 s and 460 MB. It took 3 s when half of the 100,000 had 1-pixel
 markers and half had the largest. A city drive of 3,600 steps among 10,000 places took 6 s, and 8 s
 without `declutter`.
 
@@ -131,8 +148,10 @@ rectangles, circles and polygons of any size:
   and overlap no required marker. `shown` names just those, in order. With `declutter`, only those
   that lead at the view's zoom count.
 - With `declutter`, the groups at every allowed zoom are made by the rules above, and are the same at
-  every center and step. Each place is in just one, whose leader weighs at least as much. A leader at
-  one allowed zoom is a leader at every closer one.
+  every center and step. Each place is in just one, whose leader weighs at least as much, unless it's
+  a favorite and the place isn't. A leader at one allowed zoom is a leader at every closer one.
+- A favorite is never in an ordinary place's group. It leads its own at an allowed zoom, unless another
+  favorite crowds it there or at a closer one.
 - No two leaders crowd each other, so any two places in `shown` are drawn at least `gap` pixels apart.
 - A line with a view has `groups` just if the request has `declutter`. It lists each shown leader, and
   then all the rest of its group, rising.
@@ -153,8 +172,9 @@ only tested:
 
 The tests also compare the whole program, on random requests, with a model that looks at every pixel.
 Some are in one town, some go all round the world, and some heap their markers on opposite sides of
-it. Each kind is tried with and without `declutter`. A script redraws the built program's views from
-their printed degrees, on large requests, and works out their groups again.
+it. Each kind is tried with and without `declutter`, and the first two with favorites. A script redraws
+the built program's views from their printed degrees, on large requests, and works out their groups
+again.
 
 The proofs rely on the standard library's claims, such as those of its JSON reader and writer. They
 don't say that a run finishes, or how long it takes. Overflow and indexes are checked at run time.
