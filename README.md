@@ -97,8 +97,8 @@ join its group, even if it weighs less. Make Cafe a favorite in the example abov
 A favorite earns just its own weight, which may be 0. The view needn't show it, and it's hidden like
 any other leader.
 
-**Two favorites that crowd each other still share a marker,** since shown places always keep their gap.
-The one that's taken later joins the other, at that zoom and every wider one.
+**Two favorites that crowd each other are never both shown,** since shown places always keep their gap.
+A favorite joins the first-taken favorite leader that it crowds, and stays with it at every wider zoom.
 
 `false` or `null` is the same as leaving the field out, and any other value is an error. Without
 `declutter`, it's checked but changes nothing.
@@ -130,43 +130,54 @@ without `declutter`.
 
 ## What's proved, and what's tested
 
-These are proved for every request, from the bytes that are read to the lines that are printed, with
-rectangles, circles and polygons of any size:
+These are proved for every request, from the bytes that are read to the lines that are printed, apart
+from the gaps listed after them.
 
-- Every panel, zoom, place and required point reaches the search as it was given. A request whose
-  JSON has the right fields and ranges is refused only if it names an unknown marker, or doesn't have
-  just one of `required` and `drive`.
-- A marker counts as clear exactly when all its pixels are on the screen, and no panel covers any
-  part of one. Where the map is at least as wide as the screen, any copy of the marker will do.
+Reading and printing:
+
+- Every panel, zoom, place and required point reaches the search as it was given. A request with the
+  right fields and ranges is refused only if it names an unknown marker, or has both or neither of
+  `required` and `drive`.
+- Unless output is lost, there's one line for each step, in order, with that step's status, zoom,
+  `x`, `y` and score. Drawing from that `x` and `y` gives the view that was chosen.
+- A refused request prints no line, and the exit code is 0, 1, 2 or 3 as above.
+
+Views:
+
+- A marker counts as *clear* exactly when it's all on the screen and no panel covers any part of it.
+  That holds for rectangles, circles and polygons of any size.
 - Every required marker is clear, in a new view or a kept one.
-- No two required markers overlap if any allowed view has them all clear and apart. If they do
-  overlap, the zoom is the closest that has them clear. The line has `"overlap":true` just then.
 - A step is called impossible exactly when no whole-pixel center at an allowed zoom has the required
   markers clear.
-- A new view may be used, and no other that may be used scores more. Ties go as NOTES.md says.
-- At every step, in a new view or a kept one, the score is the weight of the places that are clear
-  and overlap no required marker. `shown` names just those, in order. With `declutter`, only those
-  that lead at the view's zoom count.
-- With `declutter`, the groups at every allowed zoom are made by the rules above, and are the same at
-  every center and step. Each place is in just one, whose leader weighs at least as much, unless it's
-  a favorite and the place isn't. A leader at one allowed zoom is a leader at every closer one.
-- A favorite is never in an ordinary place's group. It leads its own at an allowed zoom, unless another
-  favorite crowds it there or at a closer one.
-- No two leaders crowd each other, so any two places in `shown` are drawn at least `gap` pixels apart.
-- A line with a view has `groups` just if the request has `declutter`. It lists each shown leader, and
-  then all the rest of its group, rising.
-- The view moves exactly when it may no longer be used, or another that may be used beats its present
-  score by at least `min_gain`. So it never moves when a step repeats the one before it.
-- Unless output is lost, there's one line for each step, in order, with that step's status, zoom,
-  `x`, `y` and score. Drawn from that `x` and `y`, every marker is where the search had it. A refused
-  request prints no line, and the exit code is 0, 1, 2 or 3 as above.
+- No two required markers overlap if any allowed view has them all clear and apart. Otherwise the zoom
+  is the closest that has them clear, and only then does the line have `"overlap":true`.
+- A new view has the best score of those that [may be used](#the-answer). Ties go as NOTES.md says.
+- At every step, `shown` names just the places that are clear and overlap no required marker, in the
+  request's order, and `score` is their weight. With `declutter`, only leaders count.
+- At a step that has a view, the map moves exactly when the last view may no longer be used, or a new
+  one gains at least `min_gain`. So it never moves when a step repeats the one before it.
 
-**The proofs stop at the projection.** They take a marker's position to be whatever src/mercator.stet
-makes of its degrees, and only prove the rounding from there to a zoom's nearest pixel. So these are
-only tested:
+With `declutter`:
 
-- Turning degrees into a position, and turning a center back into `lat` and `lon`.
-- Which copy of a marker is the one on a map that's narrower than the screen.
+- Any two places in `shown` are drawn at least `gap` pixels apart.
+- The groups at each allowed zoom follow the [rules above](#decluttering), and are the same at every
+  center and step. A leader at one allowed zoom is a leader at every closer one.
+- Each place is in just one group. Its leader weighs at least as much, unless the leader is a favorite
+  and the place isn't.
+- A favorite is never in an ordinary place's group. It leads its own, unless another favorite crowds
+  it at that zoom or a closer allowed one.
+- `groups` lists each shown leader, and then all the rest of its group, rising. Without `declutter`,
+  no line has that field.
+
+**These are only tested:**
+
+- Turning degrees into a position on the map, and a center back into `lat` and `lon`. The proofs start
+  from that position, and do cover rounding it to the nearest pixel.
+- Which copy of a marker is drawn on a map that's narrower than the screen. There, "impossible" and
+  "best" speak only of that copy, which depends on the request's first required point. On a wider map,
+  they cover every copy.
+- That places aren't grouped too readily: that no more than your `gap` is used, and that the two ends
+  of a map that's narrower than the screen don't crowd each other.
 - That the JSON's field names, their order and their limits are the ones above.
 - The command line, which file is read, and the wording of errors.
 
