@@ -62,3 +62,67 @@ otherwise, the screen is 200 by 100 at zoom 15, the car is 20 by 20, places are 
 6. **Kinds of marker cost time even if nothing uses them.** On a 3840 by 2160 screen with two dials of
    radius 800, one view of ten places took 0.1 s. With 2,000 more sizes in `markers`, it took 16 s.
    README.md doesn't mention this.
+
+## 2027-01-09, at 386cd6c (a second look at the same code)
+
+I found no wrong answer and no panic. There's one more bug in speed, which needs no panels.
+
+### What I tried
+- The projection against 50-digit arithmetic: 14,043 points over all 31 zooms, including the map's
+  edges and longitudes halfway between two pixels. Every pixel agreed.
+- 600 random views on screens of real size, half with `declutter` and favorites. Each was run again
+  with its lists shuffled and its polygons reversed, then mirrored, and then moved halfway round the
+  world. The score and zoom never changed. The 24 given cases pass too.
+- About 50 odd values: NaN, huge exponents, numbers that would wrap, escaped field names, a `shape`
+  given last or twice, and pairs of the wrong length. Each was read rightly or refused.
+- Slow non-blocking pipes, a socket, closed standard streams, a file replaced during a run, a limit on
+  the output's size, signals, and one core against four. No output was lost without a failing exit.
+- Harder panels: a round screen's bezel, a comb, 200 small circles, a polygon of 100,000 points, and
+  dials given row by row. Also 300 sizes of label, all in use. Each view took under 1 s. Dials given
+  pixel by pixel took 7 s, and the largest screen with a circle of radius 30,000 took 16 s.
+
+### Bug: places that are far from the whole drive make it take minutes
+The input is an hour in Berlin with 300 places nearby, from a supplier who also sends a million places
+in southern Europe. Those are 500 km away or more, so no allowed view can show one:
+
+    import json, random
+    rng = random.Random(1)
+    def point(lat, lon, marker): return {"lat": lat, "lon": lon, "marker": marker}
+    def places(count, lats, lons):
+        return [point(rng.uniform(*lats), rng.uniform(*lons), "pin")
+                | {"name": f"p{n}", "weight": rng.randint(0, 100)} for n in range(count)]
+    near = places(300, (52.47, 52.53), (13.35, 13.45))
+    far = places(1000000, (36, 48), (-9, 25))
+    steps = [[point(52.5, 13.36 + n * 2e-5, "car"), point(52.503, 13.37 + n * 2e-5, "car")]
+             for n in range(3600)]
+    print(json.dumps({
+        "screen": {"width": 1920, "height": 720}, "zooms": [12, 13, 14, 15, 16],
+        "markers": {"car": {"width": 48, "height": 48}, "pin": {"width": 24, "height": 32}},
+        "places": near + far, "drive": {"min_gain": 20, "steps": steps}}))
+
+- **Right:** about 5 s. Without `far`, the drive took 3.9 s. With all the places and just the first
+  step, it took 0.8 s. README.md says that the time grows with "the places near the car".
+- **Seen:** 219 s on four cores, for the very same bytes of output as without `far`. A similar run took
+  212 s. With 100,000 far places it took 16 s.
+
+### More on the first review's bug
+Round panels are slow in a single view too, so skipping repeated steps won't cure it all. With that
+review's dials and town, one view took 17 s among 100,000 places, and 163 s among a million, where
+README.md gives 3 s without naming the panels. On a 3840 by 2160 screen with dials of radius 800, I
+stopped one view among 100,000 after 100 s.
+
+### For the owner to decide
+The screen is 200 by 100, as in the first review, and the numbers go on from its list.
+
+7. **A favorite can lose its marker though no shown marker crowds it.** Take a 20 by 20 car, 10 by 10
+   places and a `gap` of 4. At zoom 15, the favorites Home (weight 3), Work (2) and School (1) are 60,
+   84 and 96 pixels east of the car, and Fuel (9) is 200 west. With `"zooms":[14]`, it shows Home,
+   School and Fuel. With `[14,15]` it picks the same view, but School is gone: it joined Work at 15,
+   and Work joined Home at 14. README.md allows this, and it belongs with NOTES.md's open question.
+8. **A slanted seam of no width counts as a panel, and can make a view impossible.** Two 40 by 20
+   panels in opposite corners leave room for a 70 by 70 car. Trace them as one polygon that goes out
+   and back along the same line, and the step is `impossible`, though the covered area is the same:
+   `[[40,20],[0,20],[0,0],[40,0],[40,20],[160,80],[200,80],[200,100],[160,100],[160,80]]`. A level
+   seam covers nothing, even when it runs through the car. Should a slanted one?
+9. **`"panels":null` and `"places":null` are refused,** though `null` means "left out" for every other
+   optional field. Some JSON writers, such as Go's, give `null` for a list that was never filled.
