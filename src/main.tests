@@ -583,6 +583,21 @@ test "two favorites that crowd each other aren't both shown" with scenarios {
   expect_printed(favoring(["Home", "Fuel"], home_next_to_fuel()), [line(1, "first", view)])
 }
 
+// A car in Berlin at zoom 15, among pins.
+fn in_berlin(car_size: Int, rest: Str) -> Text {
+  markers = "\"car\": \{\"width\": {car_size}, \"height\": {car_size}}, "
+    + `"pin": {"width": 10, "height": 10}`
+  required = requiring([marker("car", 13.4033203, 52.5095348)])
+  "\{{map_of([15])}, \"markers\": \{{markers}}, {required}, {rest}}"
+}
+
+const on_the_car = centered(15, 52.50953477032728, 13.4033203125, 4506624, 2751488)
+
+test "null is no panels and no places" with scenarios {
+  asked = in_berlin(20, `"panels": null, "places": null, "declutter": {"gap": 4}`)
+  expect_printed(asked, [line(1, "first", on_the_car + `"score":0,"shown":[],"groups":[]}`)])
+}
+
 test "a wrong request prints no view" with scenarios {
   with_tool(() => {
     expect run_command("x")
