@@ -1,3 +1,4 @@
+import json { Tree }
 import ./samples { box }
 
 const valid = """
@@ -114,6 +115,51 @@ test "favorite is true, false or null, and is checked without declutter too" {
 
 test "only a place can be a favorite" {
   expect complaint(`"lon": 90`, `"lon": 90, "favorite": true`).contains("isn't allowed here")
+}
+
+// The path of every field, at any depth.
+fn fields_in(tree: Tree) -> List<List<Text>> {
+  var paths = List<List<Text>>()
+  match tree {
+    :object(fields) => for at, name in fields.names {
+      paths.push([name])
+      for below in fields_in(fields.values[at]) { paths.push([name] + below) }
+    }
+    :list(items) => for at, item in items {
+      for below in fields_in(item) { paths.push(["{at}"] + below) }
+    }
+    else => {}
+  }
+
+  paths
+}
+
+fn read_or_none(tree: Tree) -> Request? {
+  parse(json.encode_deep(tree)) catch _ { return none }
+}
+
+test "in any field, null is the same as leaving it out" {
+  shapes = `{"shape": "circle", "x": 9, "y": 9, "radius": 1}, `
+    + `{"shape": "polygon", "points": [[0, 0], [3, 0], [0, 1]]}, `
+  trip = `"drive": {"min_gain": 4, "steps": [[{"lat": 0, "lon": 1, "marker": "car"}]]}`
+  full = json.decode<Tree>(
+    valid
+      .replace(`"panels": [`, `"panels": [` + shapes)
+      .replace(`"weight": 7`, favoring("true"))
+      .replace(required, decluttering(`{"gap": 4}`))
+      .replace(required, each(required + `, "drive": null`, trip + `, "required": null`))
+  )
+
+  var optional = List<Text>()
+  for field in fields_in(full) {
+    path = field.map(step => step[..])
+    var with_null = copy full, without = copy full
+    expect with_null.put_at(path, :null) and without.remove_at(path) is not none
+    expect (field, read_or_none(with_null)) == (field, read_or_none(without))
+    if with_null != full and read_or_none(with_null) is not none { optional.push(field.join(".")) }
+  }
+
+  expect optional == ["panels", "markers.pin.anchor", "places", "places.0.favorite", "declutter"]
 }
 
 test "damaged input is refused or read, and never panics" (position: u16, new_byte: u8?) {
