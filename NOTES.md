@@ -48,4 +48,3 @@
   enough out it rounds to 90 degrees, so that only `y` is exact.
 - Places may share a name. `shown` has them in the request's order, including those of weight 0.
 - A place whose marker is too large for the screen still crowds others, and may lead them.
-- `"declutter":null` is the same as leaving it out, as it is for `required`, `drive` and `anchor`.

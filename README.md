@@ -12,7 +12,8 @@ or when the gain is worthwhile.
 ## The request
 
 A request is one JSON object, as in [examples/](examples). Sizes are whole pixels up to 65,535, and
-(0, 0) is the screen's top left corner. An unknown field is an error.
+(0, 0) is the screen's top left corner. An unknown field is an error. For any field, `null` is the
+same as leaving it out.
 
 | Field | What it holds |
 |-|-|

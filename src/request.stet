@@ -13,12 +13,13 @@ pub data Request { scene: Scene, steps: List<Required>, min_gain: Gain }
 
 pub data Invalid { message: Text }
 
+// A field that may be left out is optional, and has no default, so that it may be null too.
 pub data Input is Json {
   screen: ScreenInput,
-  panels: List<Shape> = [],
+  panels: List<Shape>?,
   zooms: Zooms,
   markers: Map<Text, IconInput>,
-  places: List<PlaceInput> = [],
+  places: List<PlaceInput>?,
   declutter: DeclutterInput?,
   required: Points?,
   drive: DriveInput?,
@@ -42,6 +43,9 @@ data DriveInput { min_gain: Gain, steps: List<Points> }
 type Zooms = List<Zoom> where it.size > 0, "needs at least one zoom"
 type Points = List<PointInput> where it.size > 0, "needs at least one point, such as the car"
 
+pub fn Input.all_panels(self) -> [Shape] { @panels else [] }
+fn Input.all_places(self) -> [PlaceInput] { @places else [] }
+
 // The points of each step, as the supplier gave them.
 pub spec fn steps_in(input: Input) -> [Points] {
   if input.drive is some(given) {
@@ -56,7 +60,7 @@ pub spec fn steps_in(input: Input) -> [Points] {
 // It has just one of `required` and `drive`, and every marker that it names.
 pub spec fn is_complete(input: Input) -> Bool {
   (input.required is none) != (input.drive is none)
-    and (every place in input.places { input.markers.has(place.marker) })
+    and (every place in input.all_places() { input.markers.has(place.marker) })
     and every points in steps_in(input) { are_known(points, input.markers) }
 }
 
@@ -71,12 +75,12 @@ pub spec fn is_request_for(request: Request, input: Input) -> Bool {
   placer = Placer { icons: input.markers, start }
   scene.screen.width == input.screen.width
     and scene.screen.height == input.screen.height
-    and shapes.are_rects_of(scene.screen.panels, input.panels, input.screen.height)
+    and shapes.are_rects_of(scene.screen.panels, input.all_panels(), input.screen.height)
     and scene.zooms == input.zooms
     and (input.drive is not some(given) or request.min_gain == given.min_gain)
-    and scene.places.size == input.places.size
-    and (every at in 0..input.places.size {
-      is_place_for(scene.places[at], input.places[at], placer)
+    and scene.places.size == input.all_places().size
+    and (every at in 0..input.all_places().size {
+      is_place_for(scene.places[at], input.all_places()[at], placer)
     })
     and (if input.declutter is some(asked) {
       declutter.are_groupings(scene.groupings, scene.screen, scene.zooms, scene.places, asked.gap)
@@ -149,10 +153,10 @@ fn lay_out(input: Input) -> Request {
     start: if trip.steps.first() is some(points) { points[0].lon } else { 0.0 },
   }
 
-  panels = shapes.rects_of(input.panels, input.screen.height)
+  panels = shapes.rects_of(input.all_panels(), input.screen.height)
   icons = input.markers.map((_, icon) => icon.icon())
   screen = Screen(input.screen.width, input.screen.height, panels, icons)
-  places = input.places.map(place => Place {
+  places = input.all_places().map(place => Place {
     name: place.name,
     marker: placer.marker(place.lat, place.lon, place.marker),
     weight: place.weight,
