@@ -598,6 +598,53 @@ test "null is no panels and no places" with scenarios {
   expect_printed(asked, [line(1, "first", on_the_car + `"score":0,"shown":[],"groups":[]}`)])
 }
 
+fn polygons(outlines: [Str]) -> Text {
+  list = outlines.map(points => `{"shape": "polygon", "points": [` + "{points}]}").join(", ")
+  "\"panels\": [{list}]"
+}
+
+// Panels in opposite corners, traced as one outline that has yet to go back to the first.
+const two_corners =
+  "[40, 20], [0, 20], [0, 0], [40, 0], [40, 20], " + "[160, 80], [200, 80], [200, 100], [160, 100]"
+
+test "a seam of no width leaves room for the car" with scenarios {
+  asked = in_berlin(70, polygons(["{two_corners}, [160, 80]"]))
+  expect_printed(asked, [line(1, "first", on_the_car + `"score":0,"shown":[]}`)])
+}
+
+test "a seam with a corner on it hides no place, and nor does a flat polygon" with scenarios {
+  panels = polygons(["{two_corners}, [160, 80], [100, 50]", "[20, 90], [180, 10], [60, 70]"])
+  places = [
+    pin("West", 3, 13.401432, 52.5101094),
+    pin("East", 5, 13.4052086, 52.5089601),
+    pin("North", 2, 13.4050369, 52.5100572),
+  ].join(", ")
+
+  view = on_the_car + `"score":10,"shown":["West","East","North"]}`
+  expect_printed(in_berlin(20, "{panels}, \"places\": [{places}]"), [line(1, "first", view)])
+}
+
+test "a sliver leaves no room for the car" with scenarios {
+  with_tool(() => {
+    run = run_command("", input: in_berlin(70, polygons(["{two_corners}, [160, 81]"])))
+    expect run.exit_code == 1 and run.stdout == `{"step":1,"status":"impossible"}` + "\n"
+  })
+}
+
+test "an outline that's traced twice covers, and one panel never cancels another" with scenarios {
+  panels = polygons([
+    "[0, 0], [121, 0], [0, 67], [0, 0], [121, 0], [0, 67]",
+    "[200, 100], [79, 100], [200, 33]",
+    "[200, 33], [79, 100], [190, 33]",
+  ])
+
+  places =
+    [pin("West", 3, 13.4003162, 52.5099004), pin("East", 5, 13.4061527, 52.5097437)].join(", ")
+  view = centered(15, 52.509482531216136, 13.403363227844238, 4506625, 2751490)
+    + `"score":5,"shown":["East"]}`
+  expect_printed(in_berlin(20, "{panels}, \"places\": [{places}]"), [line(1, "first", view)])
+}
+
 test "a wrong request prints no view" with scenarios {
   with_tool(() => {
     expect run_command("x")
