@@ -10,31 +10,62 @@ pub fn plain_covers(shape: Shape, x: Int, y: Int) -> Bool {
       down = Int(circle.y).clamp(y, y + 1) - circle.y
       across * across + down * down < circle.radius * circle.radius
     }
-    :polygon(polygon) => {
-      points = polygon.points
-      edges = List.filled_by(points.size, at => (points[at], points[(at + 1) % points.size]))
-      edges.any(((a, b)) => cuts_pixel(a, b, x, y)) or winding_at(edges, x, y) != 0
-    }
+    :polygon(polygon) => winds_around_area(polygon.points, x, y)
   }
 }
 
-// Which side of the line from a to b the point is on. The point is in quarters of a pixel.
-fn side(a: (Offset, Offset), b: (Offset, Offset), x: Int, y: Int) -> Int {
-  ((b.0 - a.0) * (y - 4 * a.1) - (b.1 - a.1) * (x - 4 * a.0)).sign()
+// An exact number. Its denominator is positive.
+data Fraction { over: i128, under: i128 }
+
+fn fraction(over: i128, under: i128 = 1) -> Fraction {
+  if under < 0 { Fraction { over: -over, under: -under } } else { Fraction { over, under } }
 }
 
-fn cuts_pixel(a: (Offset, Offset), b: (Offset, Offset), x: Int, y: Int) -> Bool {
-  sides = [(0, 0), (4, 0), (0, 4), (4, 4)].map(c => side(a, b, 4 * x + c.0, 4 * y + c.1))
-  sides.has(1)
-    and sides.has(-1)
-    and min(a.0, b.0) <= x < max(a.0, b.0)
-    and min(a.1, b.1) <= y < max(a.1, b.1)
+fn is_less(a: Fraction, b: Fraction) -> Bool { a.over * b.under < b.over * a.under }
+
+// A number from each of the gaps that the cuts leave between 0 and 1.
+fn between(cuts: [Fraction]) -> List<Fraction> {
+  (low, high) = (fraction(0), fraction(1))
+  var ends = cuts.filter(cut => is_less(low, cut) and is_less(cut, high)) + [low, high]
+  ends.sort_with((a, b) => is_less(a, b))
+
+  var found = List<Fraction>()
+  for at in 1..ends.size {
+    (a, b) = (ends[at - 1], ends[at])
+    if is_less(a, b) { found.push(fraction(a.over + b.over, a.under + b.under)) }
+  }
+
+  found
 }
 
-// Counts the edges that pass above the pixel's middle, where the program looks along rows.
-fn winding_at(edges: [((Offset, Offset), (Offset, Offset))], x: Int, y: Int) -> Int {
-  edges.sum(((a, b)) => {
-    turn = side(a, b, 4 * x + 2, 4 * y + 2)
-    Int(a.0 <= x < b.0 and turn > 0) - Int(b.0 <= x < a.0 and turn < 0)
-  })
+// An edge that goes through the pixel's column. From the pixel's top left corner, it's the line
+// y = (start + rise * x) / run, and `run` is negative if it goes west.
+data Edge { start: i128, rise: i128, run: i128 }
+
+fn Edge.y_at(self, x: Fraction) -> Fraction {
+  fraction(@start * x.under + @rise * x.over, @run * x.under)
+}
+
+fn Edge.x_meeting(self, other: Edge) -> Fraction? {
+  apart = @rise * other.run - other.rise * @run
+  if apart == 0 { none } else { fraction(other.start * @run - @start * other.run, apart) }
+}
+
+// The edges cut the pixel into parts that have area, and this tries a point inside each. It counts
+// the edges that pass above that point, where the program looks along rows.
+fn winds_around_area(points: [(Offset, Offset)], x: Int, y: Int) -> Bool {
+  var edges = List<Edge>()
+  for at, from in points {
+    to = points[(at + 1) % points.size]
+    if (from.0 <= x) == (to.0 <= x) { continue }
+    (run, rise) = (to.0 - from.0, to.1 - from.1)
+    edges.push(Edge { start: (from.1 - y) * run + (x - from.0) * rise, rise, run })
+  }
+
+  lines = edges + [Edge { start: 0, rise: 0, run: 1 }, Edge { start: 1, rise: 0, run: 1 }]
+  meetings = edges.flat_map(edge => lines.filter_map(line => edge.x_meeting(line)))
+  between(meetings).any(across => between(edges.map(edge => edge.y_at(across))).any(down => {
+    above = edges.filter(edge => is_less(edge.y_at(across), down))
+    2 * above.count(edge => edge.run > 0) != above.size
+  }))
 }

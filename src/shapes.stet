@@ -37,17 +37,36 @@ spec fn circle_covers(circle: Circle, x: Int, y: Int) -> Bool {
   across * across + down * down < circle.radius * circle.radius
 }
 
-// An edge cuts through the pixel, or the outline winds around its middle. So where an outline
-// crosses itself, all that it winds around is covered. That's the safer of the two usual ways to
-// fill it.
+// The outline winds around some part of the pixel that has area. Either a border cuts through the
+// pixel, and the outline winds around at least one side of that, or else the whole pixel is like
+// its middle. So where an outline crosses itself, all that it winds around is covered. That's the
+// safer of the two usual ways to fill it.
 spec fn polygon_covers(points: [Corner], x: Int, y: Int) -> Bool {
   is_cut(points, points.size, x, y) or winding(points, points.size, x, y) != 0
 }
 
-// One of the first `count` edges cuts through the pixel.
+// One of the first `count` edges cuts through the pixel, and is a border there. It's a seam instead
+// if the outline goes up its line as often as down, since both its sides are then alike.
 spec fn is_cut(points: [Corner], count: Int, x: Int, y: Int) -> Bool {
   if not 0 < count <= points.size { return false }
-  is_cut(points, count - 1, x, y) or cuts(points[count - 1], points[count % points.size], x, y)
+
+  (from, to) = (points[count - 1], points[count % points.size])
+  is_cut(points, count - 1, x, y)
+    or (cuts(from, to, x, y) and descents(points, points.size, from, to, y) != 0)
+}
+
+// How many more of the first `count` edges go down through row `y` than up, along this line.
+spec fn descents(points: [Corner], count: Int, from: Corner, to: Corner, y: Int) -> Int {
+  if not 0 < count <= points.size { return 0 }
+
+  (start, end) = (points[count - 1], points[count % points.size])
+  descents(points, count - 1, from, to, y)
+    + if are_on_line(from, to, start, end) { Int(end.1 > y) - Int(start.1 > y) } else { 0 }
+}
+
+spec fn are_on_line(from: Corner, to: Corner, a: Corner, b: Corner) -> Bool {
+  opaque
+  side(from, to, 2 * a.0, 2 * a.1) == 0 and side(from, to, 2 * b.0, 2 * b.1) == 0
 }
 
 // What the first `count` edges add to the winding number of the pixel's middle.

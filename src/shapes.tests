@@ -56,11 +56,25 @@ test "a circle covers just the pixels that reach into it" (x: Near, y: Near, rad
   expect_exact(:circle(Circle { x, y, radius }))
 }
 
-test "a polygon covers just the pixels that it cuts or winds around" (
+test "a polygon covers just the pixels in which it winds around some area" (
   three: [(Near, Near); 3],
   more: List<(Near, Near)>,
 ) {
   expect_exact(polygon((three + more.first_items(6)).map(p => (Offset(p.0), Offset(p.1)))))
+}
+
+test "so does one that retraces its lines, in whole or in part" (seed: u32) {
+  var rng = random.new(seed)
+  expect_exact(polygon(samples.random_retracing(edit rng, rng.below(8), rng.below(8))))
+}
+
+test "the thinnest sliver covers the pixels that it enters, and the longest seam covers none" {
+  // Its area is half a pixel, and its slopes are as near to each other as any two can be.
+  most = screens.max_side
+  sliver = polygon([(-most, -most), (most - 1, most), (most - 2, most - 1)])
+  expect picture(sliver, 3) == ["#.......", "##......", ".##....."]
+  expect_exact(sliver)
+  expect polygon([(-most, -most), (most - 1, most), (-most, -most)]).rects(8).is_empty()
 }
 
 test "a polygon that goes round twice leaves no hole" {

@@ -123,9 +123,10 @@ fn random_sketch(
 
 fn random_shape(edit rng: random.Rng, width: Int, height: Int) -> Shape {
   (x, y) = (rng.below(width + 4) - 2, rng.below(height + 4) - 2)
-  match rng.below(3) {
+  match rng.below(4) {
     0 => :rectangle(Rectangle { x, y, width: 1 + rng.below(5), height: 1 + rng.below(5) })
     1 => :circle(Circle { x, y, radius: 1 + rng.below(4) })
+    2 => :polygon(Polygon { points: samples.random_retracing(edit rng, x, y) })
     else => :polygon(Polygon {
       points: List.filled_by(
         3 + rng.below(4),
