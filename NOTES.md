@@ -25,6 +25,8 @@
 10. With `declutter`, a favorite keeps its marker, however heavy the ordinary places around it are.
     It can only ever join another favorite.
 11. Being a favorite changes only the groups. It earns nothing more, and the view needn't show it.
+12. I'm never told that a view is impossible, and never lose a place, because of a line that covers no
+    area. A marker that a panel covers any part of never counts as clear.
 
 ## Other rules
 - Of views with the same score, the closest zoom wins, and then the center that's nearest to putting
@@ -36,8 +38,11 @@
 - A marker may touch a panel or the screen's edge. To keep a margin, give it a larger box.
 - A required point that's given twice overlaps itself.
 - Where the map is narrower than the screen, markers at its opposite ends don't overlap.
-- A pixel is covered if a panel covers any part of it. A polygon that crosses itself covers all that
-  it winds around.
+- A pixel is covered if a panel covers any part of it that has area, however thin. A polygon that
+  crosses itself covers all that it winds around, once or more.
+- A line that's traced out and back covers nothing by itself, even if the way back has other corners on
+  it. Nor does a polygon whose points all lie on one line, which is still valid. One panel never
+  cancels another.
 - A new view doesn't give up score for room ahead of the car. So it may have a required marker at the
   very edge, and a drive can be forced to move at every step, whatever `min_gain` is.
 - An impossible step doesn't end a drive, and the last view before it can be kept after it.

@@ -3,7 +3,7 @@
 // A shape's coordinates are the lines between pixels, so (0, 0) is the screen's top left corner.
 import json { Json }
 import ./rects { AnyPoint, Rect, any_holds, holds }
-import ./screens { Marker, Offset, Screen, Side, View, is_shown, pixel, shift_at }
+import ./screens { Marker, Offset, Screen, Side, View, is_shown, max_side, pixel, shift_at }
 
 pub type Shape = rectangle(Rectangle) | circle(Circle) | polygon(Polygon)
 
@@ -18,7 +18,15 @@ pub type Outline = List<Corner> where it.size >= 3, "needs at least three points
 // The columns from `left` up to `right`, in one row.
 data Span { left: Int, right: Int }
 
-// An edge's way through one row. Its direction is 1 if it goes down, and -1 if it goes up.
+// An edge's way through one row. `enters` and `leaves` are its x at the top and the bottom of the
+// row, times its height. Its direction is 1 if it goes down, and -1 if it goes up.
+data Passage { enters: Int, leaves: Int, height: Height, direction: Int }
+type Height = Int where 1 <= it <= 2 * max_side
+
+// A passage's line. Two passages have the same one only if they coincide.
+data Track { enters: i128, leaves: i128 }
+
+// The columns that a passage cuts, and its direction, which counts for all those after them.
 data Crossing { span: Span, direction: Int }
 
 // The shape covers some part of the pixel.
@@ -336,6 +344,7 @@ fn Polygon.crossings(self, row: Int) -> List<Crossing> {
   claim result.sum(found => found.direction) == 0
   claim every p: AnyPoint { is_filled(result, p.x) == polygon_covers(@points, p.x, row) }
 
+  descents_along = @descents_along(row)
   var crossings = List<Crossing>()
   for at, from in @points {
     invariant crossings.sum(found => found.direction)
@@ -348,12 +357,85 @@ fn Polygon.crossings(self, row: Int) -> List<Crossing> {
       is_cut(@points, at, p.x, row) or winding_at(crossings, p.x) == winding(@points, at, p.x, row)
     }
 
-    if crossing(from, @points[(at + 1) % @points.size], row) is some(found) {
-      crossings.push(found)
-    }
+    to = @corner_after(at)
+    way = passage(from, to, row) else continue
+    is_seam = (descents_along.get(way.track()) else 0) == 0
+    proof descents_are_on_track(@points, @points.size, from, to, row)
+    crossings.push(crossing(from, to, row, way, is_seam))
   }
 
   crossings
+}
+
+fn Polygon.corner_after(self, at: Size) -> Corner {
+  require at < @points.size
+  claim result == @points[(at + 1) % @points.size]
+
+  @points[if at + 1 == @points.size { 0 } else { at + 1 }]
+}
+
+// For each track, how many more edges go down it than up.
+fn Polygon.descents_along(self, row: Int) -> Map<Track, Int> {
+  claim every track: Track {
+    (result.get(track) else 0) == descents_on(@points, @points.size, track, row)
+  }
+
+  var counts = Map<Track, Int>()
+  for at, from in @points {
+    invariant every track: Track {
+      (counts.get(track) else 0) == descents_on(@points, at, track, row)
+    }
+
+    way = passage(from, @corner_after(at), row) else continue
+    counts.get_or_insert(way.track(), 0) += way.direction
+  }
+
+  counts
+}
+
+spec fn descents_on(points: [Corner], count: Int, track: Track, row: Int) -> Int {
+  if not 0 < count <= points.size { return 0 }
+
+  descents_on(points, count - 1, track, row)
+    + if passage(points[count - 1], points[count % points.size], row) is some(way)
+        and way.track() == track {
+          way.direction
+        } else {
+          0
+        }
+}
+
+proof fn descents_are_on_track(points: [Corner], count: Int, from: Corner, to: Corner, row: Int) {
+  claim if passage(from, to, row) is some(way) {
+    descents(points, count, from, to, row) == descents_on(points, count, way.track(), row)
+  }
+
+  if 0 < count <= points.size {
+    descents_are_on_track(points, count - 1, from, to, row)
+    same_track_is_same_line(from, to, points[count - 1], points[count % points.size], row)
+  }
+}
+
+proof fn same_track_is_same_line(from: Corner, to: Corner, start: Corner, end: Corner, row: Int) {
+  claim if passage(from, to, row) is some(a) and passage(start, end, row) is some(b) {
+    (a.track() == b.track()) == are_on_line(from, to, start, end)
+  }
+
+  if passage(from, to, row) is some(a) and passage(start, end, row) is some(b) {
+    fine_quotient_is_exact(a.enters, a.height, b.enters, b.height)
+    fine_quotient_is_exact(a.leaves, a.height, b.leaves, b.height)
+
+    // Each side of the claim says that the edges are parallel, and the second starts on the first's
+    // line. Where a passage enters and leaves says so by way of these two sums.
+    spec slant = (to.0 - from.0) * (end.1 - start.1) - (to.1 - from.1) * (end.0 - start.0)
+    spec aside = (to.0 - from.0) * (start.1 - from.1) - (to.1 - from.1) * (start.0 - from.0)
+    spec entering = aside * (end.1 - start.1) + slant * (row - start.1)
+    prove are_on_line(from, to, start, end) == (slant == 0 and aside == 0)
+    prove (a.enters * b.height == b.enters * a.height) == (entering == 0)
+    prove (a.leaves * b.height == b.leaves * a.height) == (entering + slant == 0)
+    prove (entering == 0 and entering + slant == 0) == (slant == 0 and aside == 0)
+    prove (a.track() == b.track()) == (entering == 0 and entering + slant == 0)
+  }
 }
 
 // Takes the crossings from left to right, and ends a span wherever their directions cancel out.
@@ -403,27 +485,60 @@ fn fill(crossings: [Crossing]) -> List<Span> {
 }
 
 // Corners are on the lines between rows, so an edge goes right through a row or stays out of it.
-fn crossing(from: Corner, to: Corner, row: Int) -> Crossing? {
-  claim (result?.direction else 0) == Int(to.1 > row) - Int(from.1 > row)
-  claim if result is some(found) { found.span.left <= found.span.right }
-  claim every p: AnyPoint {
-    cuts(from, to, p.x, row)
-      == (result is some(found) and found.span.left <= p.x < found.span.right)
-  }
-
-  claim every p: AnyPoint {
-    cuts(from, to, p.x, row)
-      or turn(from, to, p.x, row)
-        == if result is some(found) and found.span.right <= p.x { found.direction } else { 0 }
-  }
-
+fn passage(from: Corner, to: Corner, row: Int) -> Passage? {
   if (from.1 <= row) == (to.1 <= row) { return none }
 
-  // These are the edge's x at the top and the bottom of the row, times its height.
   (upper, lower) = if from.1 < to.1 { (from, to) } else { (to, from) }
   (width, height) = (lower.0 - upper.0, lower.1 - upper.1)
   enters = upper.0 * height + width * (row - upper.1)
-  leaves = enters + width
+  Passage { enters, leaves: enters + width, height, direction: (to.1 - from.1).sign() }
+}
+
+fn Passage.track(self) -> Track {
+  Track { enters: fine_quotient(@enters, @height), leaves: fine_quotient(@leaves, @height) }
+}
+
+// A height is under 2^17, so 34 more bits tell any two such fractions apart.
+fn fine_quotient(number: Int, height: Height) -> i128 {
+  (i128(number) * (1 << 34)).floor_div(height)
+}
+
+proof fn fine_quotient_is_exact(a: Int, a_height: Height, b: Int, b_height: Height) {
+  claim (fine_quotient(a, a_height) == fine_quotient(b, b_height)) == (a * b_height == b * a_height)
+
+  spec a_rest = a * (1 << 34) - fine_quotient(a, a_height) * a_height
+  spec b_rest = b * (1 << 34) - fine_quotient(b, b_height) * b_height
+  prove 0 <= a_rest < a_height and 0 <= b_rest < b_height
+  prove 0 <= a_rest * b_height < 1 << 34 and 0 <= b_rest * a_height < 1 << 34
+  prove if fine_quotient(a, a_height) == fine_quotient(b, b_height) {
+    (a * b_height - b * a_height) * (1 << 34) == a_rest * b_height - b_rest * a_height
+  }
+}
+
+// A seam cuts no pixel. It still has to count in the winding of those whose middles are beyond it.
+fn crossing(from: Corner, to: Corner, row: Int, way: Passage, is_seam: Bool) -> Crossing {
+  proved require passage(from, to, row) == way
+  claim result.direction == Int(to.1 > row) - Int(from.1 > row)
+  claim result.span.left <= result.span.right
+  claim every p: AnyPoint {
+    (cuts(from, to, p.x, row) and not is_seam) == (result.span.left <= p.x < result.span.right)
+  }
+
+  claim every p: AnyPoint {
+    (cuts(from, to, p.x, row) and not is_seam)
+      or turn(from, to, p.x, row) == if result.span.right <= p.x { result.direction } else { 0 }
+  }
+
+  Passage { enters, leaves, height, direction } = way
+  if is_seam {
+    beyond = (enters + leaves + height).floor_div(2 * height)
+    prove every p: AnyPoint {
+      (beyond <= p.x) == (enters + leaves < (2 * p.x + 1) * height)
+    }
+
+    return Crossing { span: Span { left: beyond, right: beyond }, direction }
+  }
+
   span = Span {
     left: min(enters, leaves).floor_div(height),
     right: max(enters, leaves).ceil_div(height),
@@ -435,5 +550,5 @@ fn crossing(from: Corner, to: Corner, row: Int) -> Crossing? {
       and (p.x < span.right) == (p.x * height < max(enters, leaves))
   }
 
-  Crossing { span, direction: (to.1 - from.1).sign() }
+  Crossing { span, direction }
 }
