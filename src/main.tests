@@ -645,6 +645,17 @@ test "an outline that's traced twice covers, and one panel never cancels another
   expect_printed(in_berlin(20, "{panels}, \"places\": [{places}]"), [line(1, "first", view)])
 }
 
+test "a wrong kind of marker is refused, though nothing uses it" with scenarios {
+  asked = in_berlin(20, `"places": []`)
+    .replace(`"pin": `, `"unused": {"width": 0, "height": 10}, "pin": `)
+  with_tool(() => {
+    expect run_command("", input: asked) == CommandResult {
+      exit_code: 2,
+      stderr: "best-view: \"markers.*.width\": must be 1 to 65535\n",
+    }
+  })
+}
+
 test "a wrong request prints no view" with scenarios {
   with_tool(() => {
     expect run_command("x")

@@ -1,0 +1,85 @@
+#!/usr/bin/env python3
+"""Runs the built program, $PROGRAM, on pairs of requests, and compares the processor time that they
+take. A ratio doesn't depend on the machine, or on what else it's running."""
+import json
+import math
+import os
+import random
+import resource
+import subprocess
+
+MARKERS = {"car": {"width": 48, "height": 48}, "pin": {"width": 24, "height": 32}}
+TOWN = (52.47, 52.53), (13.35, 13.45)
+rng = random.Random(1)
+
+
+def point(lat, lon, marker):
+    return {"lat": lat, "lon": lon, "marker": marker}
+
+
+def places(count, lats, lons):
+    return [
+        point(rng.uniform(*lats), rng.uniform(*lons), "pin")
+        | {"name": f"p{n}", "weight": rng.randint(0, 100)}
+        for n in range(count)
+    ]
+
+
+def road(count):
+    return [
+        [point(52.5, 13.36 + n * 2e-5, "car"), point(52.503, 13.37 + n * 2e-5, "car")]
+        for n in range(count)
+    ]
+
+
+def circle(x, y, radius):
+    return {"shape": "circle", "x": x, "y": y, "radius": radius}
+
+
+def request(places, steps, **fields):
+    return {
+        "screen": {"width": 1920, "height": 720},
+        "zooms": [12, 13, 14, 15, 16],
+        "markers": MARKERS,
+        "places": places,
+        "drive": {"min_gain": 20, "steps": steps},
+    } | fields
+
+
+def run(asked, most_seconds=300):
+    """Returns the output, and the seconds that it took on all cores together."""
+    limit = math.ceil(most_seconds)
+    before = sum(os.times()[2:4])
+    done = subprocess.run(
+        [os.environ["PROGRAM"]],
+        input=json.dumps(asked).encode(),
+        stdout=subprocess.PIPE,
+        preexec_fn=lambda: resource.setrlimit(resource.RLIMIT_CPU, (limit, limit)),
+    )
+    seconds = sum(os.times()[2:4]) - before
+    assert done.returncode == 0, f"exit {done.returncode} after {seconds:.1f} s, of {limit} allowed"
+    return done.stdout, seconds
+
+
+def expect_no_cost(plain, padded):
+    """The padding changes no byte of the answer, and costs little more than reading it."""
+    output, searching = run(plain)
+    _, reading = run(padded | {"drive": {"min_gain": 1, "steps": []}, "panels": []})
+    assert run(padded, 2 * (searching + reading) + 1)[0] == output
+
+
+def catalog(count):
+    return {f"m{n}": {"width": 10 + n % 50, "height": 10 + n // 50} for n in range(count)}
+
+
+def large_dials(places):
+    panels = [circle(820, 1080, 800), circle(3020, 1080, 800)]
+    return request(places, road(1), screen={"width": 3840, "height": 2160}, panels=panels)
+
+
+def unused_markers():
+    plain = large_dials(places(10, *TOWN))
+    expect_no_cost(plain, plain | {"markers": MARKERS | catalog(2_000)})
+
+
+unused_markers()
