@@ -1,5 +1,7 @@
 import json { Tree }
+import random
 import ./samples { box }
+import ./sketch
 
 const valid = """
   \{
@@ -160,6 +162,15 @@ test "in any field, null is the same as leaving it out" {
   }
 
   expect optional == ["panels", "markers.pin.anchor", "places", "places.0.favorite", "declutter"]
+}
+
+// So no work is done for one, whether now or in the search.
+test "a kind of marker that nothing uses leaves no trace" (seed: u32, unused: List<Icon>) {
+  var rng = random.new(seed)
+  asked = sketch.random_town(edit rng)
+  var catalog = `"markers": {`
+  for at, icon in unused { catalog.add("\"unused {at}\": {sketch.icon_text(icon)}, ") }
+  expect parse(asked.text.replace(`"markers": {`, catalog)) == parse(asked.text)
 }
 
 test "damaged input is refused or read, and never panics" (position: u16, new_byte: u8?) {

@@ -183,7 +183,7 @@ fn object(fields: [(Text, Text)]) -> Text {
 }
 
 // Leaves out an anchor that's in the middle.
-fn icon_text(icon: Icon) -> Text {
+pub fn icon_text(icon: Icon) -> Text {
   var fields: List<(Text, Text)> = [("width", "{icon.width}"), ("height", "{icon.height}")]
   if (icon.anchor_x, icon.anchor_y) != (icon.width / 2, icon.height / 2) {
     fields.push(("anchor", "[{icon.anchor_x}, {icon.anchor_y}]"))
