@@ -153,9 +153,6 @@ fn lay_out(input: Input) -> Request {
     start: if trip.steps.first() is some(points) { points[0].lon } else { 0.0 },
   }
 
-  panels = shapes.rects_of(input.all_panels(), input.screen.height)
-  icons = input.markers.map((_, icon) => icon.icon())
-  screen = Screen(input.screen.width, input.screen.height, panels, icons)
   places = input.all_places().map(place => Place {
     name: place.name,
     marker: placer.marker(place.lat, place.lon, place.marker),
@@ -164,6 +161,12 @@ fn lay_out(input: Input) -> Request {
   })
 
   steps = trip.steps.map(points => placer.step(points))
+  var icons = Set<Icon>()
+  for place in places { icons.add(place.marker.icon) }
+  for markers in steps { icons.extend(markers.map(marker => marker.icon)) }
+
+  panels = shapes.rects_of(input.all_panels(), input.screen.height)
+  screen = Screen(input.screen.width, input.screen.height, panels, icons.keys())
   var scene = Scene { screen, zooms: input.zooms, places }
   if input.declutter is some(asked) {
     scene.groupings = declutter.group(scene.screen, scene.zooms, scene.places, asked.gap)
