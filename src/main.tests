@@ -656,6 +656,52 @@ test "a wrong kind of marker is refused, though nothing uses it" with scenarios 
   })
 }
 
+test "a far place keeps its index, and counts at any step that can show it" with scenarios {
+  map = map_of([14, 15])
+    + `, "panels": [{"shape": "circle", "x": 20, "y": 50, "radius": 40}, `
+    + `{"shape": "circle", "x": 180, "y": 50, "radius": 40}]`
+  places = [
+    ("Madrid", 900, 40.4, -3.7, "pin"),
+    ("Rome", 100, 41.9, 12.5, "pin"),
+    ("Cafe", 3, 52.5100572, 13.4050369, "pin"),
+    ("Kiosk", 1, 52.5100572, 13.4052944, "pin"),
+    ("Flag", 4, 52.5088818, 13.5307789, "banner"),
+    ("Fuel", 5, 52.5092736, 14.2629147, "pin"),
+  ]
+
+  home = marker("car", 13.4033203, 52.5095348)
+  steps = [home, home, marker("car", 14.2616272, 52.5095348), marker("car", 12.5, 41.9008), home]
+  banner = `"banner": {"width": 10, "height": 10, "anchor": [3000, 5]}, `
+  asked = decluttered(4, map, places, driving(2, steps)).replace(`"turn": `, banner + `"turn": `)
+
+  berlin = centered(15, 52.509508650779466, 13.403406143188477, 4506626, 2751489)
+    + `"score":7,"shown":["Cafe","Flag"],"groups":[[2,3],[4]]}`
+  country = centered(15, 52.50953477032728, 14.261627197265625, 4526624, 2751488)
+    + `"score":5,"shown":["Fuel"],"groups":[[5]]}`
+  rome = centered(15, 41.90080772668804, 12.499995231628418, 4485575, 3117102)
+    + `"score":100,"shown":["Rome"],"groups":[[1]]}`
+  expect_printed(asked, [
+    line(1, "first", berlin),
+    line(2, "kept", berlin),
+    line(3, "forced", country),
+    line(4, "forced", rome),
+    line(5, "forced", berlin),
+  ])
+}
+
+test "a place that's far at first counts across the 180th meridian" with scenarios {
+  places = [pin("Far", 9, 0.0, -16.8), pin("Ferry", 2, -179.999, -16.8)]
+  steps = [marker("car", -0.002, -16.8), marker("car", 179.998, -16.8)]
+  asked = dashboard([15], places, driving(1, steps))
+    .replace(`"height": 12, "anchor": [5, 12]`, `"height": 10`)
+  start = centered(15, -16.79998084048798, -0.0020170211791992188, 4194257, 4591505)
+  end = centered(15, -16.79998084048798, 179.9979829788208, 8388561, 4591505)
+  expect_printed(asked, [
+    line(1, "first", start + `"score":9,"shown":["Far"]}`),
+    line(2, "forced", end + `"score":2,"shown":["Ferry"]}`),
+  ])
+}
+
 test "a wrong request prints no view" with scenarios {
   with_tool(() => {
     expect run_command("x")

@@ -46,6 +46,10 @@ def request(places, steps, **fields):
     } | fields
 
 
+def with_places(asked, more):
+    return asked | {"places": asked["places"] + more}
+
+
 def run(asked, most_seconds=300):
     """Returns the output, and the seconds that it took on all cores together."""
     limit = math.ceil(most_seconds)
@@ -82,4 +86,10 @@ def unused_markers():
     expect_no_cost(plain, plain | {"markers": MARKERS | catalog(2_000)})
 
 
+def far_places():
+    plain = request(places(300, *TOWN), road(3_600))
+    expect_no_cost(plain, with_places(plain, places(1_000_000, (36, 48), (-9, 25))))
+
+
 unused_markers()
+far_places()
