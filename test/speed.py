@@ -91,5 +91,40 @@ def far_places():
     expect_no_cost(plain, with_places(plain, places(1_000_000, (36, 48), (-9, 25))))
 
 
+def far_places_of_any_kind():
+    """They're level with the town, due south of it, all round it, or all over the world. A few have
+    their anchor far outside their box. The drive also jumps about, as a receiver with no fix does."""
+    steps = road(2_000)
+    for n in range(0, len(steps), 100):
+        steps[n] = [point(0, rng.choice([0, 180]), "car")]
+
+    markers = MARKERS | {"banner": {"width": 9, "height": 9, "anchor": [60_000, -60_000]}}
+    for lats, lons, fields in [
+        (TOWN[0], (-170, 170), {}),
+        ((5, 50), TOWN[1], {"declutter": {"gap": 4}}),
+        ((48, 57), (5, 22), {}),
+        ((-85, 85), (-180, 180), {"declutter": {"gap": 0}}),
+    ]:
+        far = [
+            place
+            for place in places(300_000, lats, lons)
+            if abs(place["lat"]) > 1 and (abs(place["lat"] - 52.5) > 1 or abs(place["lon"] - 13.4) > 2)
+        ]
+        for place in far[::50]:
+            if abs(place["lat"] - 52.5) < 5:
+                place["marker"] = "banner"
+
+        plain = request(places(50, *TOWN), steps, zooms=[12, 15], markers=markers, **fields)
+        expect_no_cost(plain, with_places(plain, far))
+
+
+def markers_of_far_places():
+    far = [places(1, (36, 48), (-9, 25))[0] | {"marker": name} for name in catalog(2_000)]
+    plain = large_dials(places(10, *TOWN))
+    expect_no_cost(plain, with_places(plain, far) | {"markers": MARKERS | catalog(2_000)})
+
+
 unused_markers()
 far_places()
+far_places_of_any_kind()
+markers_of_far_places()
