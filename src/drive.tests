@@ -8,7 +8,7 @@ import ./search { Place }
 // The screen is 20 pixels wide, so it can show the cafe once the car has reached 112.
 fn road() -> Scene {
   cafe = Place { name: "cafe", marker: marker_at(130, 100), weight: 5 }
-  Scene { screen: Screen(20, 10, []), zooms: [10], places: [cafe] }
+  Scene(Screen(20, 10, []), [10], [cafe])
 }
 
 fn cars_at(xs: [Int]) -> List<Required> { xs.map(x => Required([marker_at(x, 100)])) }
@@ -47,10 +47,9 @@ test "a drive agrees with a look at every center" (seed: u32) {
 
 test "so does a drive among groups" (seed: u32) {
   var rng = random.new(seed)
-  scene = model.random_scene(edit rng)
+  var scene = model.random_scene(edit rng)
   (min_gain, gap) = (Gain(1 + rng.below(4)), rng.below(5))
   steps = List.filled_by(5, _ => Required([model.random_marker(edit rng)]))
-  groupings = declutter.group(scene.screen, scene.zooms, scene.places, gap)
-  expect plan(Scene { ..scene, groupings }, steps, min_gain)
-    == model.plain_plan(scene, steps, min_gain, gap)
+  scene.groupings = declutter.group(scene.screen, scene.zooms, scene.places, gap)
+  expect plan(scene, steps, min_gain) == model.plain_plan(scene, steps, min_gain, gap)
 }

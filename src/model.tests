@@ -31,11 +31,8 @@ pub fn random_scene(edit rng: random.Rng) -> Scene {
   })
 
   icons = places.first_items(3).map(place => place.marker.icon)
-  Scene {
-    screen: Screen(6 + rng.below(9), 5 + rng.below(7), panels, icons),
-    zooms: List.filled_by(1 + rng.below(3), _ => Zoom(8 + rng.below(3))),
-    places,
-  }
+  screen = Screen(6 + rng.below(9), 5 + rng.below(7), panels, icons)
+  Scene(screen, List.filled_by(1 + rng.below(3), _ => Zoom(8 + rng.below(3))), places)
 }
 
 fn plain_pixel(position: Int, zoom: Int) -> Int {
@@ -128,7 +125,7 @@ pub fn plain_groups(
 pub fn plain_thinned(scene: Scene, gap: Int?, zoom: Zoom) -> Scene {
   given = gap else return scene
   groups = plain_groups(scene.screen, scene.zooms, scene.places, given, zoom)
-  Scene { ..scene, places: groups.map(group => scene.places[group[0]]) }
+  Scene(scene.screen, scene.zooms, groups.map(group => scene.places[group[0]]))
 }
 
 // The places that no edge, panel or required marker hides any part of.

@@ -161,13 +161,12 @@ fn lay_out(input: Input) -> Request {
   })
 
   steps = trip.steps.map(points => placer.step(points))
-  var icons = Set<Icon>()
-  for place in places { icons.add(place.marker.icon) }
-  for markers in steps { icons.extend(markers.map(marker => marker.icon)) }
+  (width, height) = (input.screen.width, input.screen.height)
+  panels = shapes.rects_of(input.all_panels(), height)
+  var scene = Scene(Screen(width, height, panels), input.zooms, places)
 
-  panels = shapes.rects_of(input.all_panels(), input.screen.height)
-  screen = Screen(input.screen.width, input.screen.height, panels, icons.keys())
-  var scene = Scene { screen, zooms: input.zooms, places }
+  // An icon's clear spots can take long to find, so it's done just for those that may be drawn.
+  scene.screen = Screen(width, height, panels, scene.icons_for(steps))
   if input.declutter is some(asked) {
     scene.groupings = declutter.group(scene.screen, scene.zooms, scene.places, asked.gap)
   }

@@ -1,9 +1,12 @@
 // Chooses the best view for one set of required markers.
+import ./atlas { Atlas, Views, is_atlas_of, is_ever_shown }
 import ./declutter { Grouping }
+import ./drive { Required }
 import ./overlay { Overlay }
 import ./rects { AnyPoint, Rect, any_holds, depth, holds }
 import ./screens {
-  Marker, Screen, View, Zoom, are_apart, is_seen, is_shift, is_shown, pixel, shift_at, shows_all,
+  Icon, Marker, Screen, View, Zoom, are_apart, is_seen, is_shift, is_shown, pixel, shift_at,
+  shows_all,
 }
 import ./sweep { Pile, height_at }
 
@@ -12,11 +15,54 @@ pub type Weight = Int where 0 <= it <= max_weight
 pub data Place { name: Text, marker: Marker, weight: Weight, is_favorite: Bool = false }
 
 // All that stays the same during a drive.
-pub data Scene {
-  screen: Screen,
-  zooms: List<Zoom>,
-  places: List<Place>,
-  groupings: Map<Zoom, Grouping> = Map(),  // It's empty unless the request has `declutter`.
+pub type Scene {
+  pub screen: Screen,
+  pub zooms: List<Zoom>,
+  pub readonly places: List<Place>,
+  pub groupings: Map<Zoom, Grouping>,  // It's empty unless the request has `declutter`.
+  atlas: Atlas,
+}
+  claim is_atlas_of(@atlas, @places)
+
+pub fn Scene.new(take screen: Screen, zooms: [Zoom], take places: List<Place>) -> Scene {
+  atlas = Atlas(places)
+  Scene { screen, zooms, places, groupings: Map(), atlas }
+}
+
+// The icons that the steps need: their own, and those of the places that are near any of them.
+pub fn Scene.icons_for(self, steps: [Required]) -> List<Icon> {
+  all_views = @zooms.flat_map(zoom => steps.map(required => Views {
+    zoom,
+    centers: @screen.reach(required[0], zoom, 0),
+  }))
+
+  var icons = @atlas.icons_near(@places, @screen, all_views)
+  for required in steps {
+    for marker in required { icons.add(marker.icon) }
+  }
+
+  icons.keys()
+}
+
+// The place with this index has a marker at this zoom.
+spec fn leads(scene: Scene, at: Int, zoom: Zoom) -> Bool {
+  0 <= at < scene.places.size
+    and (scene.groupings.get(zoom) is not some(grouping) or grouping.leaders.get(at) == at)
+}
+
+// The indexes of the leaders that any of the views shows, and of some others, rising.
+fn Scene.leaders_near(self, views: Views) -> List<Size> {
+  claim atlas.are_rising_indexes(result, @places.size)
+  claim every at in result { leads(self, at, views.zoom) }
+  claim every at, place in @places {
+    if leads(self, at, views.zoom) and is_ever_shown(@screen, place.marker, views) {
+      result.has(at)
+    }
+  }
+
+  var near = @atlas.near(@places, @screen, views)
+  if @groupings.get(views.zoom) is some(grouping) { near.retain(at => grouping.leaders[at] == at) }
+  near
 }
 
 // A view at one step. It's crowded if some of the step's required markers overlap.
@@ -51,9 +97,7 @@ spec fn fits_no_closer(scene: Scene, required: [Marker], zoom: Zoom) -> Bool {
 
 // The place with this index has a marker at this zoom, and all of that can be seen.
 pub spec fn counts(scene: Scene, required: [Marker], at: Int, zoom: Zoom, x: Int, y: Int) -> Bool {
-  0 <= at < scene.places.size
-    and (scene.groupings.get(zoom) is not some(grouping) or grouping.leaders.get(at) == at)
-    and is_seen(scene.screen, required, scene.places[at].marker, zoom, x, y)
+  leads(scene, at, zoom) and is_seen(scene.screen, required, scene.places[at].marker, zoom, x, y)
 }
 
 pub spec fn score_of(scene: Scene, required: [Marker], zoom: Zoom, x: Int, y: Int) -> Int {
@@ -241,11 +285,19 @@ pub fn shown_in(scene: Scene, overlay: Overlay, view: View) -> List<Size> {
   proved require shows_all(scene.screen, overlay.markers, view.zoom, view.x, view.y)
   claim result == counted(scene, overlay.markers, view)
 
-  grouping = scene.groupings.get(view.zoom)
+  centers = Rect { left: view.x, top: view.y, right: view.x + 1, bottom: view.y + 1 }
+  near = scene.leaders_near(Views { zoom: view.zoom, centers })
+  proof atlas.others_fail(
+    near,
+    scene.places.size,
+    at => counts(scene, overlay.markers, at, view.zoom, view.x, view.y),
+  )
   var shown = List<Size>()
-  for at, place in scene.places {
-    if grouping is some(groups) and groups.leaders[at] != at { continue }
-    if overlay.leaves_whole(scene.screen, place.marker, view) { shown.push(at) }
+  for nth, at in near {
+    invariant shown
+      == near[..nth].filter(done => counts(scene, overlay.markers, done, view.zoom, view.x, view.y))
+
+    if overlay.leaves_whole(scene.screen, scene.places[at].marker, view) { shown.push(at) }
   }
 
   shown
@@ -456,6 +508,39 @@ spec fn is_reach_of(window: Rect, screen: Screen, bounds: Bounds) -> Bool {
     and window.bottom == bounds.top + screen.height / 2 + 1
 }
 
+spec fn earned(scene: Scene, required: [Marker], at: Int, zoom: Zoom, x: Int, y: Int) -> Int {
+  if counts(scene, required, at, zoom, x, y) { scene.places[at].weight } else { 0 }
+}
+
+proof fn others_earn_nothing(
+  scene: Scene,
+  required: [Marker],
+  near: [Int],
+  zoom: Zoom,
+  x: Int,
+  y: Int,
+) {
+  require atlas.are_rising_indexes(near, scene.places.size)
+  require every at in 0..scene.places.size {
+    if counts(scene, required, at, zoom, x, y) { near.has(at) }
+  }
+
+  claim near.sum(at => earned(scene, required, at, zoom, x, y))
+    == score_of(scene, required, zoom, x, y)
+
+  atlas.others_fail(near, scene.places.size, at => counts(scene, required, at, zoom, x, y))
+  filter_sum(
+    near,
+    at => counts(scene, required, at, zoom, x, y),
+    at => earned(scene, required, at, zoom, x, y),
+  )
+  filter_sum(
+    range_list(0, scene.places.size),
+    at => counts(scene, required, at, zoom, x, y),
+    at => earned(scene, required, at, zoom, x, y),
+  )
+}
+
 // A pile whose height is the score, at each center that shows the required markers.
 fn pile_of_gains(scene: Scene, overlay: Overlay, window: Rect) -> Pile {
   require not window.is_empty()
@@ -468,13 +553,31 @@ fn pile_of_gains(scene: Scene, overlay: Overlay, window: Rect) -> Pile {
     }
   }
 
-  grouping = scene.groupings.get(overlay.zoom)
+  near = scene.leaders_near(Views { zoom: overlay.zoom, centers: window })
   var pile = Pile(window)
-  for at, place in scene.places {
-    if grouping is some(groups) and groups.leaders[at] != at { continue }
+  for nth, at in near {
+    invariant pile.window == window
+    invariant every p: AnyPoint {
+      if holds(window, p.x, p.y)
+          and shows_all(scene.screen, overlay.markers, overlay.zoom, p.x, p.y) {
+        height_at(pile, p.x, p.y)
+          == near[..nth].sum(done => earned(scene, overlay.markers, done, overlay.zoom, p.x, p.y))
+      }
+    }
+
+    place = scene.places[at]
     centers = scene.screen.centers_showing(place.marker, overlay.zoom, window)
     if centers.is_empty() or overlay.hides(scene.screen, place.marker) { continue }
     add_all(edit pile, centers, place.weight)
+  }
+
+  prove every p: AnyPoint {
+    if holds(window, p.x, p.y) {
+      near.sum(at => earned(scene, overlay.markers, at, overlay.zoom, p.x, p.y))
+        == score_of(scene, overlay.markers, overlay.zoom, p.x, p.y)
+    }
+  } by {
+    others_earn_nothing(scene, overlay.markers, near, overlay.zoom, p.x, p.y)
   }
 
   pile

@@ -7,7 +7,7 @@ fn place_at(x: Int, y: Int, weight: Weight) -> Place {
 }
 
 fn scene_of(places: [Place], panels: [Rect] = [], zooms: [Zoom] = [10]) -> Scene {
-  Scene { screen: Screen(20, 10, panels), zooms, places }
+  Scene(Screen(20, 10, panels), zooms, places)
 }
 
 const car = marker_at(100, 100)
@@ -31,7 +31,7 @@ test "of centers that are equally near the middle, the northern wins, and then t
 
 test "where the turn fits on either side of the car, a tie keeps them together" {
   // The screen is as wide as the world, and these are pixels of zoom 0.
-  scene = Scene { screen: Screen(256, 10, []), zooms: [0], places: [] }
+  scene = Scene(Screen(256, 10, []), [0], [])
   (turn_x, center_x) = each((110, 106), (90, 96))
   required = [marker_at(100 << 10, 100 << 10), marker_at(turn_x << 10, 100 << 10)]
   expect best_view(scene, required)?.view == View { zoom: 0, x: center_x, y: 101 }

@@ -20,17 +20,17 @@ pub fn Sketch.decluttered(self, gap: Int) -> Sketch {
 
 // The same request, in which the places with some of the names are favorites.
 pub fn Sketch.with_favorites(self, edit rng: random.Rng) -> Sketch {
-  var changed = self
+  var text = copy @text, places = copy @scene.places
   for name in Set.of(@scene.places.map(place => place.name)) {
     value = ["true", "false", "null"][rng.below(3)]
     field = "\"name\": {json.quote(name)}"
-    changed.text = changed.text.replace(field, "{field}, \"favorite\": {value}")
-    for edit place in changed.scene.places {
+    text = text.replace(field, "{field}, \"favorite\": {value}")
+    for edit place in places {
       if place.name == name { place.is_favorite = value == "true" }
     }
   }
 
-  changed
+  Sketch { ..self, text, scene: Scene(@scene.screen, @scene.zooms, places) }
 }
 
 // The width of the world, in the units of a marker's position.
@@ -118,7 +118,7 @@ fn random_sketch(
   ])
 
   screen = Screen(width, height, covered_pixels(panels, width, height))
-  Sketch { text, scene: Scene { screen, zooms, places }, steps, min_gain }
+  Sketch { text, scene: Scene(screen, zooms, places), steps, min_gain }
 }
 
 fn random_shape(edit rng: random.Rng, width: Int, height: Int) -> Shape {
