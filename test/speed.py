@@ -36,6 +36,9 @@ def circle(x, y, radius):
     return {"shape": "circle", "x": x, "y": y, "radius": radius}
 
 
+DIALS = [circle(330, 360, 320), circle(1590, 360, 320)]
+
+
 def request(places, steps, **fields):
     return {
         "screen": {"width": 1920, "height": 720},
@@ -124,7 +127,23 @@ def markers_of_far_places():
     expect_no_cost(plain, with_places(plain, far) | {"markers": MARKERS | catalog(2_000)})
 
 
+def expect_no_slower(asked, plain, times):
+    run(asked, times * run(plain)[1] + 1)
+
+
+def round_panels():
+    town = places(10_000, *TOWN)
+    squares = [{"shape": "rectangle", "x": x, "y": 40, "width": 640, "height": 640} for x in (10, 1270)]
+    moving = request(town, road(600), panels=squares)
+    expect_no_slower(request(town, road(600), panels=DIALS), moving, times=10)
+    expect_no_slower(request(town, road(1) * 600, panels=DIALS), moving, times=1)
+
+    one_view = request(places(100_000, *TOWN), road(1), panels=squares)
+    expect_no_slower(one_view | {"panels": DIALS}, one_view, times=10)
+
+
 unused_markers()
 far_places()
 far_places_of_any_kind()
 markers_of_far_places()
+round_panels()
