@@ -142,8 +142,28 @@ def round_panels():
     expect_no_slower(one_view | {"panels": DIALS}, one_view, times=10)
 
 
+def panels_of_any_shape():
+    """Each has an edge that moves in nearly every row. The places fill the screen, so that no zoom
+    shows them all, and the turn is near enough for the car to overlap it at the wider zooms."""
+    star = [[rng.randint(-200, 900), rng.randint(0, 720)] for _ in range(5)]
+    bezel = [[round(960 + 950 * math.cos(n / 50)), round(360 + 355 * math.sin(n / 50))] for n in range(315)]
+    frame = [[1920, 360], [1920, 0], [0, 0], [0, 720], [1920, 720], [1920, 360]]
+    rows = [{"shape": "rectangle", "x": 0, "y": y, "width": 1 + y, "height": 1} for y in range(720)]
+    for panels in [
+        DIALS,
+        [{"shape": "polygon", "points": star}],
+        [{"shape": "polygon", "points": bezel + bezel[:1] + frame}],
+        [circle(rng.randint(0, 1920), rng.randint(0, 720), 60) for _ in range(8)],
+        rows,
+    ]:
+        steps = [[car, car | {"lon": car["lon"] + rng.uniform(0, 0.03)}] for car, _ in road(40)]
+        plain = request(places(10_000, (52.4, 52.6), (13.1, 13.7)), steps)
+        expect_no_slower(plain | {"panels": panels}, plain, times=15)
+
+
 unused_markers()
 far_places()
 far_places_of_any_kind()
 markers_of_far_places()
 round_panels()
+panels_of_any_shape()
