@@ -111,9 +111,7 @@ pub fn plan(scene: Scene, steps: [Required], min_gain: Gain) -> List<Choice> {
     }
   }
 
-  // A step's best view doesn't depend on the steps before it.
-  bests = parallel.map(steps, required => search.best_view(scene, required))
-
+  bests = best_views(scene, steps)
   var choices = List<Choice>(), last: View? = none
   for at, required in steps {
     invariant choices.size == at and last == last_view(choices)
@@ -125,6 +123,33 @@ pub fn plan(scene: Scene, steps: [Required], min_gain: Gain) -> List<Choice> {
   }
 
   choices
+}
+
+// A step's best view doesn't depend on the steps before it. So they're all searched at once, and a
+// car that stands still needs just one search.
+fn best_views(scene: Scene, steps: [Required]) -> List<Scored?> {
+  claim result.size == steps.size
+    and every at in 0..steps.size { is_best(scene, steps[at], result[at]) }
+
+  var bests: List<Scored?> = parallel.filled_by(steps.size, at => if is_repeat(steps, at) {
+    none
+  } else {
+    search.best_view(scene, steps[at])
+  })
+
+  for at in 0..steps.size {
+    invariant bests.size == steps.size and every other in 0..steps.size {
+      is_best(scene, steps[other], bests[other]) or (other >= at and is_repeat(steps, other))
+    }
+
+    if is_repeat(steps, at) { bests[at] = bests[at - 1] }
+  }
+
+  bests
+}
+
+fn is_repeat(steps: [Required], at: Size) -> Bool {
+  0 < at < steps.size and steps[at] == steps[at - 1]
 }
 
 // Another harm: a map that jumps about while the car stands still. If a step repeats the one before

@@ -31,6 +31,19 @@ test "the last view outlasts an impossible step" {
     == [:impossible, :first(at(51, 0)), :impossible, :kept(at(51, 0))]
 }
 
+test "a step that's repeated has the same view, or is impossible again" {
+  (far_turn, near_cafe): (Required, Required) =
+    ([marker_at(50, 100), marker_at(90, 100)], [marker_at(112, 100)])
+  expect plan(road(), [far_turn, far_turn, near_cafe, near_cafe, near_cafe, far_turn], 1) == [
+    :impossible,
+    :impossible,
+    :first(at(122, 5)),
+    :kept(at(122, 5)),
+    :kept(at(122, 5)),
+    :impossible,
+  ]
+}
+
 test "a drive with no steps has no views" { expect plan(road(), [], 1).is_empty() }
 
 test "a drive agrees with a look at every center" (seed: u32) {
