@@ -120,7 +120,7 @@ fn Extent.starts(self, zoom: Zoom) -> (Int, Int) {
 pub data Views { zoom: Zoom, centers: Rect }
 
 // It's false only if none of the views shows any marker that's within these bounds.
-fn Views.may_show(self, screen: Screen, across: Extent, down: Extent) -> Bool {
+fn Views.may_show_any(self, screen: Screen, across: Extent, down: Extent) -> Bool {
   claim every marker: Marker {
     if is_inside(marker, across, down) and is_ever_shown(screen, marker, self) { result }
   }
@@ -134,6 +134,13 @@ fn Views.may_show(self, screen: Screen, across: Extent, down: Extent) -> Bool {
   beyond = east - (@centers.left - screen.width / 2)
   nearest = if screen.repeats(@zoom) { beyond.floor_mod(world_size(@zoom)) } else { beyond }
   0 <= nearest < (east - west) + (@centers.right - @centers.left) + screen.width
+}
+
+pub fn Views.may_show(self, screen: Screen, marker: Marker) -> Bool {
+  claim if is_ever_shown(screen, marker, self) { result }
+
+  (across, down) = extents_of(marker)
+  @may_show_any(screen, across, down)
 }
 
 pub spec fn is_ever_shown(screen: Screen, marker: Marker, views: Views) -> Bool {
@@ -159,7 +166,7 @@ pub fn Atlas.near(self, places: [Place], screen: Screen, views: Views) -> List<S
       }
     }
 
-    if views.may_show(screen, bundle.across, bundle.down) { found.extend(bundle.members) }
+    if views.may_show_any(screen, bundle.across, bundle.down) { found.extend(bundle.members) }
 
     // It's quicker to look at every place than to sort this many.
     if found.size > places.size / 4 { return List.filled_by(places.size, at => Size(at)) }
@@ -194,14 +201,13 @@ pub proof fn others_fail(indexes: [Int], count: Int, passes: fn(Int) -> Bool) {
 pub fn Atlas.icons_near(self, places: [Place], screen: Screen, all_views: [Views]) -> Set<Icon> {
   var icons = Set<Icon>()
   for bundle in @bundles {
-    close = all_views.filter(views => views.may_show(screen, bundle.across, bundle.down))
+    close = all_views.filter(views => views.may_show_any(screen, bundle.across, bundle.down))
     if close.is_empty() { continue }
 
     for at in bundle.members {
       marker = places[at].marker
       if icons.has(marker.icon) { continue }
-      (across, down) = extents_of(marker)
-      if close.any(views => views.may_show(screen, across, down)) { icons.add(marker.icon) }
+      if close.any(views => views.may_show(screen, marker)) { icons.add(marker.icon) }
     }
   }
 

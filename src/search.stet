@@ -1,14 +1,15 @@
 // Chooses the best view for one set of required markers.
 import ./atlas { Atlas, Views, is_atlas_of, is_ever_shown }
+import ./centers { Goal, Prize, winnings }
 import ./declutter { Grouping }
 import ./drive { Required }
 import ./overlay { Overlay }
-import ./rects { AnyPoint, Rect, any_holds, depth, holds }
+import ./rects { AnyPoint, Rect, any_holds, holds }
 import ./screens {
   Icon, Marker, Screen, View, Zoom, are_apart, is_seen, is_shift, is_shown, pixel, shift_at,
   shows_all,
 }
-import ./sweep { Pile, height_at }
+import ./sweep
 
 pub const max_weight = 1_000_000_000
 pub type Weight = Int where 0 <= it <= max_weight
@@ -220,37 +221,39 @@ pub fn best_view(scene: Scene, required: [Marker]) -> Scored? {
   require required.size > 0
   claim is_best(scene, required, result)
 
+  // A wide zoom tends to show the most, and then the closer ones can be given up early.
+  zooms = scene.zooms.sorted()
   var best: Scored? = none
-  for at, zoom in scene.zooms {
+  for at, zoom in zooms {
     invariant if best is some(held) {
-      is_valid(scene, required, held) and is_unbeaten_at(scene, required, held.view.zoom, best)
+      is_valid(scene, required, held)
+        and not held.is_crowded
+        and every later in zooms[at..] { held.view.zoom <= later }
     }
 
-    invariant every done in scene.zooms[..at] { is_preferred_to(scene, required, done, best) }
+    invariant every done in zooms[..at] { is_preferred_to(scene, required, done, best) }
 
-    found = best_at_zoom(scene, required, zoom) else continue
-    proof screens.apart_in_every_view(scene.screen, required, found.view)
-    if best is not some(rival) or found.merit() > rival.merit() { best = found }
+    wanted = Wanted { is_crowded: false, least: best?.score else 0 }
+    best = best_at_zoom(scene, required, zoom, wanted) else continue
   }
 
-  best
+  if best is not none { return best }
+
+  for at, zoom in reverse zooms {
+    invariant every done in zooms[at..] { is_unbeaten_at(scene, required, done, none) }
+
+    found = best_at_zoom(scene, required, zoom, Wanted { is_crowded: true, least: 0 }) else continue
+    return found
+  }
+
+  none
 }
 
-// Compares the best views of different zooms. A crowded view's score counts for nothing.
-fn Scored.merit(self) -> (Bool, Int, Int) {
-  (not @is_crowded, if @is_crowded { 0 } else { @score }, @view.zoom)
-}
-
-// No view at this zoom should be chosen over `best`, whether or not its markers are apart.
+// No view at this zoom that has the required markers apart should be chosen over `best`.
 spec fn is_preferred_to(scene: Scene, required: [Marker], zoom: Zoom, best: Scored?) -> Bool {
   every p: AnyPoint {
-    if shows_all(scene.screen, required, zoom, p.x, p.y) {
-      best is some(found)
-        and if are_apart(scene.screen, required, zoom, p.x) {
-          not found.is_crowded and is_unbeaten_by(scene, required, zoom, best, p.x, p.y)
-        } else {
-          not found.is_crowded or zoom <= found.view.zoom
-        }
+    if are_apart(scene.screen, required, zoom, p.x) {
+      is_unbeaten_by(scene, required, zoom, best, p.x, p.y)
     }
   }
 }
@@ -285,8 +288,8 @@ pub fn shown_in(scene: Scene, overlay: Overlay, view: View) -> List<Size> {
   proved require shows_all(scene.screen, overlay.markers, view.zoom, view.x, view.y)
   claim result == counted(scene, overlay.markers, view)
 
-  centers = Rect { left: view.x, top: view.y, right: view.x + 1, bottom: view.y + 1 }
-  near = scene.leaders_near(Views { zoom: view.zoom, centers })
+  center = Rect { left: view.x, top: view.y, right: view.x + 1, bottom: view.y + 1 }
+  near = scene.leaders_near(Views { zoom: view.zoom, centers: center })
   proof atlas.others_fail(
     near,
     scene.places.size,
@@ -303,32 +306,65 @@ pub fn shown_in(scene: Scene, overlay: Overlay, view: View) -> List<Size> {
   shown
 }
 
-fn best_at_zoom(scene: Scene, required: [Marker], zoom: Zoom) -> Scored? {
+// The views that a search is for: crowded ones or the others, that score at least `least`.
+data Wanted { is_crowded: Bool, least: Int }
+
+// Returns none if this zoom has no such view.
+fn best_at_zoom(scene: Scene, required: [Marker], zoom: Zoom, wanted: Wanted) -> Scored? {
   require required.size > 0
   proved require scene.zooms.has(zoom)
-  claim if result is some(found) { found.view.zoom == zoom and is_valid(scene, required, found) }
-  claim is_unbeaten_at(scene, required, zoom, result)
+  claim if result is some(found) {
+    found.view.zoom == zoom
+      and is_valid(scene, required, found)
+      and found.is_crowded == wanted.is_crowded
+      and found.score >= wanted.least
+  }
+
+  claim every p: AnyPoint {
+    (are_apart(scene.screen, required, zoom, p.x) == wanted.is_crowded and result is none)
+      or is_ruled_out(scene, required, zoom, wanted.least, result, p.x, p.y)
+  }
 
   windows = windows_for(scene.screen, required, zoom)
+  overlay = Overlay(required, zoom)
+  if not windows.is_empty() and overlay.is_crowded(scene.screen) != wanted.is_crowded {
+    return none
+  }
+
   var best: Ranked? = none
   for at, window in windows {
-    invariant best is not some(held) or is_ranked(held, scene, required, zoom)
-    invariant every done in windows[..at] { is_unbeaten_in(scene, required, zoom, done, best) }
+    invariant best is not some(held) or is_ranked(held, scene, required, zoom, wanted)
+    invariant every done in windows[..at] {
+      is_unbeaten_in(scene, required, zoom, wanted.least, done, best)
+    }
 
-    found = best_in(scene, required, zoom, window) else continue
+    found = best_in(scene, overlay, wanted, window) else continue
     if best is not some(rival) or found.rank() < rival.rank() { best = found }
   }
 
   // Any other center gives the same view as one in a window.
   prove every p: AnyPoint {
-    is_unbeaten_by(scene, required, zoom, best?.scored, p.x, p.y)
+    is_ruled_out(scene, required, zoom, wanted.least, best?.scored, p.x, p.y)
   } by {
     spec shift = shift_at(scene.screen, required[0], zoom, p.x)
     shift_changes_nothing(scene, required, zoom, p.x, p.y, shift)
-    prove is_unbeaten_by(scene, required, zoom, best?.scored, p.x - shift, p.y)
+    prove is_ruled_out(scene, required, zoom, wanted.least, best?.scored, p.x - shift, p.y)
   }
 
   best?.scored
+}
+
+// The center at (x, y) scores too little, or it doesn't beat `best`.
+spec fn is_ruled_out(
+  scene: Scene,
+  required: [Marker],
+  zoom: Zoom,
+  least: Int,
+  best: Scored?,
+  x: Int,
+  y: Int,
+) -> Bool {
+  score_of(scene, required, zoom, x, y) < least or is_unbeaten_by(scene, required, zoom, best, x, y)
 }
 
 // Centers that are whole worlds apart give the same view.
@@ -379,10 +415,18 @@ fn Ranked.rank(self) -> (Int, Int, Int, Int, Int) {
   (-@scored.score, @spread, @off_center, @scored.view.y, @scored.view.x)
 }
 
-spec fn is_ranked(ranked: Ranked, scene: Scene, required: [Marker], zoom: Zoom) -> Bool {
+spec fn is_ranked(
+  ranked: Ranked,
+  scene: Scene,
+  required: [Marker],
+  zoom: Zoom,
+  wanted: Wanted,
+) -> Bool {
   view = ranked.scored.view
   view.zoom == zoom
     and is_valid(scene, required, ranked.scored)
+    and ranked.scored.is_crowded == wanted.is_crowded
+    and ranked.scored.score >= wanted.least
     and ranked.spread == spread(scene.screen, required, zoom, view.x)
     and ranked.off_center == off_center(scene.screen, required, zoom, view.x, view.y)
     and view.x == easting(scene.screen, required, zoom, view.x)
@@ -392,20 +436,29 @@ spec fn is_unbeaten_in(
   scene: Scene,
   required: [Marker],
   zoom: Zoom,
+  least: Int,
   window: Rect,
   best: Ranked?,
 ) -> Bool {
   every p: AnyPoint {
     if holds(window, p.x, p.y) {
-      is_unbeaten_by(scene, required, zoom, best?.scored, p.x, p.y)
+      is_ruled_out(scene, required, zoom, least, best?.scored, p.x, p.y)
     }
   }
 }
 
-fn best_in(scene: Scene, required: [Marker], zoom: Zoom, window: Rect) -> Ranked? {
+fn best_in(scene: Scene, overlay: Overlay, wanted: Wanted, window: Rect) -> Ranked? {
+  spec required = overlay.markers
+  spec zoom = overlay.zoom
   proved require scene.zooms.has(zoom), is_window(window, scene.screen, required, zoom)
-  claim result is not some(found) or is_ranked(found, scene, required, zoom)
-  claim is_unbeaten_in(scene, required, zoom, window, result)
+  proved require every p: AnyPoint {
+    if shows_all(scene.screen, required, zoom, p.x, p.y) {
+      wanted.is_crowded != are_apart(scene.screen, required, zoom, p.x)
+    }
+  }
+
+  claim result is not some(found) or is_ranked(found, scene, required, zoom, wanted)
+  claim is_unbeaten_in(scene, required, zoom, wanted.least, window, result)
 
   // So the sweep breaks ties as `wins_tie` asks.
   prove every p: AnyPoint {
@@ -414,15 +467,14 @@ fn best_in(scene: Scene, required: [Marker], zoom: Zoom, window: Rect) -> Ranked
     }
   }
 
-  overlay = Overlay(required, zoom)
-  gains = pile_of_gains(scene, overlay, window)
-  blocks = pile_of_blocks(scene.screen, required, zoom, window)
-  peak = try sweep.highest_free_point(gains, blocks)
+  prizes = prizes_in(scene, overlay, window)
+  goal = Goal { zoom: overlay.zoom, window, required: overlay.markers, prizes, least: wanted.least }
+  peak = try centers.best_center(scene.screen, goal)
   Ranked {
     scored: Scored {
-      view: View { zoom, x: peak.x, y: peak.y },
+      view: View { zoom: overlay.zoom, x: peak.x, y: peak.y },
       score: peak.height,
-      is_crowded: overlay.is_crowded(scene.screen),
+      is_crowded: wanted.is_crowded,
     },
     spread: scene.screen.width + 1 - (window.right - window.left),
     off_center: peak.off_middle(window),
@@ -541,34 +593,32 @@ proof fn others_earn_nothing(
   )
 }
 
-// A pile whose height is the score, at each center that shows the required markers.
-fn pile_of_gains(scene: Scene, overlay: Overlay, window: Rect) -> Pile {
-  require not window.is_empty()
-  proved require window.right - window.left <= scene.screen.width
-  claim result.window == window
+// The places that may count at a center in the window. No required marker hides them.
+fn prizes_in(scene: Scene, overlay: Overlay, window: Rect) -> List<Prize> {
   claim every p: AnyPoint {
     if holds(window, p.x, p.y)
         and shows_all(scene.screen, overlay.markers, overlay.zoom, p.x, p.y) {
-      height_at(result, p.x, p.y) == score_of(scene, overlay.markers, overlay.zoom, p.x, p.y)
+      winnings(scene.screen, result, overlay.zoom, p.x, p.y)
+        == score_of(scene, overlay.markers, overlay.zoom, p.x, p.y)
     }
   }
 
-  near = scene.leaders_near(Views { zoom: overlay.zoom, centers: window })
-  var pile = Pile(window)
+  views = Views { zoom: overlay.zoom, centers: window }
+  near = scene.leaders_near(views)
+  var prizes = List<Prize>()
   for nth, at in near {
-    invariant pile.window == window
     invariant every p: AnyPoint {
       if holds(window, p.x, p.y)
           and shows_all(scene.screen, overlay.markers, overlay.zoom, p.x, p.y) {
-        height_at(pile, p.x, p.y)
+        winnings(scene.screen, prizes, overlay.zoom, p.x, p.y)
           == near[..nth].sum(done => earned(scene, overlay.markers, done, overlay.zoom, p.x, p.y))
       }
     }
 
-    place = scene.places[at]
-    centers = scene.screen.centers_showing(place.marker, overlay.zoom, window)
-    if centers.is_empty() or overlay.hides(scene.screen, place.marker) { continue }
-    add_all(edit pile, centers, place.weight)
+    Place { marker, weight, .. } = scene.places[at]
+    if views.may_show(scene.screen, marker) and not overlay.hides(scene.screen, marker) {
+      prizes.push(Prize { marker, weight })
+    }
   }
 
   prove every p: AnyPoint {
@@ -580,43 +630,5 @@ fn pile_of_gains(scene: Scene, overlay: Overlay, window: Rect) -> Pile {
     others_earn_nothing(scene, overlay.markers, near, overlay.zoom, p.x, p.y)
   }
 
-  pile
-}
-
-// A pile whose height at each center is the number of markers that it hides.
-fn pile_of_blocks(screen: Screen, markers: [Marker], zoom: Zoom, window: Rect) -> Pile {
-  require not window.is_empty()
-  proved require window.right - window.left <= screen.width
-  claim result.window == window
-  claim every p: AnyPoint {
-    if holds(window, p.x, p.y) {
-      (height_at(result, p.x, p.y) == 0) == shows_all(screen, markers, zoom, p.x, p.y)
-    }
-  }
-
-  var pile = Pile(window)
-  for at, marker in markers {
-    invariant every p: AnyPoint {
-      if holds(window, p.x, p.y) {
-        height_at(pile, p.x, p.y) >= 0
-          and (height_at(pile, p.x, p.y) == 0) == shows_all(screen, markers[..at], zoom, p.x, p.y)
-      }
-    }
-
-    pile.add(window, 1)
-    add_all(edit pile, screen.centers_showing(marker, zoom, window), -1)
-  }
-
-  pile
-}
-
-fn add_all(edit pile: Pile, centers: [Rect], weight: Int) {
-  claim pile.window == old pile.window
-  claim every p: AnyPoint {
-    if holds(pile.window, p.x, p.y) {
-      height_at(pile, p.x, p.y) == height_at(old pile, p.x, p.y) + weight * depth(centers, p.x, p.y)
-    }
-  }
-
-  for piece in centers { pile.add(piece, weight) }
+  prizes
 }

@@ -59,6 +59,11 @@ test "it zooms out for a place" {
   expect best?.score == 7 and best?.view.zoom == 9
 }
 
+test "a closer zoom wins a tie with a wider one that's searched first" {
+  best = best_view(scene_of([place_at(110, 100, 7)], zooms: each([9, 10], [10, 9, 10])), [car])
+  expect best?.score == 7 and best?.view.zoom == 10
+}
+
 test "no weight is worth covering the car" {
   scene = scene_of([place_at(118, 100, 1_000_000_000)], [box(0, 0, 1, 10)])
   expect best_view(scene, [car]) == Scored { view: View { zoom: 10, x: 101, y: 101 }, score: 0 }
