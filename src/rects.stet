@@ -3,6 +3,9 @@
 // Has its left column and top row, but not its right column or bottom row. It may be empty.
 pub data Rect { left: Int, top: Int, right: Int, bottom: Int }
 
+// The columns from `left` up to `right`, in one row.
+pub data Span { left: Int, right: Int }
+
 // Lets a claim speak of every point, however far away.
 pub spec data AnyPoint { x: Int, y: Int }
 

@@ -1,5 +1,6 @@
 // What a screen with panels shows of the map, in a given view.
 import ./rects { AnyPoint, Rect, depth, holds }
+import ./stencils { Stencil, depth_at }
 
 pub const max_side = 65_535
 pub const max_zoom = 30
@@ -28,7 +29,10 @@ pub type Screen {
   pub readonly panels: List<Rect>,
   // Many markers share an icon, so its clear spots are worked out only once.
   known_spots: Map<Icon, List<Rect>>,
+  // The same spots, row by row. It's empty unless round or slanted panels make those quicker.
+  pub readonly stencils: Map<Icon, Stencil>,
 }
+  claim every icon, stencil in @stencils { is_stencil_of(stencil, @width, @height, @panels, icon) }
   claim every icon, spots in @known_spots { are_clear_spots(spots, @width, @height, @panels, icon) }
 
 // With its anchor at (x, y), the icon is all on the screen and shares no pixel with a panel.
@@ -49,6 +53,18 @@ spec fn are_clear_spots(
 ) -> Bool {
   every p: AnyPoint {
     depth(spots, p.x, p.y) == Int(is_clear(width, height, panels, icon, p.x, p.y))
+  }
+}
+
+spec fn is_stencil_of(
+  stencil: Stencil,
+  width: Int,
+  height: Int,
+  panels: [Rect],
+  icon: Icon,
+) -> Bool {
+  every p: AnyPoint {
+    depth_at(stencil, p.x, p.y) == Int(is_clear(width, height, panels, icon, p.x, p.y))
   }
 }
 
@@ -177,7 +193,32 @@ pub fn Screen.new(width: Side, height: Side, panels: [Rect], icons: [Icon] = [])
     if not known_spots.has(icon) { known_spots[icon] = clear_spots(width, height, panels, icon) }
   }
 
-  Screen { width, height, panels, known_spots }
+  var stencils = Map<Icon, Stencil>()
+  if are_ragged(known_spots) {
+    for icon, spots in known_spots {
+      invariant every done, stencil in stencils {
+        is_stencil_of(stencil, width, height, panels, done)
+      }
+
+      stencils[icon] = Stencil(icon.anchor_y, height, spots)
+      prove is_stencil_of(stencils[icon], width, height, panels, icon)
+    }
+  }
+
+  Screen { width, height, panels, known_spots, stencils }
+}
+
+// Piling up one rectangle takes about as long as going through this many of its rows.
+const rows_per_rect = 8
+
+fn are_ragged(known_spots: Map<Icon, List<Rect>>) -> Bool {
+  var count = 0, rows = 0
+  for _, spots in known_spots {
+    count += spots.size
+    rows += spots.sum(piece => piece.bottom - piece.top)
+  }
+
+  rows < count * rows_per_rect
 }
 
 // Where the anchor can be with the icon all on the screen.
@@ -292,8 +333,9 @@ pub fn Screen.shows(self, marker: Marker, view: View) -> Bool {
 
   x = pixel(marker.x, view.zoom) + @shift(marker, view.zoom, view.x) - view.x + @width / 2
   y = pixel(marker.y, view.zoom) - view.y + @height / 2
-  spots_inside(@width, @height, marker.icon).has(x, y)
-    and @panels.all(panel => not spots_under(panel, marker.icon).has(x, y))
+  if not spots_inside(@width, @height, marker.icon).has(x, y) { return false }
+  if @stencils.get(marker.icon) is some(stencil) { return stencil.has(x, y) }
+  @panels.all(panel => not spots_under(panel, marker.icon).has(x, y))
 }
 
 // The map's row where the marker's box starts.

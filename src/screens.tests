@@ -47,6 +47,21 @@ test "each center that shows a marker is in just one rectangle" {
   }
 }
 
+test "only a screen with ragged panels has stencils, and they show the same markers" {
+  marker = marker_at(100, 50, 3, 2)
+  expect Screen(40, 30, [box(0, 0, 10, 15)], [marker.icon]).stencils.is_empty()
+
+  slope = List.filled_by(30, y => box(0, y, y + 1, 1))
+  (quick, plain) = (Screen(40, 30, slope, [marker.icon]), Screen(40, 30, slope))
+  expect quick.stencils.has(marker.icon)
+  for y in 30..70 {
+    for x in 75..125 {
+      view = View { zoom: 10, x, y }
+      expect quick.shows(marker, view) == plain.shows(marker, view)
+    }
+  }
+}
+
 test "markers that touch don't overlap" {
   (screen, car) = (Screen(20, 10, []), marker_at(5, 3, 4, 3))
   (x, y) = each((3, 3), (9, 3), (5, 1), (5, 6))

@@ -2,7 +2,7 @@
 //
 // A shape's coordinates are the lines between pixels, so (0, 0) is the screen's top left corner.
 import json { Json }
-import ./rects { AnyPoint, Rect, any_holds, holds }
+import ./rects { AnyPoint, Rect, Span, any_holds, holds }
 import ./screens { Marker, Offset, Screen, Side, View, is_shown, max_side, pixel, shift_at }
 
 pub type Shape = rectangle(Rectangle) | circle(Circle) | polygon(Polygon)
@@ -14,9 +14,6 @@ pub data Circle { x: Offset, y: Offset, radius: Side }
 pub data Polygon { points: Outline }
 pub type Corner = (Offset, Offset)
 pub type Outline = List<Corner> where it.size >= 3, "needs at least three points"
-
-// The columns from `left` up to `right`, in one row.
-data Span { left: Int, right: Int }
 
 // An edge's way through one row. `enters` and `leaves` are its x at the top and the bottom of the
 // row, times its height. Its direction is 1 if it goes down, and -1 if it goes up.
