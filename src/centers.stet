@@ -2,7 +2,7 @@
 import ./rects { AnyPoint, Rect, depth, holds }
 import ./screens { Marker, Screen, Zoom, is_shown, shows_all }
 import ./search { Weight }
-import ./sweep { Peak, Pile, height_at, wins_tie }
+import ./sweep { Peak, Pile, height_at, outranks }
 
 // A marker that earns its weight in any view that shows all of it.
 pub data Prize { marker: Marker, weight: Weight }
@@ -30,8 +30,7 @@ pub spec fn is_ruled_out(screen: Screen, goal: Goal, best: Peak?, x: Int, y: Int
   height = winnings(screen, goal.prizes, goal.zoom, x, y)
   not fits(screen, goal, x, y)
     or height < goal.least
-    or (best is some(peak)
-      and (height < peak.height or (height == peak.height and wins_tie(peak, goal.window, x, y))))
+    or (best is some(peak) and outranks(peak, goal.window, x, y, height))
 }
 
 spec fn is_searchable(screen: Screen, window: Rect) -> Bool {

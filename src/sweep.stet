@@ -3,7 +3,7 @@
 // A pile keeps only its rectangles' corners. Its height at a point is the sum of the corners that
 // are neither right of that point nor below it. So a rectangle costs the same however large it is,
 // and a row with no corners is the same as the one above it.
-import ./rects { AnyPoint, Rect, holds }
+import ./rects { AnyPoint, Rect, Span, holds }
 
 data Corner { column: Size, change: Int }
 data Edge { left: Size, right: Size, change: Int }
@@ -107,46 +107,56 @@ pub spec fn wins_tie(peak: Peak, window: Rect, x: Int, y: Int) -> Bool {
   ours < theirs or (ours == theirs and (peak.y < y or (peak.y == y and peak.x <= x)))
 }
 
-// The peak is higher than (x, y), or as high and wins the tie.
+// The peak is higher than a point of this height at (x, y), or as high and wins the tie.
+pub spec fn outranks(peak: Peak, window: Rect, x: Int, y: Int, height: Int) -> Bool {
+  height < peak.height or (height == peak.height and wins_tie(peak, window, x, y))
+}
+
 pub spec fn is_ahead(peak: Peak, gains: Pile, x: Int, y: Int) -> Bool {
-  height = height_at(gains, x, y)
-  height < peak.height or (height == peak.height and wins_tie(peak, gains.window, x, y))
+  outranks(peak, gains.window, x, y, height_at(gains, x, y))
 }
 
 // The highest point of `gains` where `blocks` has no height.
 pub fn highest_free_point(gains: Pile, blocks: Pile) -> Peak? {
   require gains.window == blocks.window
-  claim if result is some(peak) {
-    holds(gains.window, peak.x, peak.y)
-      and height_at(blocks, peak.x, peak.y) == 0
-      and height_at(gains, peak.x, peak.y) == peak.height
-  }
-
+  claim if result is some(peak) { is_free_point(peak, gains, blocks) }
   claim every p: AnyPoint {
     if holds(gains.window, p.x, p.y) and height_at(blocks, p.x, p.y) == 0 {
       result is some(peak) and is_ahead(peak, gains, p.x, p.y)
     }
   }
 
+  row_peaks(gains, blocks).min_by(peak => peak.rank(gains.window))
+}
+
+spec fn is_free_point(peak: Peak, gains: Pile, blocks: Pile) -> Bool {
+  holds(gains.window, peak.x, peak.y)
+    and height_at(blocks, peak.x, peak.y) == 0
+    and height_at(gains, peak.x, peak.y) == peak.height
+}
+
+// The same for each row that has a free point.
+pub fn row_peaks(gains: Pile, blocks: Pile) -> List<Peak> {
+  require gains.window == blocks.window
+  claim every peak in result { is_free_point(peak, gains, blocks) }
+  claim every p: AnyPoint {
+    if holds(gains.window, p.x, p.y) and height_at(blocks, p.x, p.y) == 0 {
+      any peak in result { peak.y == p.y and is_ahead(peak, gains, p.x, p.y) }
+    }
+  }
+
   window = gains.window
   width = window.right - window.left
   var gain_steps = List.filled(width + 1, 0), block_steps = List.filled(width + 1, 0)
-  var in_row: RowPeak? = none, best: Peak? = none
+  var in_row: RowPeak? = none, peaks = List<Peak>()
   for row in 0..window.bottom - window.top {
     invariant are_steps_of(gain_steps, gains.rows[..row])
       and are_steps_of(block_steps, blocks.rows[..row])
     invariant row == 0 or is_row_peak(in_row, gain_steps, block_steps)
-    invariant if best is some(peak) {
-      holds(window, peak.x, peak.y)
-        and peak.y < window.top + row
-        and height_at(blocks, peak.x, peak.y) == 0
-        and height_at(gains, peak.x, peak.y) == peak.height
-    }
-
-    // No free point in the rows above is ahead of the best so far.
+    invariant every peak in peaks { is_free_point(peak, gains, blocks) }
     invariant every p: AnyPoint {
       if holds(window, p.x, p.y) and p.y < window.top + row and height_at(blocks, p.x, p.y) == 0 {
-        best is some(peak) and is_ahead(peak, gains, p.x, p.y)
+        any peak in peaks { peak.y == p.y and is_ahead(peak, gains, p.x, p.y) }
       }
     }
 
@@ -168,10 +178,10 @@ pub fn highest_free_point(gains: Pile, blocks: Pile) -> Peak? {
       squares_keep_order(2 * found.column + 1 - width, 2 * column + 1 - width)
     }
 
-    if best is not some(rival) or peak.beats(rival, window) { best = peak }
+    peaks.push(peak)
   }
 
-  best
+  peaks
 }
 
 proof fn squares_keep_order(a: Int, b: Int) {
@@ -179,9 +189,9 @@ proof fn squares_keep_order(a: Int, b: Int) {
   claim if a.abs() == b.abs() { a * a == b * b }
 }
 
-fn Peak.beats(self, rival: Peak, window: Rect) -> Bool {
-  if @height != rival.height { return @height > rival.height }
-  @off_middle(window) < rival.off_middle(window)
+// The lowest wins.
+pub fn Peak.rank(self, window: Rect) -> (Int, Int, Int, Int) {
+  (-@height, @off_middle(window), @y, @x)
 }
 
 // The square of the distance to the window's middle, in half pixels.
@@ -256,4 +266,68 @@ fn row_peak(gains: [Int], blocks: [Int]) -> RowPeak? {
   }
 
   best
+}
+
+// A single row of a pile. It costs less than a pile to raise a great many parts of it.
+pub type Line { pub readonly window: Rect, steps: List<Int> }
+  claim @window.left < @window.right and @steps.size == @window.right - @window.left + 1
+
+pub spec fn height_on(line: Line, x: Int) -> Int { level(line.steps, x - line.window.left) }
+
+// It starts at the same height all along.
+pub fn Line.new(window: Rect, height: Int) -> Line {
+  require not window.is_empty()
+  claim result.window == window
+  claim every x in window.left..window.right { height_on(result, x) == height }
+
+  var steps = List.filled(window.right - window.left + 1, 0)
+  steps[0] = height
+  Line { window, steps }
+}
+
+// Leaves out whatever is outside the window.
+pub inline fn Line.add(edit self, span: Span, weight: Int) {
+  claim @window == old @window
+  claim every x in @window.left..@window.right {
+    height_on(self, x)
+      == height_on(old self, x) + if span.left <= x < span.right { weight } else { 0 }
+  }
+
+  (left, right) = (max(span.left, @window.left), min(span.right, @window.right))
+  if left >= right { return }
+
+  @steps[left - @window.left] += weight
+  @steps[right - @window.left] -= weight
+}
+
+// The highest point of `gains` where `blocks` has no height, if they're both row `y` of their
+// window.
+pub fn highest_free_on(gains: Line, blocks: Line, y: Int) -> Peak? {
+  require gains.window == blocks.window
+  spec window = gains.window
+  claim if result is some(peak) {
+    peak.y == y
+      and window.left <= peak.x < window.right
+      and height_on(blocks, peak.x) == 0
+      and height_on(gains, peak.x) == peak.height
+  }
+
+  claim every x in window.left..window.right {
+    if height_on(blocks, x) == 0 {
+      result is some(peak) and outranks(peak, window, x, y, height_on(gains, x))
+    }
+  }
+
+  found = try row_peak(gains.steps, blocks.steps)
+  peak = Peak { x: gains.window.left + found.column, y, height: found.height }
+  spec width = window.right - window.left
+  prove every column in 0..width {
+    if is_ahead_in_row(found, gains.steps, column) {
+      outranks(peak, window, window.left + column, y, level(gains.steps, column))
+    }
+  } by {
+    squares_keep_order(2 * found.column + 1 - width, 2 * column + 1 - width)
+  }
+
+  peak
 }

@@ -58,6 +58,32 @@ test "the sweep agrees with a look at every point, ties included" (
   expect highest_free_point(pile_of(window, gains), pile_of(window, blocks)) == free.first()
 }
 
+fn line_of(window: Rect, patches: [Patch], y: Int) -> Line {
+  var line = Line(window, 0)
+  for patch in patches {
+    rect = patch.rect()
+    if rect.top <= y < rect.bottom {
+      line.add(Span { left: rect.left, right: rect.right }, patch.weight)
+    }
+  }
+
+  line
+}
+
+test "lines have the same peaks as a pile's rows" (
+  gains: List<Patch>,
+  blocks: List<Patch>,
+  width: Small,
+) {
+  window = box(-1, 0, width + 1, 6)
+  peaks = List.filled_by(
+    6,
+    y => highest_free_on(line_of(window, gains, y), line_of(window, blocks, y), y),
+  )
+  expect peaks.filter_map(peak => peak)
+    == row_peaks(pile_of(window, gains), pile_of(window, blocks))
+}
+
 test "a pile of many rectangles stays small, and loses no weight" {
   window = box(0, 0, 10, 3)
   var gains = Pile(window)
