@@ -1,8 +1,13 @@
 // Finds the best center in one window: the one that shows the required markers and the most weight.
-import ./rects { AnyPoint, Rect, depth, holds }
-import ./screens { Marker, Screen, Zoom, is_shown, shows_all }
+//
+// Usually the centers that show a marker are a few rectangles, and those of all the markers are
+// piled up and swept. Round or slanted panels make them a thousand or more. Then the sweep leaves
+// the panels out, which gives each row a ceiling, and just the rows that might win are worked out.
+import ./rects { AnyPoint, Rect, Span, depth, holds }
+import ./screens { Marker, Screen, Zoom, is_copy_shown, is_shown, pixel, shows_all }
 import ./search { Weight }
-import ./sweep { Peak, Pile, height_at, outranks }
+import ./stencils { Stencil, depth_at, depth_in_row }
+import ./sweep { Line, Peak, Pile, height_at, height_on, outranks }
 
 // A marker that earns its weight in any view that shows all of it.
 pub data Prize { marker: Marker, weight: Weight }
@@ -45,10 +50,15 @@ pub fn best_center(screen: Screen, goal: Goal) -> Peak? {
 
   if goal.prizes.sum(prize => Int(prize.weight)) < goal.least { return none }
 
-  gains = pile_of(screen, goal, goal.prizes)
-  var blocks = pile_of(screen, goal, one_each(screen, goal.required, goal.zoom))
-  blocks.add(goal.window, -goal.required.size)
-  peak = try sweep.highest_free_point(gains, blocks)
+  needs = one_each(screen, goal.required, goal.zoom)
+  if stamps_of(screen, goal, needs) is some(need_stamps)
+      and stamps_of(screen, goal, goal.prizes) is some(prize_stamps) {
+    return best_by_rows(screen, goal, need_stamps, prize_stamps)
+  }
+
+  var blocks = pile_of(screen, goal, needs)
+  blocks.add(goal.window, -needs.size)
+  peak = try sweep.highest_free_point(pile_of(screen, goal, goal.prizes), blocks)
   if peak.height >= goal.least { peak } else { none }
 }
 
@@ -89,4 +99,145 @@ fn add_all(edit pile: Pile, centers: [Rect], weight: Int) {
   }
 
   for piece in centers { pile.add(piece, weight) }
+}
+
+// One copy of a prize. A center wins it if (x, y) less that center is in the stencil.
+data Stamp { stencil: read Stencil, x: Int, y: Int, weight: Weight }
+
+spec fn stamped(stamps: [Stamp], x: Int, y: Int) -> Int {
+  stamps.sum(stamp => stamp.weight * depth_at(stamp.stencil, stamp.x - x, stamp.y - y))
+}
+
+// Returns none unless the screen has a stencil for each of the prizes.
+fn stamps_of(screen: Screen, goal: Goal, prizes: [Prize]) -> List<Stamp>? {
+  proved require is_searchable(screen, goal.window)
+  claim if result is some(stamps) {
+    every p: AnyPoint {
+      if holds(goal.window, p.x, p.y) {
+        stamped(stamps, p.x, p.y) == winnings(screen, prizes, goal.zoom, p.x, p.y)
+      }
+    }
+  }
+
+  var stamps = List<Stamp>()
+  for at, prize in prizes {
+    invariant every p: AnyPoint {
+      if holds(goal.window, p.x, p.y) {
+        stamped(stamps, p.x, p.y) == winnings(screen, prizes[..at], goal.zoom, p.x, p.y)
+      }
+    }
+
+    stencil = try screen.stencils.get(prize.marker.icon)
+    x = pixel(prize.marker.x, goal.zoom) + screen.width / 2
+    y = pixel(prize.marker.y, goal.zoom) + screen.height / 2
+    for shift in screen.copies(prize.marker, goal.zoom, goal.window) {
+      stamps.push(Stamp { stencil, x: x + shift, y, weight: prize.weight })
+    }
+  }
+
+  // Neighbors then read the same rows, which is much quicker.
+  stamps.sort_by_int(stamp => stamp.y)
+  stamps
+}
+
+fn best_by_rows(screen: Screen, goal: Goal, needs: [Stamp], prizes: [Stamp]) -> Peak? {
+  proved require is_searchable(screen, goal.window)
+  proved require every p: AnyPoint {
+    if holds(goal.window, p.x, p.y) {
+      (stamped(needs, p.x, p.y) == goal.required.size) == fits(screen, goal, p.x, p.y)
+        and stamped(prizes, p.x, p.y) == winnings(screen, goal.prizes, goal.zoom, p.x, p.y)
+    }
+  }
+
+  claim result is not some(peak) or meets(screen, goal, peak)
+  claim every p: AnyPoint { is_ruled_out(screen, goal, result, p.x, p.y) }
+
+  // The most promising rows come first, so that they rule out the most.
+  window = goal.window
+  var ceilings = sweep.row_peaks(pile_without_panels(screen, goal), Pile(window))
+  ceilings.sort_by(ceiling => ceiling.rank(window))
+
+  var best: Peak? = none
+  for at, ceiling in ceilings {
+    invariant best is not some(peak) or meets(screen, goal, peak)
+    invariant every done in ceilings[..at] {
+      every x in window.left..window.right {
+        if outranks(done, window, x, done.y, winnings(screen, goal.prizes, goal.zoom, x, done.y)) {
+          is_ruled_out(screen, goal, best, x, done.y)
+        }
+      }
+    }
+
+    if not is_better(ceiling, best, goal) { continue }
+    gains = line_of(prizes, window, ceiling.y, 0)
+    blocks = line_of(needs, window, ceiling.y, -goal.required.size)
+    found = sweep.highest_free_on(gains, blocks, ceiling.y) else continue
+    if is_better(found, best, goal) { best = found }
+  }
+
+  best
+}
+
+fn is_better(peak: Peak, best: Peak?, goal: Goal) -> Bool {
+  peak.height >= goal.least
+    and (best is not some(rival) or peak.rank(goal.window) < rival.rank(goal.window))
+}
+
+// A pile whose height at each center is what it would win if there were no panels.
+fn pile_without_panels(screen: Screen, goal: Goal) -> Pile {
+  proved require is_searchable(screen, goal.window)
+  claim result.window == goal.window
+  claim every p: AnyPoint {
+    if holds(goal.window, p.x, p.y) {
+      height_at(result, p.x, p.y) >= winnings(screen, goal.prizes, goal.zoom, p.x, p.y)
+    }
+  }
+
+  var pile = Pile(goal.window)
+  for at, prize in goal.prizes {
+    invariant pile.window == goal.window and every p: AnyPoint {
+      if holds(goal.window, p.x, p.y) {
+        height_at(pile, p.x, p.y) >= winnings(screen, goal.prizes[..at], goal.zoom, p.x, p.y)
+      }
+    }
+
+    for shift in screen.copies(prize.marker, goal.zoom, goal.window) {
+      pile.add(screen.reach(prize.marker, goal.zoom, shift), prize.weight)
+    }
+  }
+
+  pile
+}
+
+// Row `y` of the window, whose height is `start` and what each center wins.
+fn line_of(stamps: [Stamp], window: Rect, y: Int, start: Int) -> Line {
+  require not window.is_empty()
+  claim result.window == window
+  claim every x in window.left..window.right {
+    height_on(result, x) == start + stamped(stamps, x, y)
+  }
+
+  var line = Line(window, start)
+  for at, stamp in stamps {
+    invariant line.window == window and every x in window.left..window.right {
+      height_on(line, x) == start + stamped(stamps[..at], x, y)
+    }
+
+    spots = stamp.stencil.row(stamp.y - y)
+    for nth, span in spots {
+      invariant line.window == window and every x in window.left..window.right {
+        height_on(line, x)
+          == start
+            + stamped(stamps[..at], x, y)
+            + stamp.weight * depth_in_row(spots[..nth], stamp.x - x)
+      }
+
+      line.add(
+        Span { left: stamp.x + 1 - span.right, right: stamp.x + 1 - span.left },
+        stamp.weight,
+      )
+    }
+  }
+
+  line
 }

@@ -209,7 +209,7 @@ pub fn Screen.new(width: Side, height: Side, panels: [Rect], icons: [Icon] = [])
 }
 
 // Piling up one rectangle takes about as long as going through this many of its rows.
-const rows_per_rect = 8
+const rows_per_rect = 24
 
 fn are_ragged(known_spots: Map<Icon, List<Rect>>) -> Bool {
   var count = 0, rows = 0

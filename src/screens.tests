@@ -49,7 +49,7 @@ test "each center that shows a marker is in just one rectangle" {
 
 test "only a screen with ragged panels has stencils, and they show the same markers" {
   marker = marker_at(100, 50, 3, 2)
-  expect Screen(40, 30, [box(0, 0, 10, 15)], [marker.icon]).stencils.is_empty()
+  expect Screen(800, 480, [box(0, 0, 200, 90)], [marker.icon]).stencils.is_empty()
 
   slope = List.filled_by(30, y => box(0, y, y + 1, 1))
   (quick, plain) = (Screen(40, 30, slope, [marker.icon]), Screen(40, 30, slope))
