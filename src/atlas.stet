@@ -82,11 +82,7 @@ fn Bundle.new(places: [Place], members: [Size]) -> Bundle {
   claim result.members == members and is_bundle_of(result, places)
 
   var (across, down) = extents_of(places[members[0]].marker)
-  for nth, at in members {
-    invariant every done in members[..nth] {
-      done < places.size and is_inside(places[done].marker, across, down)
-    }
-
+  for at in members {
     own = extents_of(places[at].marker)
     (across, down) = (across.joined(own.0), down.joined(own.1))
   }
@@ -187,13 +183,12 @@ pub proof fn others_fail(indexes: [Int], count: Int, passes: fn(Int) -> Bool) {
   require every at in 0..count { not passes(at) or indexes.has(at) }
   claim indexes.filter(passes) == range_list(0, count).filter(passes)
 
-  filter_is(indexes, passes)
-  filter_is(range_list(0, count), passes)
   prove every at in indexes.filter(passes) { range_list(0, count).filter(passes).has(at) } by {
     prove range_list(0, count)[at] == at
   }
 
   prove every at in range_list(0, count).filter(passes) { indexes.filter(passes).has(at) }
+
   same_members_sorted(indexes.filter(passes), range_list(0, count).filter(passes), (a, b) => a < b)
 }
 

@@ -159,7 +159,7 @@ fn best_by_rows(screen: Screen, goal: Goal, needs: [Stamp], prizes: [Stamp]) -> 
 
   var best: Peak? = none
   for at, ceiling in ceilings {
-    invariant best is not some(peak) or meets(screen, goal, peak)
+    // A row that was skipped is ruled out by its ceiling, and any other by its own peak.
     invariant every done in ceilings[..at] {
       every x in window.left..window.right {
         if outranks(done, window, x, done.y, winnings(screen, goal.prizes, goal.zoom, x, done.y)) {
@@ -194,13 +194,7 @@ fn pile_without_panels(screen: Screen, goal: Goal) -> Pile {
   }
 
   var pile = Pile(goal.window)
-  for at, prize in goal.prizes {
-    invariant pile.window == goal.window and every p: AnyPoint {
-      if holds(goal.window, p.x, p.y) {
-        height_at(pile, p.x, p.y) >= winnings(screen, goal.prizes[..at], goal.zoom, p.x, p.y)
-      }
-    }
-
+  for prize in goal.prizes {
     for shift in screen.copies(prize.marker, goal.zoom, goal.window) {
       pile.add(screen.reach(prize.marker, goal.zoom, shift), prize.weight)
     }

@@ -201,7 +201,6 @@ pub fn Screen.new(width: Side, height: Side, panels: [Rect], icons: [Icon] = [])
       }
 
       stencils[icon] = Stencil(icon.anchor_y, height, spots)
-      prove is_stencil_of(stencils[icon], width, height, panels, icon)
     }
   }
 

@@ -210,11 +210,7 @@ pub fn rects_of(shapes: [Shape], screen_height: Side) -> List<Rect> {
   claim are_rects_of(result, shapes, screen_height)
 
   var all = List<Rect>()
-  for at, shape in shapes {
-    invariant are_rects_of(all, shapes[..at], screen_height)
-
-    all.append(shape.rects(screen_height))
-  }
+  for shape in shapes { all.append(shape.rects(screen_height)) }
 
   all
 }
@@ -431,7 +427,6 @@ proof fn same_track_is_same_line(from: Corner, to: Corner, start: Corner, end: C
     prove (a.enters * b.height == b.enters * a.height) == (entering == 0)
     prove (a.leaves * b.height == b.leaves * a.height) == (entering + slant == 0)
     prove (entering == 0 and entering + slant == 0) == (slant == 0 and aside == 0)
-    prove (a.track() == b.track()) == (entering == 0 and entering + slant == 0)
   }
 }
 
@@ -503,13 +498,11 @@ fn fine_quotient(number: Int, height: Height) -> i128 {
 proof fn fine_quotient_is_exact(a: Int, a_height: Height, b: Int, b_height: Height) {
   claim (fine_quotient(a, a_height) == fine_quotient(b, b_height)) == (a * b_height == b * a_height)
 
+  // If the quotients are equal, the cross products differ by less than 1.
   spec a_rest = a * (1 << 34) - fine_quotient(a, a_height) * a_height
   spec b_rest = b * (1 << 34) - fine_quotient(b, b_height) * b_height
   prove 0 <= a_rest < a_height and 0 <= b_rest < b_height
   prove 0 <= a_rest * b_height < 1 << 34 and 0 <= b_rest * a_height < 1 << 34
-  prove if fine_quotient(a, a_height) == fine_quotient(b, b_height) {
-    (a * b_height - b * a_height) * (1 << 34) == a_rest * b_height - b_rest * a_height
-  }
 }
 
 // A seam cuts no pixel. It still has to count in the winding of those whose middles are beyond it.

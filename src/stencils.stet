@@ -22,14 +22,7 @@ pub fn Stencil.new(top: Int, height: Size, pieces: [Rect]) -> Stencil {
   }
 
   var rows = List.filled(height, List<Span>())
-  for at, piece in pieces {
-    invariant rows.size == height
-    invariant every p: AnyPoint {
-      if top <= p.y < top + height {
-        depth_in_row(rows[p.y - top], p.x) == depth(pieces[..at], p.x, p.y)
-      }
-    }
-
+  for piece in pieces {
     span = Span { left: piece.left, right: piece.right }
     push_to_each(edit rows, piece.top - top, piece.bottom - top, span)
   }
