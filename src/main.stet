@@ -89,15 +89,15 @@ pub proof fn required_markers_are_whole(
   claim asked.steps[step].size == request.steps_in(input)[step].size
   claim if choices[step].scored() is some(scored) {
     every marker in asked.steps[step] {
-      shapes.is_whole(asked.scene.screen, input.all_panels(), marker, scored.view)
+      shapes.is_whole(asked.scene.screen, input.panels else [], marker, scored.view)
     }
   }
 
   if choices[step].scored() is some(scored) {
     prove every marker in asked.steps[step] {
-      shapes.is_whole(asked.scene.screen, input.all_panels(), marker, scored.view)
+      shapes.is_whole(asked.scene.screen, input.panels else [], marker, scored.view)
     } by {
-      shapes.shown_means_whole(asked.scene.screen, input.all_panels(), marker, scored.view)
+      shapes.shown_means_whole(asked.scene.screen, input.panels else [], marker, scored.view)
     }
   }
 }

@@ -43,9 +43,6 @@ data DriveInput { min_gain: Gain, steps: List<Points> }
 type Zooms = List<Zoom> where it.size > 0, "needs at least one zoom"
 type Points = List<PointInput> where it.size > 0, "needs at least one point, such as the car"
 
-pub fn Input.all_panels(self) -> [Shape] { @panels else [] }
-fn Input.all_places(self) -> [PlaceInput] { @places else [] }
-
 // The points of each step, as the supplier gave them.
 pub spec fn steps_in(input: Input) -> [Points] {
   if input.drive is some(given) {
@@ -60,7 +57,7 @@ pub spec fn steps_in(input: Input) -> [Points] {
 // It has just one of `required` and `drive`, and every marker that it names.
 pub spec fn is_complete(input: Input) -> Bool {
   (input.required is none) != (input.drive is none)
-    and (every place in input.all_places() { input.markers.has(place.marker) })
+    and (every place in (input.places else []) { input.markers.has(place.marker) })
     and every points in steps_in(input) { are_known(points, input.markers) }
 }
 
@@ -70,18 +67,16 @@ spec fn are_known(points: [PointInput], icons: Map<Text, IconInput>) -> Bool {
 
 // Nothing of the input is lost, added, reordered or changed.
 pub spec fn is_request_for(request: Request, input: Input) -> Bool {
-  (scene, steps) = (request.scene, steps_in(input))
+  (scene, places, steps) = (request.scene, input.places else [], steps_in(input))
   start: Longitude = if steps.first() is some(points) { points[0].lon } else { 0.0 }
   placer = Placer { icons: input.markers, start }
   scene.screen.width == input.screen.width
     and scene.screen.height == input.screen.height
-    and shapes.are_rects_of(scene.screen.panels, input.all_panels(), input.screen.height)
+    and shapes.are_rects_of(scene.screen.panels, input.panels else [], input.screen.height)
     and scene.zooms == input.zooms
     and (input.drive is not some(given) or request.min_gain == given.min_gain)
-    and scene.places.size == input.all_places().size
-    and (every at in 0..input.all_places().size {
-      is_place_for(scene.places[at], input.all_places()[at], placer)
-    })
+    and scene.places.size == places.size
+    and (every at in 0..places.size { is_place_for(scene.places[at], places[at], placer) })
     and (if input.declutter is some(asked) {
       declutter.are_groupings(scene.groupings, scene.screen, scene.zooms, scene.places, asked.gap)
     } else {
@@ -153,7 +148,7 @@ fn lay_out(input: Input) -> Request {
     start: if trip.steps.first() is some(points) { points[0].lon } else { 0.0 },
   }
 
-  places = input.all_places().map(place => Place {
+  places = (input.places else []).map(place => Place {
     name: place.name,
     marker: placer.marker(place.lat, place.lon, place.marker),
     weight: place.weight,
@@ -162,7 +157,7 @@ fn lay_out(input: Input) -> Request {
 
   steps = trip.steps.map(points => placer.step(points))
   (width, height) = (input.screen.width, input.screen.height)
-  panels = shapes.rects_of(input.all_panels(), height)
+  panels = shapes.rects_of(input.panels else [], height)
   var scene = Scene(Screen(width, height, panels), input.zooms, places)
 
   // An icon's clear spots can take long to find, so it's done just for those that may be drawn.
