@@ -1,12 +1,5 @@
 # Notes
 
-## Open questions
-- **What should happen when two favorites crowd each other?** The ticket for favorites says that each
-  leads its own group at every allowed zoom. But then both would be shown, against rule 7, which that
-  ticket doesn't name. So rule 7 stands: a favorite joins the first-taken favorite leader that it
-  crowds. Home and work may share a marker at a wide zoom, and only the leader earns. If their markers
-  should be drawn over each other instead, rule 7 needs an exception.
-
 ## Rules that must always hold
 1. The car, the next turn and any other required marker are never clipped or covered by a panel, in
    a new view or in one that's kept.

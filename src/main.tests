@@ -576,7 +576,7 @@ test "any other value for favorite is refused" with scenarios {
   })
 }
 
-// This is rule 7 of NOTES.md, and its open question.
+// This is rule 7 of NOTES.md.
 test "two favorites that crowd each other aren't both shown" with scenarios {
   view = centered(15, 52.51705655410404, 13.376541137695312, 4506000, 2751200)
     + `"score":5,"shown":["Fuel"],"groups":[[0,1,2]]}`
