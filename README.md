@@ -18,9 +18,9 @@ same as leaving it out.
 | Field | What it holds |
 |-|-|
 | `screen` | `width` and `height`. |
-| `panels` | Optional. Each has a `shape`: `"rectangle"` with `x`, `y`, `width` and `height`; `"circle"` with `x`, `y` and `radius`; or `"polygon"` with `points`, a list of `[x, y]`. They may overlap or hang off the screen. |
+| `panels` | Optional. Each has a `shape`: `"rectangle"` with `x`, `y`, `width` and `height`; `"circle"` with `x`, `y` and `radius`; or `"polygon"` with `points`, a list of `[x, y]`. They may overlap or hang off the screen. A polygon covers just the area that it winds around, so a line of no width covers nothing. |
 | `zooms` | The allowed zooms, whole numbers from 0 to 30. The map is Web Mercator, 256 pixels wide at zoom 0. |
-| `markers` | Each kind of marker by name, with its `width` and `height`. `anchor` is the `[x, y]` in its box that sits on the position, and is the middle by default. |
+| `markers` | Each kind of marker by name, with its `width` and `height`. `anchor` is the `[x, y]` in its box that sits on the position, and is the middle by default. A kind that nothing uses is checked, and costs nothing more. |
 | `places` | Optional. Each has a `name`, `lat`, `lon`, `marker` and a whole `weight` from 0 to 1,000,000,000. It may have `favorite`. See [Favorites](#favorites). |
 | `declutter` | Optional. It has just `gap`, the free pixels to keep between places, from 0 to 65,535. See [Decluttering](#decluttering). |
 | `required` | For one view: at least one point, each with `lat`, `lon` and `marker`. |
@@ -106,28 +106,50 @@ A favorite joins the first-taken favorite leader that it crowds, and stays with 
 
 ## How it works
 
-The centers that show a marker whole form a few rectangles that don't overlap (src/screens.stet). For
-each zoom, these are piled up by weight and swept row by row for the highest center that shows every
-required marker (src/sweep.stet, src/search.stet). Whether two markers overlap depends only on the
-zoom, so a place that's under a required marker is just left out of that zoom's pile
-(src/overlay.stet). src/drive.stet decides when to move. Groups are made once for the whole request
-(src/declutter.stet), by comparing each place with the leaders near it (src/crowding.stet,
-src/grid.stet).
+The centers that show a marker whole form some rectangles that don't overlap (src/screens.stet). For
+each zoom, those of the places near the car (src/atlas.stet) are piled up by weight and swept row by
+row for the highest center that shows every required marker (src/sweep.stet, src/centers.stet). Round
+and slanted panels make too many rectangles for that. There, a sweep without the panels gives each row
+a ceiling, and just the rows that might win are worked out (src/stencils.stet). A zoom is given up once
+it can't beat a wider one (src/search.stet).
 
-With a 1920 by 720 screen, five zooms and four cores, a drive of 3,600 steps took 1 s with 300 places
-and rectangular panels, and 40 s with 10,000 places and round and slanted ones. One view among a
-million places took 3 s and 320 MB. The time grows with the places near the car, and with the height
-of the round and slanted edges. With two dials 640 pixels across, and all the places in one town, such
-a drive took 55 s with 300 places. With 10,000 it took a third of a second for each step.
+Whether two markers overlap depends only on the zoom, so a place that's under a required marker is
+just left out of that zoom's pile (src/overlay.stet). src/drive.stet decides when to move. Groups are
+made once for the whole request (src/declutter.stet), by comparing each place with the leaders near it
+(src/crowding.stet, src/grid.stet).
+
+## How long it takes
+
+These are on four cores. Unless a row says otherwise, the screen is 1920 by 720, the zooms are 12 to
+16, and the places are all in one town. The *dials* are two circles of radius 320, and the *squares*
+are the two boxes around them.
+
+| Request | Panels | Time |
+|-|-|-|
+| 600 steps among 10,000 places | squares | 1.7 s |
+| The same | dials | 4 s |
+| The same, parked | dials | 0.7 s |
+| 600 steps among 10,000 places that fill the screen at every zoom | dials | 8 s |
+| 3,600 steps among 10,000 places | squares | 12 s, or 5 s with `declutter` |
+| The same | dials | 24 s |
+| 3,600 steps among 300 places | dials | 3 s |
+| The same | none | 2.2 s |
+| The same, with a million more places far away | none | 3.6 s |
+| One view among 100,000 places | squares | 0.2 s, with or without `declutter` |
+| The same | dials | 0.3 s |
+| The same, with `declutter` and all 31 zooms | squares | 0.8 s |
+| The same, with `declutter`, and markers of 1 and of 65,535 pixels | squares | 4 s |
+| One view among a million places | squares | 1.2 s and 350 MB, or 1.4 s and 450 MB with `declutter` |
+| The same | dials | 3 s and 370 MB |
+| One view among 100,000 places, on a 3840 by 2160 screen | two circles of radius 800 | 2.3 s |
+| One view among ten places on that screen, with 2,000 unused kinds of marker | the same circles | under 0.1 s |
+
+A step's time grows with the size of the screen and the places near the car. Each size of marker
+that's used near the drive costs some time once: about 10 ms with those largest circles.
 
 Each marker is compared with the required ones that are in its rows, so thousands of those on one line
-of latitude are slow: a view with 15,000 of them, and as many places between, took 1.6 s. A screen
-that shows nearly the whole world repeats that work for each way of fitting them on it.
-
-With `declutter`, one view among 100,000 places in a city took 0.2 s with five zooms and 0.6 s with all
-31, and one among a million took 1.4 s and 460 MB. It took 3 s when half of the 100,000 had 1-pixel
-markers and half had the largest. A city drive of 3,600 steps among 10,000 places took 6 s, and 8 s
-without `declutter`.
+of latitude are slow: with no panels, a view with 15,000 of them, and as many places between, took 3 s.
+A screen that shows nearly the whole world repeats that work for each way of fitting them on it.
 
 ## What's proved, and what's tested
 
@@ -146,7 +168,8 @@ Reading and printing:
 Views:
 
 - A marker counts as *clear* exactly when it's all on the screen and no panel covers any part of it.
-  That holds for rectangles, circles and polygons of any size.
+  That holds for rectangles, circles and polygons of any size. Here a polygon covers a pixel if it winds
+  around the pixel's middle, or if a line cuts the pixel that's traced more often one way than the other.
 - Every required marker is clear, in a new view or a kept one.
 - A step is called impossible exactly when no whole-pixel center at an allowed zoom has the required
   markers clear.
@@ -174,19 +197,21 @@ With `declutter`:
 
 - Turning degrees into a position on the map, and a center back into `lat` and `lon`. The proofs start
   from that position, and do cover rounding it to the nearest pixel.
+- That this rule for polygons is the same as winding around some part of the pixel that has area.
 - Which copy of a marker is drawn on a map that's narrower than the screen. There, "impossible" and
   "best" speak only of that copy, which depends on the request's first required point. On a wider map,
   they cover every copy.
 - That places aren't grouped too readily: that no more than your `gap` is used, and that the two ends
   of a map that's narrower than the screen don't crowd each other.
-- That the JSON's field names, their order and their limits are the ones above.
+- That the JSON's field names, their order and their limits are the ones above, and that `null` is
+  the same as leaving a field out.
 - The command line, which file is read, and the wording of errors.
 
 The tests also compare the whole program, on random requests, with a model that looks at every pixel.
 Some are in one town, some go all round the world, and some heap their markers on opposite sides of
 it. Each kind is tried with and without `declutter`, and the first two with favorites. A script redraws
 the built program's views from their printed degrees, on large requests, and works out their groups
-again.
+again. Another checks that ragged panels, far places and unused markers add little to its time.
 
 The proofs rely on the standard library's claims, such as those of its JSON reader and writer. They
 don't say that a run finishes, or how long it takes. Overflow and indexes are checked at run time.
