@@ -4,7 +4,7 @@
 // piled up and swept. Round or slanted panels make them a thousand or more. Then the sweep leaves
 // the panels out, which gives each row a ceiling, and just the rows that might win are worked out.
 import ./rects { AnyPoint, Rect, Span, depth, holds }
-import ./screens { Marker, Screen, Zoom, is_copy_shown, is_shown, pixel, shows_all }
+import ./screens { Marker, Screen, Zoom, is_shown, pixel, shows_all }
 import ./search { Weight }
 import ./stencils { Stencil, depth_at, depth_in_row }
 import ./sweep { Line, Peak, Pile, height_at, height_on, outranks }
