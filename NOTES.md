@@ -11,38 +11,28 @@
    edge, panel or required marker hides any part of. With `declutter`, only leaders count.
 6. During a drive, the map moves only if it has to or the gain is worthwhile, and then it does move.
 7. With `declutter`, no two shown places ever crowd each other.
-8. With `declutter`, at each allowed zoom every place is in exactly one group, whose leader weighs at
-   least as much, unless it's a favorite and the place isn't. A leader at one allowed zoom is a leader
-   at every closer one.
+8. With `declutter`, at each allowed zoom every place is in exactly one group, and a leader at one
+   allowed zoom is a leader at every closer one. A favorite can only ever join another favorite, however
+   heavy the ordinary places around it are. A leader weighs at least as much as each place in its group,
+   unless it's a favorite and that place isn't.
 9. Groups depend on neither the center nor the step. No place takes over from a hidden leader.
-10. With `declutter`, a favorite keeps its marker, however heavy the ordinary places around it are.
-    It can only ever join another favorite.
-11. Being a favorite changes only the groups. It earns nothing more, and the view needn't show it.
-12. I'm never told that a view is impossible, and never lose a place, because of a line that covers no
-    area. A marker that a panel covers any part of never counts as clear.
+10. Being a favorite changes only the groups. It earns nothing more, and the view needn't show it.
+
+In these rules, a panel covers just what [README.md](README.md#panels) says that it does.
 
 ## Other rules
-- Of views with the same score, the closest zoom wins, and then the center that's nearest to putting
-  the box around all the required markers in the middle of the screen. If that ties too, the northern
-  one wins, and then the western.
-- A screen that shows more than half of the world may have room for the turn on either side of the
-  car. The better score decides. In a tie at that zoom, the narrowest box around the required markers
-  wins, before it's centered.
+- Of views with the same score, the closest zoom wins, and then the one with the narrowest box around
+  the required markers. That box varies where a screen that shows more than half of the world has room
+  for the turn on either side of the car. Next comes the center that's nearest to putting the box in the
+  middle of the screen, then the northern one, and then the western.
 - A marker may touch a panel or the screen's edge. To keep a margin, give it a larger box.
 - A required point that's given twice overlaps itself.
 - Where the map is narrower than the screen, markers at its opposite ends don't overlap.
-- A pixel is covered if a panel covers any part of it that has area, however thin. A polygon that
-  crosses itself covers all that it winds around, once or more.
-- A line that's traced out and back covers nothing by itself, even if the way back has other corners on
-  it. Nor does a polygon whose points all lie on one line, which is still valid. One panel never
-  cancels another.
 - A new view doesn't give up score for room ahead of the car. So it may have a required marker at the
   very edge, and a drive can be forced to move at every step, whatever `min_gain` is.
 - An impossible step doesn't end a drive, and the last view before it can be kept after it.
 - A drive with no steps prints nothing, and exits with 0.
-- A wrong request prints no views at all, even if only its last step is wrong.
-- Latitudes beyond 85.051129 degrees are off the map, and are refused.
 - A center may be north or south of the map's edge. Its `lat` is then beyond 85.051129, and far
   enough out it rounds to 90 degrees, so that only `y` is exact.
-- Places may share a name. `shown` has them in the request's order, including those of weight 0.
+- Places may share a name, and `shown` includes those of weight 0.
 - A place whose marker is too large for the screen still crowds others, and may lead them.

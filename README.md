@@ -13,18 +13,31 @@ or when the gain is worthwhile.
 
 A request is one JSON object, as in [examples/](examples). Sizes are whole pixels up to 65,535, and
 (0, 0) is the screen's top left corner. An unknown field is an error. For any field, `null` is the
-same as leaving it out.
+same as leaving it out. A latitude beyond 85.051129 degrees is off the map, and is refused. A wrong
+request prints no views at all, even if only its last step is wrong.
 
 | Field | What it holds |
 |-|-|
 | `screen` | `width` and `height`. |
-| `panels` | Optional. Each has a `shape`: `"rectangle"` with `x`, `y`, `width` and `height`; `"circle"` with `x`, `y` and `radius`; or `"polygon"` with `points`, a list of `[x, y]`. They may overlap or hang off the screen. A polygon covers just the area that it winds around, so a line of no width covers nothing. |
+| `panels` | Optional. The parts of the screen that hide the map. See [Panels](#panels). |
 | `zooms` | The allowed zooms, whole numbers from 0 to 30. The map is Web Mercator, 256 pixels wide at zoom 0. |
 | `markers` | Each kind of marker by name, with its `width` and `height`. `anchor` is the `[x, y]` in its box that sits on the position, and is the middle by default. A kind that nothing uses is checked, and costs nothing more. |
 | `places` | Optional. Each has a `name`, `lat`, `lon`, `marker` and a whole `weight` from 0 to 1,000,000,000. It may have `favorite`. See [Favorites](#favorites). |
 | `declutter` | Optional. It has just `gap`, the free pixels to keep between places, from 0 to 65,535. See [Decluttering](#decluttering). |
 | `required` | For one view: at least one point, each with `lat`, `lon` and `marker`. |
 | `drive` | In place of `required`: `steps`, each a list of required points, and `min_gain`, the least extra weight that's worth a move. |
+
+### Panels
+
+Each panel has a `shape`. A `"rectangle"` has `x`, `y`, `width` and `height`. A `"circle"` has `x`, `y`
+and `radius`. A `"polygon"` has `points`, which is a list of `[x, y]`. Panels may overlap or hang off the
+screen, and one never cancels another.
+
+A panel covers a pixel if it covers any part of it that has area, however thin. A polygon covers all
+that its outline winds around, once or more, even where it crosses itself. A *seam* is a line that the
+outline traces out and back, with or without other corners on the way. It has no area, so it covers
+nothing by itself, and never costs you a view or a place. A polygon whose points all lie on one line is
+valid, and covers nothing either.
 
 ## The answer
 
