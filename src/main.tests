@@ -716,15 +716,16 @@ fn expect_line(
 }
 
 fn expect_answer(asked: Sketch) {
-  choices = model.plain_plan(asked.scene, asked.steps, asked.min_gain, asked.gap)
+  gap = asked.draft.declutter?.gap
+  choices = model.plain_plan(asked.scene, asked.steps, asked.min_gain, gap)
   with_tool(() => {
-    run = run_command("", input: asked.text)
+    run = run_command("", input: asked.draft.text())
     expect run.exit_code == u8(choices.has(:impossible))
 
     lines = run.stdout.lines()
     expect lines.size == choices.size
     for at, choice in choices {
-      expect_line(lines[at], asked.scene, asked.gap, asked.steps[at], at + 1, choice)
+      expect_line(lines[at], asked.scene, gap, asked.steps[at], at + 1, choice)
     }
   })
 }

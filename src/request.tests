@@ -1,3 +1,4 @@
+// These tests are about reading the text, mistakes included, so they spell it out by hand.
 import json { Tree }
 import random
 import ./samples { box }
@@ -84,35 +85,40 @@ test "there has to be a car, and just one of required and drive" {
     == `give either "required" or "drive", and not both`
 }
 
-fn decluttering(value: Str) -> Text { "\"declutter\": {value}, {required}" }
+// What replaces `required`, to give the request this value for `declutter`.
+fn declutter_and_required(value: Str) -> Text { "\"declutter\": {value}, {required}" }
 
 test "declutter has a gap from 0 to 65,535, and nothing else" {
-  expect complaint(required, decluttering(each(`{"gap": 0}`, `{"gap": 65535}`))) == "none"
-  expect complaint(required, decluttering(each(`{"gap": -1}`, `{"gap": 65536}`)))
+  expect complaint(required, declutter_and_required(each(`{"gap": 0}`, `{"gap": 65535}`))) == "none"
+  expect complaint(required, declutter_and_required(each(`{"gap": -1}`, `{"gap": 65536}`)))
     == `"declutter.gap": must be 0 to 65535`
-  expect complaint(required, decluttering(`{"gap": 1.5}`))
+  expect complaint(required, declutter_and_required(`{"gap": 1.5}`))
     == `"declutter.gap": must be a whole number`
-  expect complaint(required, decluttering(each(`{}`, `{"gap": null}`, `{"gap": "4"}`)))
+  expect complaint(required, declutter_and_required(each(`{}`, `{"gap": null}`, `{"gap": "4"}`)))
     .contains("gap")
-  expect complaint(required, decluttering(`{"gap": 4, "most": 9}`))
+  expect complaint(required, declutter_and_required(`{"gap": 4, "most": 9}`))
     == `"declutter": line 10: the name at column 27 isn't allowed here`
-  expect complaint(required, decluttering(each(`true`, `4`, `[4]`))).starts_with(`"declutter"`)
+  expect complaint(required, declutter_and_required(each(`true`, `4`, `[4]`)))
+    .starts_with(`"declutter"`)
 }
 
 test "a request with no declutter has no groups" {
-  expect parse(each(valid, valid.replace(required, decluttering("null")))).scene.groupings
+  expect parse(each(valid, valid.replace(required, declutter_and_required("null")))).scene.groupings
     .is_empty()
 }
 
-fn favoring(value: Str) -> Text { "\"weight\": 7, \"favorite\": {value}" }
+// What replaces the place's weight, to give it this value for `favorite`.
+fn weight_and_favorite(value: Str) -> Text { "\"weight\": 7, \"favorite\": {value}" }
 
 test "favorite is true, false or null, and is checked without declutter too" {
   weight = `"weight": 7`
-  expect parse(valid.replace(weight, favoring("true"))).scene.places[0].is_favorite
-  expect parse(valid.replace(weight, favoring(each("false", "null")))).scene.places
+  expect parse(valid.replace(weight, weight_and_favorite("true"))).scene.places[0].is_favorite
+  expect parse(valid.replace(weight, weight_and_favorite(each("false", "null")))).scene.places
     == parse(valid).scene.places
-  expect complaint(weight, favoring(each("0", "1", `"true"`, `""`, "[]", "[true]", "\{}")))
-    == `"places[0].favorite": must be true or false`
+  expect complaint(
+    weight,
+    weight_and_favorite(each("0", "1", `"true"`, `""`, "[]", "[true]", "\{}")),
+  ) == `"places[0].favorite": must be true or false`
 }
 
 test "only a place can be a favorite" {
@@ -147,8 +153,8 @@ test "in any field, null is the same as leaving it out" {
   full = json.decode<Tree>(
     valid
       .replace(`"panels": [`, `"panels": [` + shapes)
-      .replace(`"weight": 7`, favoring("true"))
-      .replace(required, decluttering(`{"gap": 4}`))
+      .replace(`"weight": 7`, weight_and_favorite("true"))
+      .replace(required, declutter_and_required(`{"gap": 4}`))
       .replace(required, each(required + `, "drive": null`, trip + `, "required": null`))
   )
 
@@ -167,10 +173,10 @@ test "in any field, null is the same as leaving it out" {
 // So no work is done for one, whether now or in the search.
 test "a kind of marker that nothing uses leaves no trace" (seed: u32, unused: List<Icon>) {
   var rng = random.new(seed)
-  asked = sketch.random_town(edit rng)
-  var catalog = `"markers": {`
-  for at, icon in unused { catalog.add("\"unused {at}\": {sketch.icon_text(icon)}, ") }
-  expect parse(asked.text.replace(`"markers": {`, catalog)) == parse(asked.text)
+  asked = sketch.random_town(edit rng).draft
+  var padded = copy asked
+  for at, icon in unused { padded.markers["unused {at}"] = sketch.kind_for(icon) }
+  expect parse(padded.text()) == parse(asked.text())
 }
 
 test "damaged input is refused or read, and never panics" (position: u16, new_byte: u8?) {

@@ -1,9 +1,9 @@
 import random
+import ./drafts { polygon }
 import ./samples { box }
 import ./shape_model { plain_covers }
 
 fn covers(pieces: [Rect], x: Int, y: Int) -> Bool { pieces.any(rect => rect.has(x, y)) }
-fn polygon(points: Outline) -> Shape { :polygon(Polygon { points }) }
 
 // Draws a screen that's 8 pixels wide.
 fn picture(shape: Shape, height: Side) -> List<Text> {

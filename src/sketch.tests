@@ -1,36 +1,37 @@
 // Makes small random requests, each with the scene that it stands for. The scene is drawn first, in
 // pixels, so none of the program's reading, projecting or filling of shapes goes into it.
-import json
+import json { Tree }
 import math { pi, tau }
 import random
+import ./drafts { Declutter, Draft, Drive, Kind, Point, Sides }
 import ./drive { Required }
 import ./rects { Rect }
 import ./samples { box }
 import ./screens { Icon, Marker, Offset, Screen, Zoom }
 import ./search { Place, Scene }
 import ./shape_model { plain_covers }
-import ./shapes { Circle, Polygon, Rectangle, Shape }
+import ./shapes { Shape }
 
-pub data Sketch { text: Text, scene: Scene, steps: List<Required>, min_gain: Int, gap: Int? = none }
+pub data Sketch { draft: Draft, scene: Scene, steps: List<Required>, min_gain: Int }
 
 // The same request, with `declutter`.
 pub fn Sketch.decluttered(self, gap: Int) -> Sketch {
-  Sketch { ..self, gap, text: "\{\"declutter\": \{\"gap\": {gap}}, {@text.trim_prefix("\{")}" }
+  Sketch { ..self, draft: Draft { ..@draft, declutter: Declutter { gap } } }
 }
 
 // The same request, in which the places with some of the names are favorites.
 pub fn Sketch.with_favorites(self, edit rng: random.Rng) -> Sketch {
-  var text = copy @text, places = copy @scene.places
+  values: List<Tree> = [:bool(true), :bool(false), :null]
+  var draft = copy @draft, places = copy @scene.places
   for name in Set.of(@scene.places.map(place => place.name)) {
-    value = ["true", "false", "null"][rng.below(3)]
-    field = "\"name\": {json.quote(name)}"
-    text = text.replace(field, "{field}, \"favorite\": {value}")
+    value = values[rng.below(3)]
+    draft = draft.with_favorites([name], value)
     for edit place in places {
-      if place.name == name { place.is_favorite = value == "true" }
+      if place.name == name { place.is_favorite = value == :bool(true) }
     }
   }
 
-  Sketch { ..self, text, scene: Scene(@scene.screen, @scene.zooms, places) }
+  Sketch { ..self, draft, scene: Scene(@scene.screen, @scene.zooms, places) }
 }
 
 // The width of the world, in the units of a marker's position.
@@ -101,38 +102,33 @@ fn random_sketch(
   steps = steps.map(step => Required(step.map(marker => near(start, marker))))
 
   min_gain = 1 + rng.below(3)
-  steps_text = steps.map(step => list(step.map(marker => object(position(marker, icons)))))
-  trip = if steps.size == 1 {
-    ("required", steps_text[0])
-  } else {
-    ("drive", object([("min_gain", "{min_gain}"), ("steps", list(steps_text))]))
+  points = steps.map(step => step.map(marker => point_for(marker, icons)))
+  draft = Draft {
+    screen: Sides { width, height },
+    panels,
+    zooms: zooms.map(zoom => Int(zoom)),
+    markers: Map.of_pairs(List.filled_by(icons.size, at => ("m{at}", kind_for(icons[at])))),
+    places: places.map(place => place_for(place, icons)),
+    required: if steps.size == 1 { points[0] } else { none },
+    drive: if steps.size == 1 { none } else { Drive { min_gain, steps: points } },
   }
 
-  text = object([
-    ("screen", object([("width", "{width}"), ("height", "{height}")])),
-    ("panels", json.encode(panels)),
-    ("zooms", json.encode(zooms)),
-    ("markers", object(List.filled_by(icons.size, at => ("m{at}", icon_text(icons[at]))))),
-    ("places", list(places.map(place => place_text(place, icons)))),
-    trip,
-  ])
-
   screen = Screen(width, height, covered_pixels(panels, width, height))
-  Sketch { text, scene: Scene(screen, zooms, places), steps, min_gain }
+  Sketch { draft, scene: Scene(screen, zooms, places), steps, min_gain }
 }
 
 fn random_shape(edit rng: random.Rng, width: Int, height: Int) -> Shape {
   (x, y) = (rng.below(width + 4) - 2, rng.below(height + 4) - 2)
   match rng.below(4) {
-    0 => :rectangle(Rectangle { x, y, width: 1 + rng.below(5), height: 1 + rng.below(5) })
-    1 => :circle(Circle { x, y, radius: 1 + rng.below(4) })
-    2 => :polygon(Polygon { points: samples.random_retracing(edit rng, x, y) })
-    else => :polygon(Polygon {
-      points: List.filled_by(
+    0 => drafts.rectangle(x, y, 1 + rng.below(5), 1 + rng.below(5))
+    1 => drafts.circle(x, y, 1 + rng.below(4))
+    2 => drafts.polygon(samples.random_retracing(edit rng, x, y))
+    else => drafts.polygon(
+      List.filled_by(
         3 + rng.below(4),
         _ => (Offset(x + rng.below(9) - 4), Offset(y + rng.below(9) - 4)),
-      ),
-    })
+      )
+    )
   }
 }
 
@@ -176,33 +172,22 @@ fn covered_pixels(panels: [Shape], width: Int, height: Int) -> List<Rect> {
   pixels
 }
 
-fn list(items: [Text]) -> Text { "[{items.join(", ")}]" }
-
-fn object(fields: [(Text, Text)]) -> Text {
-  "\{{fields.map(((name, value)) => "\"{name}\": {value}").join(", ")}}"
-}
-
 // Leaves out an anchor that's in the middle.
-pub fn icon_text(icon: Icon) -> Text {
-  var fields: List<(Text, Text)> = [("width", "{icon.width}"), ("height", "{icon.height}")]
-  if (icon.anchor_x, icon.anchor_y) != (icon.width / 2, icon.height / 2) {
-    fields.push(("anchor", "[{icon.anchor_x}, {icon.anchor_y}]"))
+pub fn kind_for(icon: Icon) -> Kind {
+  anchor = (Int(icon.anchor_x), Int(icon.anchor_y))
+  is_middle = anchor == (icon.width / 2, icon.height / 2)
+  Kind { width: icon.width, height: icon.height, anchor: if is_middle { none } else { anchor } }
+}
+
+fn point_for(marker: Marker, icons: [Icon]) -> Point {
+  Point {
+    lat: latitude(F64(marker.y) / F64(world)),
+    lon: longitude(F64(marker.x) / F64(world)),
+    marker: "m{icons.find(marker.icon) else panic("it's one of the icons")}",
   }
-
-  object(fields)
 }
 
-fn position(marker: Marker, icons: [Icon]) -> List<(Text, Text)> {
-  [
-    ("lat", "{latitude(F64(marker.y) / F64(world))}"),
-    ("lon", "{longitude(F64(marker.x) / F64(world))}"),
-    ("marker", "\"m{icons.find(marker.icon) else panic("it's one of the icons")}\""),
-  ]
-}
-
-fn place_text(place: Place, icons: [Icon]) -> Text {
-  var fields = position(place.marker, icons)
-  fields.push(("name", json.quote(place.name)))
-  fields.push(("weight", "{place.weight}"))
-  object(fields)
+fn place_for(place: Place, icons: [Icon]) -> drafts.Place {
+  Point { lat, lon, marker } = point_for(place.marker, icons)
+  drafts.place(place.name, place.weight, lat, lon, marker)
 }
