@@ -661,6 +661,121 @@ test "a place that's far at first counts across the 180th meridian" with scenari
   ])
 }
 
+test "a request in a file, with a dial where the car would be" with scenarios {
+  view = centered(15, 52.51031834954341, 13.4033203125, 4506624, 2751458) + `"score":0,"shown":[]}`
+  with_tool(() => {
+    scenarios.write_file(
+      "view.json",
+      Draft { ..on_the_avenue, panels: [circle(100, 50, 20)] }.text(),
+    )
+    expect run_command("view.json") == CommandResult { stdout: line(1, "first", view) }
+  })
+}
+
+test "a tie goes to the western center, and a place of no weight is shown" with scenarios {
+  places = [place("Park", 0, avenue, 13.4050369)]
+  asked = Draft { ..on_the_avenue, panels: [rectangle(90, 0, 20, 100)], places }
+  view = centered(15, 52.50953477032728, 13.402462005615234, 4506604, 2751488)
+    + `"score":0,"shown":["Park"]}`
+  expect_printed(asked, [line(1, "first", view)])
+}
+
+test "a drive among panels of all three shapes" with scenarios {
+  panels = [
+    circle(20, 50, 40),
+    polygon([(200, 40), (200, 100), (130, 100)]),
+    rectangle(150, 0, 50, 14),
+  ]
+  places = [
+    place("Cafe", 2, 52.5103183, 13.4007454),
+    place("Fuel", 5, 52.5090124, 13.4054661, "label"),
+    place("Bank", 1, 52.50849, 13.3994579),
+    place("Charger", 9, 52.509796, 13.4161949),
+  ]
+
+  steps =
+    cars_along(avenue, [13.4033203, 13.4033203, 13.4041786, 13.4050369, 13.4050369, 13.4204865])
+  label = Kind { width: 36, height: 12, anchor: (0, 12) }
+  asked = Draft { panels, zooms: [14, 15], places, drive: Drive { min_gain: 4, steps } }
+
+  wider = centered(14, 52.50969148728815, 13.40280532836914, 2253306, 1375741)
+    + `"score":8,"shown":["Cafe","Fuel","Bank"]}`
+  closer = centered(15, 52.50916909524532, 13.40482234954834, 4506659, 2751502)
+    + `"score":7,"shown":["Cafe","Fuel"]}`
+  further = centered(15, 52.508646696993225, 13.420271873474121, 4507019, 2751522)
+    + `"score":9,"shown":["Charger"]}`
+  expect_printed(asked.with_marker("label", label), [
+    line(1, "first", wider),
+    line(2, "kept", wider),
+    line(3, "kept", wider),
+    line(4, "improved", closer),
+    line(5, "kept", closer),
+    line(6, "forced", further),
+  ])
+}
+
+test "a center may be off the map" with scenarios {
+  asked = Draft {
+    screen: Sides { width: 400, height: 80 },
+    panels: [rectangle(0, 0, 370, 80), rectangle(370, 0, 30, 50)],
+    zooms: [0],
+    required: [point("car", 83.676943, 0.0)],
+  }
+
+  view = centered(0, 86.12725429720948, 106.875, -52, -10) + `"score":0,"shown":[]}`
+  expect_printed(asked, [line(1, "first", view)])
+}
+
+test "where the turn fits on either side of the car, the score decides" with scenarios {
+  asked = Draft {
+    screen: Sides { width: 240, height: 40 },
+    panels: [rectangle(0, 0, 60, 40)],
+    zooms: [0],
+    places: [
+      place("Port", 3, 0.0, -165.9375),
+      place("Ferry", 2, 0.0, 143.4375),
+      place("Fuel", 1, 0.0, 0.0),
+    ],
+    required: [point("car", 0.0, -81.5625), point("car", 0.0, 73.125)],
+  }
+
+  view = centered(0, 0.0, 143.4375, 230, 128) + `"score":5,"shown":["Port","Ferry"]}`
+  expect_printed(asked, [line(1, "first", view)])
+}
+
+test "favorites merge from zoom to zoom, and a leader may be too large to show" with scenarios {
+  places = [
+    place("Home", 3, avenue, 13.4058952),
+    place("Work", 2, avenue, 13.4069252),
+    place("School", 1, avenue, 13.4074402),
+    place("Fuel", 9, avenue, 13.3947372),
+    place("Mall", 8, 52.5077064, 13.4033203, "banner"),
+    place("Shop", 7, 52.5077064, 13.4041786),
+  ]
+
+  asked = Draft {
+    ..on_the_avenue,
+    zooms: [14, 15],
+    places,
+    declutter: Declutter { gap: 4 },
+  }.with_marker("banner", Kind { width: 201, height: 6 }).with_favorites(["Home", "Work", "School"])
+
+  view = centered(14, 52.50953477032728, 13.402891159057617, 2253307, 1375744)
+    + `"score":12,"shown":["Home","Fuel"],"groups":[[0,1,2],[3]]}`
+  expect_printed(asked, [line(1, "first", view)])
+}
+
+test "a drive with no steps prints nothing" with scenarios {
+  places = [place("Cafe", 2, avenue, 13.4050369)]
+  expect_printed(Draft { places, drive: Drive { min_gain: 1, steps: [] } }, [])
+}
+
+test "an unknown marker in the last step leaves the earlier views unprinted" with scenarios {
+  var steps = cars_along(avenue, [13.4033203, 13.4037495])
+  steps.push([point("van", avenue, 13.4041786)])
+  expect_refused(Draft { drive: Drive { min_gain: 1, steps } }, `"markers" has no "van"`)
+}
+
 test "a wrong request prints no view" with scenarios {
   with_tool(() => {
     expect run_command("x")
