@@ -89,7 +89,7 @@ test "a drive goes on past its impossible steps" with scenarios {
   expect_printed(Draft { ..equator, drive: Drive { min_gain: 2, steps: [] } }, [])
 }
 
-test "on a map that's narrower than the screen, x says which copy has the markers" with scenarios {
+test "on a map that's narrower than the screen, x isn't wrapped" with scenarios {
   // The car is at 128, and has to be drawn at 716. Wrapped to 68, x would put it under the panel.
   asked = Draft {
     screen: Sides { width: 800, height: 480 },

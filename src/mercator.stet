@@ -26,7 +26,7 @@ fn to_fine(share_of_world: F64) -> Fine {
 }
 
 // The center's column, counted east from the 180th meridian. A map that's narrower than the screen
-// repeats on it, so there the column isn't wrapped: it has to say which copy has the markers.
+// is drawn just once, so there the column isn't wrapped, which would move the map on the screen.
 pub fn column_of(view: View, screen_width: Side) -> Int {
   if world_size(view.zoom) < screen_width { view.x } else { wrapped_column(view) }
 }

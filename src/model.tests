@@ -181,12 +181,12 @@ fn plain_usable(scene: Scene, required: [Marker], gap: Int?) -> List<Scored> {
       for across in -most_across..=most_across {
         view = View { zoom, x: x + across, y: y + down }
         score = plain_score(thinned, required, view) else continue
-        found.push(Scored { view, score, is_crowded: plain_overlap(scene.screen, required, view) })
+        found.push(Scored { view, score, has_overlap: plain_overlap(scene.screen, required, view) })
       }
     }
   }
 
-  apart = found.filter(candidate => not candidate.is_crowded)
+  apart = found.filter(candidate => not candidate.has_overlap)
   if not apart.is_empty() { return apart }
 
   closest = found.map(candidate => candidate.view.zoom).max()

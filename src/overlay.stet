@@ -43,7 +43,7 @@ fn Overlay.overlaps(self, screen: Screen, marker: Marker, count: Int) -> Bool {
 }
 
 // Some of the markers overlap each other.
-pub fn Overlay.is_crowded(self, screen: Screen) -> Bool {
+pub fn Overlay.has_overlap(self, screen: Screen) -> Bool {
   claim every p: AnyPoint {
     if shows_all(screen, @markers, @zoom, p.x, p.y) {
       result != are_apart(screen, @markers, @zoom, p.x)

@@ -51,7 +51,7 @@ spec fn describes(told: ViewLine, scene: Scene, required: [Marker], scored: Scor
     and identical(told.center.lat, degrees.lat)
     and identical(told.center.lon, degrees.lon)
     and told.score == scored.score
-    and if scored.is_crowded { told.overlap == true } else { told.overlap is none }
+    and if scored.has_overlap { told.overlap == true } else { told.overlap is none }
     and are_names_seen(told.shown, scene, required, view)
     and if scene.groupings.get(view.zoom) is some(grouping) {
       told.groups is some(groups)
@@ -115,7 +115,7 @@ pub fn line(scene: Scene, required: [Marker], step: Int, choice: Choice) -> Text
     score: scored.score,
     shown: shown.map(at => scene.places[at].name),
     groups: scene.groupings.get(view.zoom).map(grouping => shown.map(at => grouping.members(at))),
-    overlap: if scored.is_crowded { true } else { none },
+    overlap: if scored.has_overlap { true } else { none },
   })
 }
 

@@ -170,7 +170,7 @@ pub proof fn shift_follows_center(screen: Screen, marker: Marker, zoom: Zoom, x:
 fn Screen.shift(self, marker: Marker, zoom: Zoom, x: Int) -> Int {
   claim result == shift_at(self, marker, zoom, x)
 
-  // This runs for every place at every step, and a mask is much quicker than a division.
+  // The world's size is a power of two, and a mask is much quicker than a division.
   left = pixel(marker.x, zoom) - marker.icon.anchor_x - x + @width / 2
   if @repeats(zoom) { (left & (world_size(zoom) - 1)) - left } else { 0 }
 }

@@ -66,8 +66,8 @@ fn Scene.leaders_near(self, views: Views) -> List<Size> {
   near
 }
 
-// A view at one step. It's crowded if some of the step's required markers overlap.
-pub data Scored { view: View, score: Int, is_crowded: Bool = false }
+// A view at one step. It has an overlap if some of the step's required markers share a pixel.
+pub data Scored { view: View, score: Int, has_overlap: Bool = false }
 
 // Some view at an allowed zoom shows the required markers with no two overlapping.
 pub spec fn can_be_apart(scene: Scene, required: [Marker]) -> Bool {
@@ -112,7 +112,7 @@ pub spec fn is_valid(scene: Scene, required: [Marker], scored: Scored) -> Bool {
   scene.zooms.has(view.zoom)
     and shows_all(scene.screen, required, view.zoom, view.x, view.y)
     and scored.score == score_of(scene, required, view.zoom, view.x, view.y)
-    and scored.is_crowded != are_apart(scene.screen, required, view.zoom, view.x)
+    and scored.has_overlap != are_apart(scene.screen, required, view.zoom, view.x)
 }
 
 // The smallest box around some markers, in the map's pixels, as a view with center `x` draws them.
@@ -227,13 +227,13 @@ pub fn best_view(scene: Scene, required: [Marker]) -> Scored? {
   for at, zoom in zooms {
     invariant if best is some(held) {
       is_valid(scene, required, held)
-        and not held.is_crowded
+        and not held.has_overlap
         and every later in zooms[at..] { held.view.zoom <= later }
     }
 
     invariant every done in zooms[..at] { is_preferred_to(scene, required, done, best) }
 
-    wanted = Wanted { is_crowded: false, least: best?.score else 0 }
+    wanted = Wanted { has_overlap: false, least: best?.score else 0 }
     best = best_at_zoom(scene, required, zoom, wanted) else continue
   }
 
@@ -242,7 +242,8 @@ pub fn best_view(scene: Scene, required: [Marker]) -> Scored? {
   for at, zoom in reverse zooms {
     invariant every done in zooms[at..] { is_unbeaten_at(scene, required, done, none) }
 
-    found = best_at_zoom(scene, required, zoom, Wanted { is_crowded: true, least: 0 }) else continue
+    found =
+      best_at_zoom(scene, required, zoom, Wanted { has_overlap: true, least: 0 }) else continue
     return found
   }
 
@@ -270,11 +271,11 @@ pub fn rescore(scene: Scene, required: [Marker], view: View, best: Scored) -> Sc
 
   // If the best view is apart, so are all at its zoom. If it isn't, no other zoom may be used.
   overlay = Overlay(required, view.zoom)
-  is_crowded = overlay.is_crowded(screen)
-  if is_crowded and view.zoom != best.view.zoom { return none }
+  has_overlap = overlay.has_overlap(screen)
+  if has_overlap and view.zoom != best.view.zoom { return none }
 
   score = shown_in(scene, overlay, view).sum(at => Int(scene.places[at].weight))
-  Scored { view, score, is_crowded }
+  Scored { view, score, has_overlap }
 }
 
 // The indexes of the places that count, rising.
@@ -306,8 +307,9 @@ pub fn shown_in(scene: Scene, overlay: Overlay, view: View) -> List<Size> {
   shown
 }
 
-// The views that a search is for: crowded ones or the others, that score at least `least`.
-data Wanted { is_crowded: Bool, least: Int }
+// The views that a search is for: those with an overlap or those without, that score at least
+// `least`.
+data Wanted { has_overlap: Bool, least: Int }
 
 // Returns none if this zoom has no such view.
 fn best_at_zoom(scene: Scene, required: [Marker], zoom: Zoom, wanted: Wanted) -> Scored? {
@@ -316,18 +318,18 @@ fn best_at_zoom(scene: Scene, required: [Marker], zoom: Zoom, wanted: Wanted) ->
   claim if result is some(found) {
     found.view.zoom == zoom
       and is_valid(scene, required, found)
-      and found.is_crowded == wanted.is_crowded
+      and found.has_overlap == wanted.has_overlap
       and found.score >= wanted.least
   }
 
   claim every p: AnyPoint {
-    (are_apart(scene.screen, required, zoom, p.x) == wanted.is_crowded and result is none)
+    (are_apart(scene.screen, required, zoom, p.x) == wanted.has_overlap and result is none)
       or is_ruled_out(scene, required, zoom, wanted.least, result, p.x, p.y)
   }
 
   windows = windows_for(scene.screen, required, zoom)
   overlay = Overlay(required, zoom)
-  if not windows.is_empty() and overlay.is_crowded(scene.screen) != wanted.is_crowded {
+  if not windows.is_empty() and overlay.has_overlap(scene.screen) != wanted.has_overlap {
     return none
   }
 
@@ -425,7 +427,7 @@ spec fn is_ranked(
   view = ranked.scored.view
   view.zoom == zoom
     and is_valid(scene, required, ranked.scored)
-    and ranked.scored.is_crowded == wanted.is_crowded
+    and ranked.scored.has_overlap == wanted.has_overlap
     and ranked.scored.score >= wanted.least
     and ranked.spread == spread(scene.screen, required, zoom, view.x)
     and ranked.off_center == off_center(scene.screen, required, zoom, view.x, view.y)
@@ -453,7 +455,7 @@ fn best_in(scene: Scene, overlay: Overlay, wanted: Wanted, window: Rect) -> Rank
   proved require scene.zooms.has(zoom), is_window(window, scene.screen, required, zoom)
   proved require every p: AnyPoint {
     if shows_all(scene.screen, required, zoom, p.x, p.y) {
-      wanted.is_crowded != are_apart(scene.screen, required, zoom, p.x)
+      wanted.has_overlap != are_apart(scene.screen, required, zoom, p.x)
     }
   }
 
@@ -474,7 +476,7 @@ fn best_in(scene: Scene, overlay: Overlay, wanted: Wanted, window: Rect) -> Rank
     scored: Scored {
       view: View { zoom: overlay.zoom, x: peak.x, y: peak.y },
       score: peak.height,
-      is_crowded: wanted.is_crowded,
+      has_overlap: wanted.has_overlap,
     },
     spread: scene.screen.width + 1 - (window.right - window.left),
     off_center: peak.off_middle(window),

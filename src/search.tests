@@ -74,7 +74,7 @@ test "a wider zoom wins if only that one has the required markers apart" {
   turn = marker_at(104, 100)
   offset = Marker { ..turn, icon: screens.Icon { ..turn.icon, anchor_x: 4 } }
   best = best_view(scene_of([], zooms: [10, 9]), [car, offset])
-  expect best?.view.zoom == 9 and best?.is_crowded == false
+  expect best?.view.zoom == 9 and best?.has_overlap == false
 }
 
 test "it finds the one gap that the car fits" {

@@ -135,7 +135,7 @@ spec fn is_free_point(peak: Peak, gains: Pile, blocks: Pile) -> Bool {
     and height_at(gains, peak.x, peak.y) == peak.height
 }
 
-// The same for each row that has a free point.
+// For each row that has a point where `blocks` has no height, the highest such point of `gains`.
 pub fn row_peaks(gains: Pile, blocks: Pile) -> List<Peak> {
   require gains.window == blocks.window
   claim every peak in result { is_free_point(peak, gains, blocks) }
