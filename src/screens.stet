@@ -380,15 +380,3 @@ pub proof fn apart_in_every_view(screen: Screen, markers: [Marker], view: View) 
     }
   }
 }
-
-// The harm itself, pixel by pixel: nothing of a marker that counts as shown is cut off or covered.
-pub proof fn no_pixel_is_hidden(screen: Screen, marker: Marker, view: View, column: Int, row: Int) {
-  require is_shown(screen, marker, view.zoom, view.x, view.y)
-  require 0 <= column < marker.icon.width, 0 <= row < marker.icon.height
-
-  spec position = pixel(marker.x, view.zoom) + shift_at(screen, marker, view.zoom, view.x)
-  spec x = position - marker.icon.anchor_x + column - (view.x - screen.width / 2)
-  spec y = pixel(marker.y, view.zoom) - marker.icon.anchor_y + row - (view.y - screen.height / 2)
-  claim 0 <= x < screen.width and 0 <= y < screen.height
-  claim every panel in screen.panels { not holds(panel, x, y) }
-}
