@@ -7,6 +7,7 @@ import parallel
 import ./rects { AnyPoint, Rect, holds }
 import ./screens { Fine, Icon, Marker, Offset, Screen, Zoom, is_shown, pixel, world_size }
 import ./search { Place }
+import ./indexes
 
 const bundle_size = 256
 
@@ -148,7 +149,7 @@ pub spec fn is_ever_shown(screen: Screen, marker: Marker, views: Views) -> Bool 
 // The index of each place that one of the views shows, and of some others, rising.
 pub fn Atlas.near(self, places: [Place], screen: Screen, views: Views) -> List<Size> {
   proved require is_atlas_of(self, places)
-  claim are_rising_indexes(result, places.size)
+  claim indexes.are_rising_indexes(result, places.size)
   claim every at, place in places {
     if is_ever_shown(screen, place.marker, views) { result.has(at) }
   }
@@ -171,25 +172,6 @@ pub fn Atlas.near(self, places: [Place], screen: Screen, views: Views) -> List<S
   found.sort_by_int(at => at)
   found.dedup()
   found
-}
-
-pub spec fn are_rising_indexes(indexes: [Int], count: Int) -> Bool {
-  (every at in indexes { 0 <= at < count }) and indexes.strictly_sorted((a, b) => a < b)
-}
-
-// If they have every index that passes a test, it's enough to test just them.
-pub proof fn others_fail(indexes: [Int], count: Int, passes: fn(Int) -> Bool) {
-  require are_rising_indexes(indexes, count)
-  require every at in 0..count { not passes(at) or indexes.has(at) }
-  claim indexes.filter(passes) == range_list(0, count).filter(passes)
-
-  prove every at in indexes.filter(passes) { range_list(0, count).filter(passes).has(at) } by {
-    prove range_list(0, count)[at] == at
-  }
-
-  prove every at in range_list(0, count).filter(passes) { indexes.filter(passes).has(at) }
-
-  same_members_sorted(indexes.filter(passes), range_list(0, count).filter(passes), (a, b) => a < b)
 }
 
 // The icons of the places that are on the screen, or nearly, in any of the views.

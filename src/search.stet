@@ -10,6 +10,7 @@ import ./screens {
   shows_all,
 }
 import ./sweep
+import ./indexes
 
 pub const max_weight = 1_000_000_000
 pub type Weight = Int where 0 <= it <= max_weight
@@ -53,7 +54,7 @@ spec fn leads(scene: Scene, at: Int, zoom: Zoom) -> Bool {
 
 // The indexes of the leaders that any of the views shows, and of some others, rising.
 fn Scene.leaders_near(self, views: Views) -> List<Size> {
-  claim atlas.are_rising_indexes(result, @places.size)
+  claim indexes.are_rising_indexes(result, @places.size)
   claim every at in result { leads(self, at, views.zoom) }
   claim every at, place in @places {
     if leads(self, at, views.zoom) and is_ever_shown(@screen, place.marker, views) {
@@ -291,7 +292,7 @@ pub fn shown_in(scene: Scene, overlay: Overlay, view: View) -> List<Size> {
 
   center = Rect { left: view.x, top: view.y, right: view.x + 1, bottom: view.y + 1 }
   near = scene.leaders_near(Views { zoom: view.zoom, centers: center })
-  proof atlas.others_fail(
+  proof indexes.filter_is_complete(
     near,
     scene.places.size,
     at => counts(scene, overlay.markers, at, view.zoom, view.x, view.y),
@@ -574,7 +575,7 @@ proof fn others_earn_nothing(
   x: Int,
   y: Int,
 ) {
-  require atlas.are_rising_indexes(near, scene.places.size)
+  require indexes.are_rising_indexes(near, scene.places.size)
   require every at in 0..scene.places.size {
     if counts(scene, required, at, zoom, x, y) { near.has(at) }
   }
@@ -582,7 +583,7 @@ proof fn others_earn_nothing(
   claim near.sum(at => earned(scene, required, at, zoom, x, y))
     == score_of(scene, required, zoom, x, y)
 
-  atlas.others_fail(near, scene.places.size, at => counts(scene, required, at, zoom, x, y))
+  indexes.filter_is_complete(near, scene.places.size, at => counts(scene, required, at, zoom, x, y))
   filter_sum(
     near,
     at => counts(scene, required, at, zoom, x, y),
