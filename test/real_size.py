@@ -66,7 +66,7 @@ def weight(places):
     return sum(place["weight"] for place in places)
 
 
-def is_crowded(required, view, screen):
+def has_overlap(required, view, screen):
     return overlap(*(box(each, view, screen) for each in required))
 
 
@@ -135,9 +135,9 @@ def check(place_count, step_count, zooms, gap=None, favorite_count=0):
         assert all(is_clear(box(each, view, screen), screen) for each in required), line
 
         # On this road, the car and the turn overlap only if they're too near for the closest zoom.
-        crowded = is_crowded(required, view, screen)
-        assert view.get("overlap") == (True if crowded else None), line
-        assert not crowded or view["zoom"] == max(zooms), line
+        overlap = has_overlap(required, view, screen)
+        assert view.get("overlap") == (True if overlap else None), line
+        assert not overlap or view["zoom"] == max(zooms), line
 
         shown = seen(marked[view["zoom"]], required, view, screen)
         assert view["shown"] == [place["name"] for place in shown], line
@@ -152,7 +152,7 @@ def check(place_count, step_count, zooms, gap=None, favorite_count=0):
         if last is None:
             assert view["status"] == "first", line
         elif not all(is_clear(box(each, last, screen), screen) for each in required) or (
-            is_crowded(required, last, screen) and not (crowded and last["zoom"] == view["zoom"])
+            has_overlap(required, last, screen) and not (overlap and last["zoom"] == view["zoom"])
         ):
             assert view["status"] == "forced", line
         elif view["status"] == "kept":
