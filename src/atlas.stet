@@ -4,10 +4,10 @@
 // its reach. The bundles are the same at every zoom. How well they're chosen affects only the
 // speed.
 import parallel
+import ./indexes
+import ./places { Place }
 import ./rects { AnyPoint, Rect, holds }
 import ./screens { Fine, Icon, Marker, Offset, Screen, Zoom, is_shown, pixel, world_size }
-import ./search { Place }
-import ./indexes
 
 const bundle_size = 256
 

@@ -3,9 +3,9 @@
 // Usually the centers that show a marker are a few rectangles, and those of all the markers are
 // piled up and swept. Round or slanted panels make them a thousand or more. Then the sweep leaves
 // the panels out, which gives each row a ceiling, and just the rows that might win are worked out.
+import ./places { Weight }
 import ./rects { AnyPoint, Rect, Span, depth, holds }
 import ./screens { Marker, Screen, Zoom, is_shown, pixel, shows_all }
-import ./search { Weight }
 import ./stencils { Stencil, depth_at, depth_in_row }
 import ./sweep { Line, Peak, Pile, height_at, height_on, outranks }
 

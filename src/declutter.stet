@@ -3,8 +3,8 @@
 // A place is named by its index. In a list of `leaders`, each place has its group's leader, so a
 // leader has itself.
 import ./crowding { Gap, Layout, Spacing, crowd }
+import ./places { Place, max_weight }
 import ./screens { Screen, Zoom, max_zoom }
-import ./search { Place, max_weight }
 
 // The groups at one zoom.
 pub type Grouping {

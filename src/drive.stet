@@ -1,13 +1,11 @@
 // Chooses a view for each step of a drive, and keeps the last one for as long as that's sensible.
 import parallel
 import ./rects { AnyPoint }
+import ./scenes { Required, Scene }
 import ./screens { Marker, View, are_apart, shows_all }
-import ./search { Scene, Scored, can_be_apart, counts, is_best, is_valid, may_use, score_of }
+import ./search { Scored, can_be_apart, counts, is_best, is_valid, may_use, score_of }
 
 pub type Gain = Int where it >= 1
-
-// One step's markers. The search looks around them, so there's at least the car.
-pub type Required = List<Marker> where it.size > 0
 
 pub type Choice =
   | first(Scored)  // Nothing was on the screen yet.

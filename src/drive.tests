@@ -1,9 +1,9 @@
 import random
 import ./declutter
 import ./model
+import ./places { Place }
 import ./samples { marker_at }
-import ./screens { Screen, View }
-import ./search { Place }
+import ./screens { Screen }
 
 // The screen is 20 pixels wide, so it can show the cafe once the car has reached 112.
 fn road() -> Scene {

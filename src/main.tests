@@ -5,9 +5,8 @@ import server/scenarios { CommandResult, run_command }
 import ./drafts {
   Declutter, Draft, Drive, Kind, Point, Sides, circle, place, point, polygon, rectangle,
 }
-import ./drive { Choice }
 import ./model
-import ./search { Scene }
+import ./scenes { Scene }
 import ./shapes { Corner, Shape }
 import ./sketch { Sketch }
 

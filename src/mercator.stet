@@ -1,7 +1,7 @@
 // Converts between degrees and the pixels of a Web Mercator map, which is 256 pixels wide at
 // zoom 0.
 import math { pi, tau }
-import ./screens { Fine, Marker, Screen, Side, View, Zoom, fine_zoom, shift_at, world_size }
+import ./screens { Fine, Marker, Screen, Side, View, fine_zoom, shift_at, world_size }
 
 // The map is square, so it ends short of the poles.
 pub type Latitude = F64 where -85.051129 <= it <= 85.051129, "must be -85.051129 to 85.051129"

@@ -1,4 +1,4 @@
-import ./screens { pixel }
+import ./screens { Zoom, pixel }
 import ./sketch
 
 fn pixel_of(lat: Latitude, lon: Longitude, zoom: Zoom) -> (Int, Int) {

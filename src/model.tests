@@ -1,10 +1,12 @@
 // SPEC.md's rules, worked out pixel by pixel on small random scenes. The `plain_` functions call
 // nothing of the program's.
 import random
-import ./drive { Choice, Required }
+import ./drive { Choice }
+import ./places { Place }
 import ./samples { box }
+import ./scenes { Required, Scene }
 import ./screens { Icon, Marker, Screen, View, Zoom }
-import ./search { Place, Scene, Scored }
+import ./search { Scored }
 
 // A marker within 12 pixels of the origin at zoom 10.
 pub fn random_marker(edit rng: random.Rng) -> Marker {

@@ -2,11 +2,12 @@
 import io
 import json { Json }
 import ./declutter { followers_of }
-import ./drive { Choice, Required }
+import ./drive { Choice }
 import ./mercator { Degrees }
 import ./overlay { Overlay }
+import ./scenes { Required, Scene }
 import ./screens { Marker, View, shows_all }
-import ./search { Scene, Scored, counted }
+import ./search { Scored, counted }
 
 data ViewLine is Json {
   step: Int,

@@ -2,10 +2,11 @@
 import json { Json }
 import ./crowding { Gap }
 import ./declutter
-import ./drive { Gain, Required }
+import ./drive { Gain }
 import ./mercator { Latitude, Longitude }
+import ./places { Place, Weight }
+import ./scenes { Required, Scene }
 import ./screens { Icon, Marker, Offset, Screen, Side, Zoom }
-import ./search { Place, Scene, Weight }
 import ./shapes { Shape }
 
 // A request for one view is a drive of one step.

@@ -1,5 +1,7 @@
 import random
+import ./declutter
 import ./model
+import ./places { Weight }
 import ./samples { box, marker_at }
 
 fn place_at(x: Int, y: Int, weight: Weight) -> Place {

@@ -4,11 +4,11 @@ import json { Tree }
 import math { pi, tau }
 import random
 import ./drafts { Declutter, Draft, Drive, Kind, Point, Sides }
-import ./drive { Required }
+import ./places { Place }
 import ./rects { Rect }
 import ./samples { box }
+import ./scenes { Required, Scene }
 import ./screens { Icon, Marker, Offset, Screen, Zoom }
-import ./search { Place, Scene }
 import ./shape_model { plain_covers }
 import ./shapes { Shape }
 
