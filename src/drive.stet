@@ -1,9 +1,10 @@
 // Chooses a view for each step of a drive, and keeps the last one for as long as that's sensible.
 import parallel
 import ./rects { AnyPoint }
+import ./rules { Scored, can_be_apart, counts, is_best, is_valid, may_use, score_of }
 import ./scenes { Required, Scene }
 import ./screens { Marker, View, are_apart, shows_all }
-import ./search { Scored, can_be_apart, counts, is_best, is_valid, may_use, score_of }
+import ./search
 
 pub type Gain = Int where it >= 1
 

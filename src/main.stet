@@ -5,8 +5,8 @@ import ./crowding
 import ./drive { Choice }
 import ./report
 import ./request { Input, Request }
+import ./rules { counted }
 import ./screens { Marker, View }
-import ./search { counted }
 import ./shapes
 
 // Chooses the center and zoom of a dashboard map. It reads a request in JSON, and prints a line of

@@ -3,10 +3,10 @@
 import random
 import ./drive { Choice }
 import ./places { Place }
+import ./rules { Scored }
 import ./samples { box }
 import ./scenes { Required, Scene }
 import ./screens { Icon, Marker, Screen, View, Zoom }
-import ./search { Scored }
 
 // A marker within 12 pixels of the origin at zoom 10.
 pub fn random_marker(edit rng: random.Rng) -> Marker {

@@ -5,9 +5,10 @@ import ./declutter { followers_of }
 import ./drive { Choice }
 import ./mercator { Degrees }
 import ./overlay { Overlay }
+import ./rules { Scored, counted }
 import ./scenes { Required, Scene }
 import ./screens { Marker, View, shows_all }
-import ./search { Scored, counted }
+import ./search
 
 data ViewLine is Json {
   step: Int,

@@ -5,161 +5,13 @@ import ./indexes
 import ./overlay { Overlay }
 import ./places { Place }
 import ./rects { AnyPoint, Rect, any_holds, holds }
-import ./scenes { Scene, leads }
-import ./screens {
-  Marker, Screen, View, Zoom, are_apart, is_seen, is_shift, is_shown, pixel, shift_at, shows_all,
+import ./rules {
+  Scored, counted, counts, is_best, is_unbeaten_at, is_unbeaten_by, is_valid, may_use, score_of,
 }
+import ./scenes { Scene }
+import ./screens { Marker, Screen, View, Zoom, are_apart, is_shown, shift_at, shows_all }
 import ./sweep
-
-// A view at one step. It has an overlap if some of the step's required markers share a pixel.
-pub data Scored { view: View, score: Int, has_overlap: Bool = false }
-
-// Some view at an allowed zoom shows the required markers with no two overlapping.
-pub spec fn can_be_apart(scene: Scene, required: [Marker]) -> Bool {
-  any zoom in scene.zooms {
-    any p: AnyPoint {
-      shows_all(scene.screen, required, zoom, p.x, p.y)
-        and are_apart(scene.screen, required, zoom, p.x)
-    }
-  }
-}
-
-// The view shows the required markers, and has them apart. If no view can, it has the closest zoom
-// that shows them.
-pub spec fn may_use(scene: Scene, required: [Marker], zoom: Zoom, x: Int, y: Int) -> Bool {
-  scene.zooms.has(zoom)
-    and shows_all(scene.screen, required, zoom, x, y)
-    and (are_apart(scene.screen, required, zoom, x)
-      or (not can_be_apart(scene, required) and fits_no_closer(scene, required, zoom)))
-}
-
-spec fn fits_no_closer(scene: Scene, required: [Marker], zoom: Zoom) -> Bool {
-  every other in scene.zooms {
-    every p: AnyPoint {
-      other <= zoom or not shows_all(scene.screen, required, other, p.x, p.y)
-    }
-  }
-}
-
-// The place with this index has a marker at this zoom, and all of that can be seen.
-pub spec fn counts(scene: Scene, required: [Marker], at: Int, zoom: Zoom, x: Int, y: Int) -> Bool {
-  leads(scene, at, zoom) and is_seen(scene.screen, required, scene.places[at].marker, zoom, x, y)
-}
-
-pub spec fn score_of(scene: Scene, required: [Marker], zoom: Zoom, x: Int, y: Int) -> Int {
-  range_list(0, scene.places.size)
-    .sum(at => if counts(scene, required, at, zoom, x, y) { scene.places[at].weight } else { 0 })
-}
-
-// The view has an allowed zoom and shows every required marker, and what it says of itself is true.
-pub spec fn is_valid(scene: Scene, required: [Marker], scored: Scored) -> Bool {
-  view = scored.view
-  scene.zooms.has(view.zoom)
-    and shows_all(scene.screen, required, view.zoom, view.x, view.y)
-    and scored.score == score_of(scene, required, view.zoom, view.x, view.y)
-    and scored.has_overlap != are_apart(scene.screen, required, view.zoom, view.x)
-}
-
-// The smallest box around some markers, in the map's pixels, as a view with center `x` draws them.
-spec data Bounds { left: Int, top: Int, right: Int, bottom: Int }
-
-spec fn bounds_of(screen: Screen, markers: [Marker], zoom: Zoom, x: Int) -> Bounds {
-  last = markers.last() else return Bounds { left: 0, top: 0, right: 0, bottom: 0 }
-  left = pixel(last.x, zoom) + shift_at(screen, last, zoom, x) - last.icon.anchor_x
-  top = pixel(last.y, zoom) - last.icon.anchor_y
-  (right, bottom) = (left + last.icon.width, top + last.icon.height)
-  if markers.size == 1 { return Bounds { left, top, right, bottom } }
-
-  others = bounds_of(screen, markers[..markers.size - 1], zoom, x)
-  Bounds {
-    left: min(left, others.left),
-    top: min(top, others.top),
-    right: max(right, others.right),
-    bottom: max(bottom, others.bottom),
-  }
-}
-
-// How far this center puts the box around the markers from the middle of the screen. It's the
-// square of the distance, in half pixels.
-spec fn off_center(screen: Screen, markers: [Marker], zoom: Zoom, x: Int, y: Int) -> Int {
-  opaque
-  bounds = bounds_of(screen, markers, zoom, x)
-  (screen_left, screen_top) = (x - screen.width / 2, y - screen.height / 2)
-  across = (2 * screen_left + screen.width) - (bounds.left + bounds.right)
-  down = (2 * screen_top + screen.height) - (bounds.top + bounds.bottom)
-  across * across + down * down
-}
-
-// How wide the box around the markers is. That depends on which of their copies the view draws.
-spec fn spread(screen: Screen, markers: [Marker], zoom: Zoom, x: Int) -> Int {
-  bounds = bounds_of(screen, markers, zoom, x)
-  bounds.right - bounds.left
-}
-
-// A tie goes to the closest zoom, then to the view that has the required markers closest together,
-// then to the center that's nearest to putting them in the middle of the screen, then to the
-// northern one and then to the western.
-spec fn wins_tie(
-  screen: Screen,
-  required: [Marker],
-  view: View,
-  zoom: Zoom,
-  x: Int,
-  y: Int,
-) -> Bool {
-  if view.zoom != zoom { return view.zoom > zoom }
-
-  wider_by = spread(screen, required, zoom, view.x) - spread(screen, required, zoom, x)
-  if wider_by != 0 { return wider_by < 0 }
-
-  ours = off_center(screen, required, zoom, view.x, view.y)
-  theirs = off_center(screen, required, zoom, x, y)
-  is_western = easting(screen, required, zoom, view.x) <= easting(screen, required, zoom, x)
-  ours < theirs or (ours == theirs and (view.y < y or (view.y == y and is_western)))
-}
-
-// How far east a center is, on the copy of the world that has the first marker's own position.
-// Centers that are whole worlds apart give the same view, and have the same easting.
-spec fn easting(screen: Screen, markers: [Marker], zoom: Zoom, x: Int) -> Int {
-  if markers.first() is some(first) { x - shift_at(screen, first, zoom, x) } else { x }
-}
-
-// No center at this zoom shows every required marker and beats `best`, by its score or in a tie. If
-// `best` is none, then no center shows them all.
-pub spec fn is_unbeaten_at(scene: Scene, required: [Marker], zoom: Zoom, best: Scored?) -> Bool {
-  every p: AnyPoint { is_unbeaten_by(scene, required, zoom, best, p.x, p.y) }
-}
-
-spec fn is_unbeaten_by(
-  scene: Scene,
-  required: [Marker],
-  zoom: Zoom,
-  best: Scored?,
-  x: Int,
-  y: Int,
-) -> Bool {
-  if not shows_all(scene.screen, required, zoom, x, y) { return true }
-
-  score = score_of(scene, required, zoom, x, y)
-  best is some(found)
-    and score <= found.score
-    and (score < found.score or wins_tie(scene.screen, required, found.view, zoom, x, y))
-}
-
-// The view may be used, and no other that may be used beats it. If `best` is none, then no view
-// shows the required markers.
-pub spec fn is_best(scene: Scene, required: [Marker], best: Scored?) -> Bool {
-  found = best else return every zoom in scene.zooms { is_unbeaten_at(scene, required, zoom, none) }
-  is_valid(scene, required, found)
-    and may_use(scene, required, found.view.zoom, found.view.x, found.view.y)
-    and every zoom in scene.zooms {
-      every p: AnyPoint {
-        if may_use(scene, required, zoom, p.x, p.y) {
-          is_unbeaten_by(scene, required, zoom, best, p.x, p.y)
-        }
-      }
-    }
-}
+import ./ties { Bounds, bounds_of, easting, off_center, spread }
 
 // Returns none if no view is possible.
 pub fn best_view(scene: Scene, required: [Marker]) -> Scored? {
@@ -221,12 +73,6 @@ pub fn rescore(scene: Scene, required: [Marker], view: View, best: Scored) -> Sc
 
   score = shown_in(scene, overlay, view).sum(at => Int(scene.places[at].weight))
   Scored { view, score, has_overlap }
-}
-
-// The indexes of the places that count, rising.
-pub spec fn counted(scene: Scene, required: [Marker], view: View) -> [Int] {
-  range_list(0, scene.places.size)
-    .filter(at => counts(scene, required, at, view.zoom, view.x, view.y))
 }
 
 pub fn shown_in(scene: Scene, overlay: Overlay, view: View) -> List<Size> {
@@ -294,7 +140,7 @@ fn best_at_zoom(scene: Scene, required: [Marker], zoom: Zoom, wanted: Wanted) ->
     is_ruled_out(scene, required, zoom, wanted.least, best?.scored, p.x, p.y)
   } by {
     spec shift = shift_at(scene.screen, required[0], zoom, p.x)
-    shift_changes_nothing(scene, required, zoom, p.x, p.y, shift)
+    rules.shift_changes_nothing(scene, required, zoom, p.x, p.y, shift)
     prove is_ruled_out(scene, required, zoom, wanted.least, best?.scored, p.x - shift, p.y)
   }
 
@@ -312,46 +158,6 @@ spec fn is_ruled_out(
   y: Int,
 ) -> Bool {
   score_of(scene, required, zoom, x, y) < least or is_unbeaten_by(scene, required, zoom, best, x, y)
-}
-
-// Centers that are whole worlds apart give the same view.
-proof fn shift_changes_nothing(
-  scene: Scene,
-  required: [Marker],
-  zoom: Zoom,
-  x: Int,
-  y: Int,
-  shift: Int,
-) {
-  require is_shift(scene.screen, zoom, shift), required.size > 0
-
-  spec screen = scene.screen
-  claim shows_all(screen, required, zoom, x - shift, y) == shows_all(screen, required, zoom, x, y)
-  claim score_of(scene, required, zoom, x - shift, y) == score_of(scene, required, zoom, x, y)
-  claim spread(screen, required, zoom, x - shift) == spread(screen, required, zoom, x)
-  claim off_center(screen, required, zoom, x - shift, y) == off_center(screen, required, zoom, x, y)
-  claim easting(screen, required, zoom, x - shift) == easting(screen, required, zoom, x)
-
-  prove every marker: Marker {
-    shift_at(screen, marker, zoom, x - shift) == shift_at(screen, marker, zoom, x) - shift
-  } by {
-    screens.shift_follows_center(screen, marker, zoom, x, shift)
-  }
-
-  bounds_follow_center(screen, required, zoom, x, shift)
-}
-
-proof fn bounds_follow_center(screen: Screen, markers: [Marker], zoom: Zoom, x: Int, shift: Int) {
-  require is_shift(screen, zoom, shift), markers.size > 0
-
-  spec bounds = bounds_of(screen, markers, zoom, x)
-  claim bounds_of(screen, markers, zoom, x - shift)
-    == Bounds { ..bounds, left: bounds.left - shift, right: bounds.right - shift }
-
-  screens.shift_follows_center(screen, markers[markers.size - 1], zoom, x, shift)
-  if markers.size > 1 {
-    bounds_follow_center(screen, markers[..markers.size - 1], zoom, x, shift)
-  }
 }
 
 // A view, with the `spread` and `off_center` of its required markers.
