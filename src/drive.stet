@@ -1,10 +1,12 @@
 // Chooses a view for each step of a drive, and keeps the last one for as long as that's sensible.
 import parallel
+import ./overlay { Overlay }
 import ./rects { AnyPoint }
 import ./rules { Scored, can_be_apart, counts, is_best, is_valid, may_use, score_of }
 import ./scenes { Required, Scene }
 import ./screens { Marker, View, are_apart, shows_all }
 import ./search
+import ./shown { shown_in }
 
 pub type Gain = Int where it >= 1
 
@@ -174,6 +176,25 @@ fn choose(scene: Scene, required: [Marker], min_gain: Gain, last: View?, best: S
 
   chosen = best else return :impossible
   held = last else return :first(chosen)
-  kept = search.rescore(scene, required, held, chosen) else return :forced(chosen)
+  kept = rescore(scene, required, held, chosen) else return :forced(chosen)
   if chosen.score - kept.score >= min_gain { :improved(chosen) } else { :kept(kept) }
+}
+
+// Scores an earlier step's view at this one, whose best view is `best`. Returns none unless it may
+// be used.
+fn rescore(scene: Scene, required: [Marker], view: View, best: Scored) -> Scored? {
+  proved require scene.zooms.has(view.zoom), is_best(scene, required, best)
+  claim (result is not none) == may_use(scene, required, view.zoom, view.x, view.y)
+  claim if result is some(kept) { kept.view == view and is_valid(scene, required, kept) }
+
+  screen = scene.screen
+  if not required.all(marker => screen.shows(marker, view)) { return none }
+
+  // If the best view is apart, so are all at its zoom. If it isn't, no other zoom may be used.
+  overlay = Overlay(required, view.zoom)
+  has_overlap = overlay.has_overlap(screen)
+  if has_overlap and view.zoom != best.view.zoom { return none }
+
+  score = shown_in(scene, overlay, view).sum(at => Int(scene.places[at].weight))
+  Scored { view, score, has_overlap }
 }

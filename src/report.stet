@@ -8,7 +8,7 @@ import ./overlay { Overlay }
 import ./rules { Scored, counted }
 import ./scenes { Required, Scene }
 import ./screens { Marker, View, shows_all }
-import ./search
+import ./shown { shown_in }
 
 data ViewLine is Json {
   step: Int,
@@ -108,7 +108,7 @@ pub fn line(scene: Scene, required: [Marker], step: Int, choice: Choice) -> Text
   scored = choice.scored() else return json.encode(ImpossibleLine { step, status: status(choice) })
   view = scored.view
   Degrees { lat, lon } = mercator.center_of(view)
-  shown = search.shown_in(scene, Overlay(required, view.zoom), view)
+  shown = shown_in(scene, Overlay(required, view.zoom), view)
   json.encode(ViewLine {
     step,
     status: status(choice),

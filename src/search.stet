@@ -4,14 +4,13 @@ import ./centers { Goal, Prize, winnings }
 import ./indexes
 import ./overlay { Overlay }
 import ./places { Place }
-import ./rects { AnyPoint, Rect, any_holds, holds }
-import ./rules {
-  Scored, counted, counts, is_best, is_unbeaten_at, is_unbeaten_by, is_valid, may_use, score_of,
-}
+import ./rects { AnyPoint, Rect, holds }
+import ./rules { Scored, counts, is_best, is_unbeaten_at, is_unbeaten_by, is_valid, score_of }
 import ./scenes { Scene }
-import ./screens { Marker, Screen, View, Zoom, are_apart, is_shown, shift_at, shows_all }
+import ./screens { Marker, View, Zoom, are_apart, shift_at, shows_all }
 import ./sweep
-import ./ties { Bounds, bounds_of, easting, off_center, spread }
+import ./ties { easting, off_center, spread }
+import ./windows { is_window, windows_for }
 
 // Returns none if no view is possible.
 pub fn best_view(scene: Scene, required: [Marker]) -> Scored? {
@@ -54,48 +53,6 @@ spec fn is_preferred_to(scene: Scene, required: [Marker], zoom: Zoom, best: Scor
       is_unbeaten_by(scene, required, zoom, best, p.x, p.y)
     }
   }
-}
-
-// Scores an earlier step's view at this one, whose best view is `best`. Returns none unless it may
-// be used.
-pub fn rescore(scene: Scene, required: [Marker], view: View, best: Scored) -> Scored? {
-  proved require scene.zooms.has(view.zoom), is_best(scene, required, best)
-  claim (result is not none) == may_use(scene, required, view.zoom, view.x, view.y)
-  claim if result is some(kept) { kept.view == view and is_valid(scene, required, kept) }
-
-  screen = scene.screen
-  if not required.all(marker => screen.shows(marker, view)) { return none }
-
-  // If the best view is apart, so are all at its zoom. If it isn't, no other zoom may be used.
-  overlay = Overlay(required, view.zoom)
-  has_overlap = overlay.has_overlap(screen)
-  if has_overlap and view.zoom != best.view.zoom { return none }
-
-  score = shown_in(scene, overlay, view).sum(at => Int(scene.places[at].weight))
-  Scored { view, score, has_overlap }
-}
-
-pub fn shown_in(scene: Scene, overlay: Overlay, view: View) -> List<Size> {
-  proved require overlay.zoom == view.zoom
-  proved require shows_all(scene.screen, overlay.markers, view.zoom, view.x, view.y)
-  claim result == counted(scene, overlay.markers, view)
-
-  center = Rect { left: view.x, top: view.y, right: view.x + 1, bottom: view.y + 1 }
-  near = scene.leaders_near(Views { zoom: view.zoom, centers: center })
-  proof indexes.filter_is_complete(
-    near,
-    scene.places.size,
-    at => counts(scene, overlay.markers, at, view.zoom, view.x, view.y),
-  )
-  var shown = List<Size>()
-  for nth, at in near {
-    invariant shown
-      == near[..nth].filter(done => counts(scene, overlay.markers, done, view.zoom, view.x, view.y))
-
-    if overlay.leaves_whole(scene.screen, scene.places[at].marker, view) { shown.push(at) }
-  }
-
-  shown
 }
 
 // The views that a search is for: those with an overlap or those without, that score at least
@@ -232,85 +189,6 @@ fn best_in(scene: Scene, overlay: Overlay, wanted: Wanted, window: Rect) -> Rank
     spread: scene.screen.width + 1 - (window.right - window.left),
     off_center: peak.off_middle(window),
   }
-}
-
-// The centers that keep every marker on the screen. There's a window for each way of fitting them
-// on it, so usually one. But a screen that shows most of the world may have room for the turn on
-// either side of the car. Together the windows are no larger than the screen, which is what bounds
-// the sweep's work.
-fn windows_for(screen: Screen, markers: [Marker], zoom: Zoom) -> List<Rect> {
-  require markers.size > 0
-  claim are_windows(result, screen, markers, zoom)
-
-  first = screen.reach(markers[0], zoom, 0)
-  var windows: List<Rect> = if first.is_empty() { [] } else { [first] }
-  for at in 1..markers.size {
-    invariant are_windows(windows, screen, markers[..at], zoom)
-
-    windows = all_narrowed(windows, screen, markers[..at + 1], zoom)
-  }
-
-  windows
-}
-
-fn all_narrowed(windows: [Rect], screen: Screen, markers: [Marker], zoom: Zoom) -> List<Rect> {
-  proved require markers.size > 1, are_windows(windows, screen, markers[..markers.size - 1], zoom)
-  claim are_windows(result, screen, markers, zoom)
-
-  var parts = List<Rect>()
-  for at, window in windows {
-    invariant every p: AnyPoint {
-      if any_holds(windows[..at], p.x, p.y) and shows_all(screen, markers, zoom, p.x, p.y) {
-        any_holds(parts, p.x, p.y)
-      }
-    }
-
-    parts.append(narrowed(window, screen, markers, zoom))
-  }
-
-  parts
-}
-
-// The parts of the window that keep the last of the markers on the screen too.
-fn narrowed(window: Rect, screen: Screen, markers: [Marker], zoom: Zoom) -> List<Rect> {
-  proved require markers.size > 1, is_window(window, screen, markers[..markers.size - 1], zoom)
-  claim every part in result { is_window(part, screen, markers, zoom) }
-  claim every p: AnyPoint {
-    if holds(window, p.x, p.y) and is_shown(screen, markers[markers.size - 1], zoom, p.x, p.y) {
-      any_holds(result, p.x, p.y)
-    }
-  }
-
-  marker = markers[markers.size - 1]
-  screen.copies(marker, zoom, window)
-    .map(shift => window.intersection(screen.reach(marker, zoom, shift)))
-}
-
-// They hold every center that shows all the markers, with the first one at its own position.
-spec fn are_windows(windows: [Rect], screen: Screen, markers: [Marker], zoom: Zoom) -> Bool {
-  (every window in windows { is_window(window, screen, markers, zoom) }) and every p: AnyPoint {
-    if shows_all(screen, markers, zoom, p.x, p.y) and easting(screen, markers, zoom, p.x) == p.x {
-      any_holds(windows, p.x, p.y)
-    }
-  }
-}
-
-// All of its centers draw the same copies of the markers.
-spec fn is_window(window: Rect, screen: Screen, markers: [Marker], zoom: Zoom) -> Bool {
-  0 < window.right - window.left <= screen.width
-    and 0 < window.bottom - window.top <= screen.height
-    and every x in window.left..window.right {
-      is_reach_of(window, screen, bounds_of(screen, markers, zoom, x))
-        and easting(screen, markers, zoom, x) == x
-    }
-}
-
-// The window is the centers that keep all of `bounds` on the screen.
-spec fn is_reach_of(window: Rect, screen: Screen, bounds: Bounds) -> Bool {
-  window.left == bounds.right + screen.width / 2 - screen.width
-    and window.top == bounds.bottom + screen.height / 2 - screen.height
-    and window.right == bounds.left + screen.width / 2 + 1
-    and window.bottom == bounds.top + screen.height / 2 + 1
 }
 
 spec fn earned(scene: Scene, required: [Marker], at: Int, zoom: Zoom, x: Int, y: Int) -> Int {

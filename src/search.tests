@@ -3,6 +3,7 @@ import ./declutter
 import ./model
 import ./places { Weight }
 import ./samples { box, marker_at }
+import ./screens { Screen }
 
 fn place_at(x: Int, y: Int, weight: Weight) -> Place {
   Place { name: "{x},{y}", marker: marker_at(x, y), weight }
