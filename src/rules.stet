@@ -11,13 +11,13 @@ pub data Scored { view: View, score: Int, has_overlap: Bool = false }
 // The view may be used, and no other that may be used beats it. If `best` is none, then no view
 // shows the required markers.
 pub spec fn is_best(scene: Scene, required: [Marker], best: Scored?) -> Bool {
-  found = best else return every zoom in scene.zooms { is_unbeaten_at(scene, required, zoom, none) }
+  found = best else return every zoom in scene.zooms { is_impossible_at(scene, required, zoom) }
   is_valid(scene, required, found)
     and may_use(scene, required, found.view.zoom, found.view.x, found.view.y)
     and every zoom in scene.zooms {
       every p: AnyPoint {
         if may_use(scene, required, zoom, p.x, p.y) {
-          is_unbeaten_by(scene, required, zoom, best, p.x, p.y)
+          not beats(scene, required, zoom, p.x, p.y, best)
         }
       }
     }
@@ -75,26 +75,27 @@ pub spec fn score_of(scene: Scene, required: [Marker], zoom: Zoom, x: Int, y: In
     .sum(at => if counts(scene, required, at, zoom, x, y) { scene.places[at].weight } else { 0 })
 }
 
-pub spec fn is_unbeaten_by(
+// The view with this zoom and center shows every required marker, and it beats `rival` by its score
+// or in a tie. Any such view beats none.
+pub spec fn beats(
   scene: Scene,
   required: [Marker],
   zoom: Zoom,
-  best: Scored?,
   x: Int,
   y: Int,
+  rival: Scored?,
 ) -> Bool {
-  if not shows_all(scene.screen, required, zoom, x, y) { return true }
+  if not shows_all(scene.screen, required, zoom, x, y) { return false }
 
+  held = rival else return true
   score = score_of(scene, required, zoom, x, y)
-  best is some(found)
-    and score <= found.score
-    and (score < found.score or ties.wins_tie(scene.screen, required, found.view, zoom, x, y))
+  score > held.score
+    or (score == held.score and not ties.wins_tie(scene.screen, required, held.view, zoom, x, y))
 }
 
-// No center at this zoom shows every required marker and beats `best`, by its score or in a tie. If
-// `best` is none, then no center shows them all.
-pub spec fn is_unbeaten_at(scene: Scene, required: [Marker], zoom: Zoom, best: Scored?) -> Bool {
-  every p: AnyPoint { is_unbeaten_by(scene, required, zoom, best, p.x, p.y) }
+// No center at this zoom shows every required marker.
+pub spec fn is_impossible_at(scene: Scene, required: [Marker], zoom: Zoom) -> Bool {
+  every p: AnyPoint { not shows_all(scene.screen, required, zoom, p.x, p.y) }
 }
 
 // Centers that are whole worlds apart give the same view.

@@ -1,11 +1,11 @@
-// Chooses the best view for one set of required markers.
+// Searches the zooms for one step's best view, which rules.stet defines.
 import ./atlas { Views }
 import ./centers { Goal, Prize, winnings }
 import ./indexes
 import ./overlay { Overlay }
 import ./places { Place }
 import ./rects { AnyPoint, Rect, holds }
-import ./rules { Scored, counts, is_best, is_unbeaten_at, is_unbeaten_by, is_valid, score_of }
+import ./rules { Scored, beats, counts, is_best, is_impossible_at, is_valid, score_of }
 import ./scenes { Scene }
 import ./screens { Marker, View, Zoom, are_apart, shift_at, shows_all }
 import ./sweep
@@ -27,7 +27,7 @@ pub fn best_view(scene: Scene, required: [Marker]) -> Scored? {
         and every later in zooms[at..] { held.view.zoom <= later }
     }
 
-    invariant every done in zooms[..at] { is_preferred_to(scene, required, done, best) }
+    invariant every done in zooms[..at] { no_apart_view_beats(scene, required, done, best) }
 
     wanted = Wanted { has_overlap: false, least: best?.score else 0 }
     best = best_at_zoom(scene, required, zoom, wanted) else continue
@@ -35,22 +35,22 @@ pub fn best_view(scene: Scene, required: [Marker]) -> Scored? {
 
   if best is not none { return best }
 
+  // No view has the required markers apart, so the closest zoom that shows them at all is used.
   for at, zoom in reverse zooms {
-    invariant every done in zooms[at..] { is_unbeaten_at(scene, required, done, none) }
+    invariant every done in zooms[at..] { is_impossible_at(scene, required, done) }
 
-    found =
-      best_at_zoom(scene, required, zoom, Wanted { has_overlap: true, least: 0 }) else continue
-    return found
+    found = best_at_zoom(scene, required, zoom, Wanted { has_overlap: true, least: 0 })
+    if found is not none { return found }
   }
 
   none
 }
 
-// No view at this zoom that has the required markers apart should be chosen over `best`.
-spec fn is_preferred_to(scene: Scene, required: [Marker], zoom: Zoom, best: Scored?) -> Bool {
+// Of the views at this zoom that have the required markers apart, none beats `best`.
+spec fn no_apart_view_beats(scene: Scene, required: [Marker], zoom: Zoom, best: Scored?) -> Bool {
   every p: AnyPoint {
     if are_apart(scene.screen, required, zoom, p.x) {
-      is_unbeaten_by(scene, required, zoom, best, p.x, p.y)
+      not beats(scene, required, zoom, p.x, p.y, best)
     }
   }
 }
@@ -72,7 +72,7 @@ fn best_at_zoom(scene: Scene, required: [Marker], zoom: Zoom, wanted: Wanted) ->
 
   claim every p: AnyPoint {
     (are_apart(scene.screen, required, zoom, p.x) == wanted.has_overlap and result is none)
-      or is_ruled_out(scene, required, zoom, wanted.least, result, p.x, p.y)
+      or not is_worth_finding(scene, required, zoom, p.x, p.y, wanted.least, result)
   }
 
   windows = windows_for(scene.screen, required, zoom)
@@ -85,7 +85,7 @@ fn best_at_zoom(scene: Scene, required: [Marker], zoom: Zoom, wanted: Wanted) ->
   for at, window in windows {
     invariant best is not some(held) or is_ranked(held, scene, required, zoom, wanted)
     invariant every done in windows[..at] {
-      is_unbeaten_in(scene, required, zoom, wanted.least, done, best)
+      is_exhausted(done, scene, required, zoom, wanted.least, best)
     }
 
     found = best_in(scene, overlay, wanted, window) else continue
@@ -94,27 +94,27 @@ fn best_at_zoom(scene: Scene, required: [Marker], zoom: Zoom, wanted: Wanted) ->
 
   // Any other center gives the same view as one in a window.
   prove every p: AnyPoint {
-    is_ruled_out(scene, required, zoom, wanted.least, best?.scored, p.x, p.y)
+    not is_worth_finding(scene, required, zoom, p.x, p.y, wanted.least, best?.scored)
   } by {
     spec shift = shift_at(scene.screen, required[0], zoom, p.x)
     rules.shift_changes_nothing(scene, required, zoom, p.x, p.y, shift)
-    prove is_ruled_out(scene, required, zoom, wanted.least, best?.scored, p.x - shift, p.y)
+    prove not is_worth_finding(scene, required, zoom, p.x - shift, p.y, wanted.least, best?.scored)
   }
 
   best?.scored
 }
 
-// The center at (x, y) scores too little, or it doesn't beat `best`.
-spec fn is_ruled_out(
+// The view with this zoom and center scores at least `least`, and beats `best`.
+spec fn is_worth_finding(
   scene: Scene,
   required: [Marker],
   zoom: Zoom,
-  least: Int,
-  best: Scored?,
   x: Int,
   y: Int,
+  least: Int,
+  best: Scored?,
 ) -> Bool {
-  score_of(scene, required, zoom, x, y) < least or is_unbeaten_by(scene, required, zoom, best, x, y)
+  score_of(scene, required, zoom, x, y) >= least and beats(scene, required, zoom, x, y, best)
 }
 
 // A view, with the `spread` and `off_center` of its required markers.
@@ -142,17 +142,18 @@ spec fn is_ranked(
     and view.x == easting(scene.screen, required, zoom, view.x)
 }
 
-spec fn is_unbeaten_in(
+// The window has no center left that's worth finding.
+spec fn is_exhausted(
+  window: Rect,
   scene: Scene,
   required: [Marker],
   zoom: Zoom,
   least: Int,
-  window: Rect,
   best: Ranked?,
 ) -> Bool {
   every p: AnyPoint {
     if holds(window, p.x, p.y) {
-      is_ruled_out(scene, required, zoom, least, best?.scored, p.x, p.y)
+      not is_worth_finding(scene, required, zoom, p.x, p.y, least, best?.scored)
     }
   }
 }
@@ -168,7 +169,7 @@ fn best_in(scene: Scene, overlay: Overlay, wanted: Wanted, window: Rect) -> Rank
   }
 
   claim result is not some(found) or is_ranked(found, scene, required, zoom, wanted)
-  claim is_unbeaten_in(scene, required, zoom, wanted.least, window, result)
+  claim is_exhausted(window, scene, required, zoom, wanted.least, result)
 
   // So the sweep breaks ties as `wins_tie` asks.
   prove every p: AnyPoint {
