@@ -162,20 +162,25 @@ pub fn row_peaks(gains: Pile, blocks: Pile) -> List<Peak> {
 
     prove are_steps_of(gain_steps, gains.rows[..row + 1])
 
-    found = in_row else continue
-    peak = Peak { x: window.left + found.column, y: window.top + row, height: found.height }
-    prove every column in 0..width {
-      if is_ahead_in_row(found, gain_steps, column) {
-        is_ahead(peak, gains, window.left + column, peak.y)
-      }
-    } by {
-      squares_keep_order(2 * found.column + 1 - width, 2 * column + 1 - width)
-    }
-
-    peaks.push(peak)
+    if in_row is some(found) { peaks.push(found.in_window(window, window.top + row)) }
   }
 
   peaks
+}
+
+// The same point, as one of row `y` of the window.
+fn RowPeak.in_window(self, window: Rect, y: Int) -> Peak {
+  claim result == Peak { x: window.left + @column, y, height: @height }
+
+  // Within a row, the column that's nearer to its middle is nearer to the window's too.
+  spec width = window.right - window.left
+  claim every column in 0..width {
+    if wins_tie_in_row(self, width, column) { wins_tie(result, window, window.left + column, y) }
+  } by {
+    squares_keep_order(2 * @column + 1 - width, 2 * column + 1 - width)
+  }
+
+  Peak { x: window.left + @column, y, height: @height }
 }
 
 proof fn squares_keep_order(a: Int, b: Int) {
@@ -206,12 +211,15 @@ spec fn are_steps_of(steps: [Int], rows: [List<Corner>]) -> Bool {
   every column in 0..steps.size { level(steps, column) == total(rows, column) }
 }
 
-spec fn is_ahead_in_row(peak: RowPeak, gains: [Int], column: Int) -> Bool {
-  width = gains.size - 1
+// The peak is nearer to the row's middle than `column`, or as near and no further right.
+spec fn wins_tie_in_row(peak: RowPeak, width: Int, column: Int) -> Bool {
   (ours, theirs) = ((2 * peak.column + 1 - width).abs(), (2 * column + 1 - width).abs())
+  ours < theirs or (ours == theirs and peak.column <= column)
+}
+
+spec fn is_ahead_in_row(peak: RowPeak, gains: [Int], column: Int) -> Bool {
   level(gains, column) < peak.height
-    or (level(gains, column) == peak.height
-      and (ours < theirs or (ours == theirs and peak.column <= column)))
+    or (level(gains, column) == peak.height and wins_tie_in_row(peak, gains.size - 1, column))
 }
 
 spec fn is_row_peak(found: RowPeak?, gains: [Int], blocks: [Int]) -> Bool {
@@ -313,15 +321,5 @@ pub fn highest_free_on(gains: Line, blocks: Line, y: Int) -> Peak? {
   }
 
   found = try row_peak(gains.steps, blocks.steps)
-  peak = Peak { x: gains.window.left + found.column, y, height: found.height }
-  spec width = window.right - window.left
-  prove every column in 0..width {
-    if is_ahead_in_row(found, gains.steps, column) {
-      outranks(peak, window, window.left + column, y, level(gains.steps, column))
-    }
-  } by {
-    squares_keep_order(2 * found.column + 1 - width, 2 * column + 1 - width)
-  }
-
-  peak
+  found.in_window(gains.window, y)
 }
