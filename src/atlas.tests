@@ -1,6 +1,7 @@
 import random
 import ./samples { box, marker_at }
 import ./screens { View }
+import ./spots { ClearSpots }
 
 fn place_of(marker: Marker) -> Place { Place { name: "", marker, weight: 1 } }
 
@@ -30,13 +31,13 @@ test "no place that a view shows is passed over, and nor is its icon" (seed: u32
   y = screens.top_of(marker, zoom) + screen.height / 2 - rng.below(2) * screen.height
   views = Views { zoom, centers: box(x + (rng.below(3) - 1) * world_size(zoom), y, 2, 2) }
 
-  atlas = Atlas(places)
+  (atlas, spots) = (Atlas(places), ClearSpots(screen))
   (near, icons) =
     (Set.of(atlas.near(places, screen, views)), atlas.icons_near(places, screen, [views]))
   for at, place in places {
     for corner in 0..4 {
       view = View { zoom, x: views.centers.left + corner % 2, y: y + corner / 2 }
-      if screen.shows(place.marker, view) { expect near.has(at) and icons.has(place.marker.icon) }
+      if spots.shows(place.marker, view) { expect near.has(at) and icons.has(place.marker.icon) }
     }
   }
 }

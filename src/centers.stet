@@ -6,6 +6,7 @@
 import ./places { Weight }
 import ./rects { AnyPoint, Rect, Span, depth, holds }
 import ./screens { Marker, Screen, Zoom, is_shown, pixel, shows_all }
+import ./spots { ClearSpots }
 import ./stencils { Stencil, depth_at, depth_in_row }
 import ./sweep { Line, Peak, Pile, height_at, height_on, outranks }
 
@@ -43,22 +44,22 @@ spec fn is_searchable(screen: Screen, window: Rect) -> Bool {
 }
 
 // Returns none if no center will do.
-pub fn best_center(screen: Screen, goal: Goal) -> Peak? {
-  proved require is_searchable(screen, goal.window)
-  claim result is not some(peak) or meets(screen, goal, peak)
-  claim every p: AnyPoint { is_ruled_out(screen, goal, result, p.x, p.y) }
+pub fn best_center(spots: ClearSpots, goal: Goal) -> Peak? {
+  proved require is_searchable(spots.screen, goal.window)
+  claim result is not some(peak) or meets(spots.screen, goal, peak)
+  claim every p: AnyPoint { is_ruled_out(spots.screen, goal, result, p.x, p.y) }
 
   if goal.prizes.sum(prize => Int(prize.weight)) < goal.least { return none }
 
-  needs = one_each(screen, goal.required, goal.zoom)
-  if stamps_of(screen, goal, needs) is some(need_stamps)
-      and stamps_of(screen, goal, goal.prizes) is some(prize_stamps) {
-    return best_by_rows(screen, goal, need_stamps, prize_stamps)
+  needs = one_each(spots.screen, goal.required, goal.zoom)
+  if stamps_of(spots, goal, needs) is some(need_stamps)
+      and stamps_of(spots, goal, goal.prizes) is some(prize_stamps) {
+    return best_by_rows(spots.screen, goal, need_stamps, prize_stamps)
   }
 
-  var blocks = pile_of(screen, goal, needs)
+  var blocks = pile_of(spots, goal, needs)
   blocks.add(goal.window, -needs.size)
-  peak = try sweep.highest_free_point(pile_of(screen, goal, goal.prizes), blocks)
+  peak = try sweep.highest_free_point(pile_of(spots, goal, goal.prizes), blocks)
   if peak.height >= goal.least { peak } else { none }
 }
 
@@ -73,18 +74,18 @@ fn one_each(screen: Screen, markers: [Marker], zoom: Zoom) -> List<Prize> {
 }
 
 // A pile whose height at each center is what it wins.
-fn pile_of(screen: Screen, goal: Goal, prizes: [Prize]) -> Pile {
-  proved require is_searchable(screen, goal.window)
+fn pile_of(spots: ClearSpots, goal: Goal, prizes: [Prize]) -> Pile {
+  proved require is_searchable(spots.screen, goal.window)
   claim result.window == goal.window
   claim every p: AnyPoint {
     if holds(goal.window, p.x, p.y) {
-      height_at(result, p.x, p.y) == winnings(screen, prizes, goal.zoom, p.x, p.y)
+      height_at(result, p.x, p.y) == winnings(spots.screen, prizes, goal.zoom, p.x, p.y)
     }
   }
 
   var pile = Pile(goal.window)
   for prize in prizes {
-    add_all(edit pile, screen.centers_showing(prize.marker, goal.zoom, goal.window), prize.weight)
+    add_all(edit pile, spots.centers_showing(prize.marker, goal.zoom, goal.window), prize.weight)
   }
 
   pile
@@ -109,12 +110,12 @@ spec fn stamped(stamps: [Stamp], x: Int, y: Int) -> Int {
 }
 
 // Returns none unless the screen has a stencil for each of the prizes.
-fn stamps_of(screen: Screen, goal: Goal, prizes: [Prize]) -> List<Stamp>? {
-  proved require is_searchable(screen, goal.window)
+fn stamps_of(spots: ClearSpots, goal: Goal, prizes: [Prize]) -> List<Stamp>? {
+  proved require is_searchable(spots.screen, goal.window)
   claim if result is some(stamps) {
     every p: AnyPoint {
       if holds(goal.window, p.x, p.y) {
-        stamped(stamps, p.x, p.y) == winnings(screen, prizes, goal.zoom, p.x, p.y)
+        stamped(stamps, p.x, p.y) == winnings(spots.screen, prizes, goal.zoom, p.x, p.y)
       }
     }
   }
@@ -123,14 +124,14 @@ fn stamps_of(screen: Screen, goal: Goal, prizes: [Prize]) -> List<Stamp>? {
   for at, prize in prizes {
     invariant every p: AnyPoint {
       if holds(goal.window, p.x, p.y) {
-        stamped(stamps, p.x, p.y) == winnings(screen, prizes[..at], goal.zoom, p.x, p.y)
+        stamped(stamps, p.x, p.y) == winnings(spots.screen, prizes[..at], goal.zoom, p.x, p.y)
       }
     }
 
-    stencil = try screen.stencils.get(prize.marker.icon)
-    x = pixel(prize.marker.x, goal.zoom) + screen.width / 2
-    y = pixel(prize.marker.y, goal.zoom) + screen.height / 2
-    for shift in screen.copies(prize.marker, goal.zoom, goal.window) {
+    stencil = try spots.stencils.get(prize.marker.icon)
+    x = pixel(prize.marker.x, goal.zoom) + spots.screen.width / 2
+    y = pixel(prize.marker.y, goal.zoom) + spots.screen.height / 2
+    for shift in spots.screen.copies(prize.marker, goal.zoom, goal.window) {
       stamps.push(Stamp { stencil, x: x + shift, y, weight: prize.weight })
     }
   }

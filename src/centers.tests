@@ -16,17 +16,18 @@ test "going by rows finds the center that the sweep does, ties included" (seed: 
   })
 
   icons = (required + prizes.map(prize => prize.marker)).map(marker => marker.icon)
-  (by_rows, swept) = (Screen(width, height, panels, icons), Screen(width, height, panels))
+  screen = Screen(width, height, panels)
+  (by_rows, swept) = (ClearSpots(screen, icons), ClearSpots(screen))
   expect not by_rows.stencils.is_empty() and swept.stencils.is_empty()
 
-  window = swept.reach(required[0], 10, 0)
+  window = screen.reach(required[0], 10, 0)
   goal = Goal { zoom: 10, window, required, prizes, least: 0 }
   best = best_center(swept, goal)
   expect best_center(by_rows, goal) == best
 
   most = best?.height else 0
-  for screen in [by_rows, swept] {
-    expect best_center(screen, Goal { ..goal, least: most }) == best
-    expect best_center(screen, Goal { ..goal, least: most + 1 }) is none
+  for spots in [by_rows, swept] {
+    expect best_center(spots, Goal { ..goal, least: most }) == best
+    expect best_center(spots, Goal { ..goal, least: most + 1 }) is none
   }
 }

@@ -187,12 +187,11 @@ fn rescore(scene: Scene, required: [Marker], view: View, best: Scored) -> Scored
   claim (result is not none) == may_use(scene, required, view.zoom, view.x, view.y)
   claim if result is some(kept) { kept.view == view and is_valid(scene, required, kept) }
 
-  screen = scene.screen
-  if not required.all(marker => screen.shows(marker, view)) { return none }
+  if not required.all(marker => scene.spots.shows(marker, view)) { return none }
 
   // If the best view is apart, so are all at its zoom. If it isn't, no other zoom may be used.
   overlay = Overlay(required, view.zoom)
-  has_overlap = overlay.has_overlap(screen)
+  has_overlap = overlay.has_overlap(scene.screen)
   if has_overlap and view.zoom != best.view.zoom { return none }
 
   score = shown_in(scene, overlay, view).sum(at => Int(scene.places[at].weight))

@@ -1,5 +1,4 @@
 import random
-import ./declutter
 import ./model
 import ./places { Place }
 import ./samples { marker_at }
@@ -60,9 +59,8 @@ test "a drive agrees with a look at every center" (seed: u32) {
 
 test "so does a drive among groups" (seed: u32) {
   var rng = random.new(seed)
-  var scene = model.random_scene(edit rng)
   (min_gain, gap) = (Gain(1 + rng.below(4)), rng.below(5))
+  scene = model.random_scene(edit rng, gap)
   steps = List.filled_by(5, _ => Required([model.random_marker(edit rng)]))
-  scene.groupings = declutter.group(scene.screen, scene.zooms, scene.places, gap)
   expect plan(scene, steps, min_gain) == model.plain_plan(scene, steps, min_gain, gap)
 }

@@ -1,6 +1,7 @@
 // SPEC.md's rules, worked out pixel by pixel on small random scenes. The `plain_` functions call
 // nothing of the program's.
 import random
+import ./crowding { Gap }
 import ./drive { Choice }
 import ./places { Place }
 import ./rules { Scored }
@@ -21,7 +22,7 @@ pub fn random_marker(edit rng: random.Rng) -> Marker {
 }
 
 // Its panels may overlap or hang off the screen, and its zooms may repeat and are in no order.
-pub fn random_scene(edit rng: random.Rng) -> Scene {
+pub fn random_scene(edit rng: random.Rng, gap: Gap? = none) -> Scene {
   panels = List.filled_by(
     rng.below(4),
     _ => box(rng.below(14) - 2, rng.below(11) - 2, 1 + rng.below(6), 1 + rng.below(5)),
@@ -32,9 +33,11 @@ pub fn random_scene(edit rng: random.Rng) -> Scene {
     weight: rng.below(6),
   })
 
-  icons = places.first_items(3).map(place => place.marker.icon)
-  screen = Screen(6 + rng.below(9), 5 + rng.below(7), panels, icons)
-  Scene(screen, List.filled_by(1 + rng.below(3), _ => Zoom(8 + rng.below(3))), places)
+  screen = Screen(6 + rng.below(9), 5 + rng.below(7), panels)
+  zooms = List.filled_by(1 + rng.below(3), _ => Zoom(8 + rng.below(3)))
+
+  // It's made for a step that the test won't search, so it knows some icons and not others.
+  Scene(screen, zooms, places, gap, steps: [Required([random_marker(edit rng)])])
 }
 
 fn plain_pixel(position: Int, zoom: Int) -> Int {

@@ -3,6 +3,7 @@
 // A step may require a whole route, so a marker is compared only with those in the rows near it.
 import ./rects { AnyPoint }
 import ./screens { Marker, Screen, View, Zoom, are_apart, is_seen, is_shown, shows_all, top_of }
+import ./spots { ClearSpots }
 
 // Where the marker with this index starts.
 data Entry { top: Int, at: Size }
@@ -68,10 +69,10 @@ pub fn Overlay.hides(self, screen: Screen, marker: Marker) -> Bool {
 }
 
 // All of a place's marker can be seen in this view.
-pub fn Overlay.leaves_whole(self, screen: Screen, marker: Marker, view: View) -> Bool {
-  claim if view.zoom == @zoom and shows_all(screen, @markers, @zoom, view.x, view.y) {
-    result == is_seen(screen, @markers, marker, @zoom, view.x, view.y)
+pub fn Overlay.leaves_whole(self, spots: ClearSpots, marker: Marker, view: View) -> Bool {
+  claim if view.zoom == @zoom and shows_all(spots.screen, @markers, @zoom, view.x, view.y) {
+    result == is_seen(spots.screen, @markers, marker, @zoom, view.x, view.y)
   }
 
-  screen.shows(marker, view) and not @hides(screen, marker)
+  spots.shows(marker, view) and not @hides(spots.screen, marker)
 }

@@ -158,15 +158,8 @@ fn lay_out(input: Input) -> Request {
 
   steps = trip.steps.map(points => placer.step(points))
   (width, height) = (input.screen.width, input.screen.height)
-  panels = shapes.rects_of(input.panels else [], height)
-  var scene = Scene(Screen(width, height, panels), input.zooms, places)
-
-  // An icon's clear spots can take long to find, so it's done just for those that may be drawn.
-  scene.screen = Screen(width, height, panels, scene.icons_for(steps))
-  if input.declutter is some(asked) {
-    scene.groupings = declutter.group(scene.screen, scene.zooms, scene.places, asked.gap)
-  }
-
+  screen = Screen(width, height, shapes.rects_of(input.panels else [], height))
+  scene = Scene(screen, input.zooms, places, input.declutter?.gap, steps)
   Request { scene, steps, min_gain: trip.min_gain }
 }
 

@@ -1,36 +1,63 @@
 // What every step of a drive has in common: the screen, the zooms, the places and their groups.
 import ./atlas { Atlas, Views, is_atlas_of, is_ever_shown }
+import ./crowding { Gap }
 import ./declutter { Grouping }
 import ./indexes
 import ./places { Place }
 import ./screens { Icon, Marker, Screen, Zoom }
+import ./spots { ClearSpots }
 
 // One step's markers. The search looks around them, so there's at least the car.
 pub type Required = List<Marker> where it.size > 0
 
 // All that stays the same during a drive.
 pub type Scene {
-  pub screen: Screen,
-  pub zooms: List<Zoom>,
+  pub readonly screen: Screen,
+  pub readonly zooms: List<Zoom>,
   pub readonly places: List<Place>,
-  pub groupings: Map<Zoom, Grouping>,  // It's empty unless the request has `declutter`.
+  pub readonly groupings: Map<Zoom, Grouping>,  // It's empty unless the request has `declutter`.
+  pub readonly spots: ClearSpots,
   atlas: Atlas,
 }
+  claim @spots.screen == @screen
   claim is_atlas_of(@atlas, @places)
 
-pub fn Scene.new(take screen: Screen, zooms: [Zoom], take places: List<Place>) -> Scene {
+// `gap` is that of `declutter`. `steps` only makes their searches quicker, and any other step may
+// be searched too.
+pub fn Scene.new(
+  take screen: Screen,
+  zooms: [Zoom],
+  take places: List<Place>,
+  gap: Gap? = none,
+  steps: [Required] = [],
+) -> Scene {
   atlas = Atlas(places)
-  Scene { screen, zooms, places, groupings: Map(), atlas }
+
+  // An icon's clear spots can take long to find, so it's done just for those that may be drawn.
+  spots = ClearSpots(screen, icons_for(steps, screen, zooms, places, atlas))
+  groupings = if gap is some(given) {
+    declutter.group(screen, zooms, places, given)
+  } else {
+    Map<Zoom, Grouping>()
+  }
+
+  Scene { screen, zooms, places, groupings, spots, atlas }
 }
 
 // The icons that the steps need: their own, and those of the places that are near any of them.
-pub fn Scene.icons_for(self, steps: [Required]) -> List<Icon> {
-  all_views = @zooms.flat_map(zoom => steps.map(required => Views {
+fn icons_for(
+  steps: [Required],
+  screen: Screen,
+  zooms: [Zoom],
+  places: [Place],
+  atlas: Atlas,
+) -> List<Icon> {
+  all_views = zooms.flat_map(zoom => steps.map(required => Views {
     zoom,
-    centers: @screen.reach(required[0], zoom, 0),
+    centers: screen.reach(required[0], zoom, 0),
   }))
 
-  var icons = @atlas.icons_near(@places, @screen, all_views)
+  var icons = atlas.icons_near(places, screen, all_views)
   for required in steps {
     for marker in required { icons.add(marker.icon) }
   }

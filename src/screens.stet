@@ -1,6 +1,5 @@
 // What a screen with panels shows of the map, in a given view.
-import ./rects { AnyPoint, Rect, depth, holds }
-import ./stencils { Stencil, depth_at }
+import ./rects { AnyPoint, Rect, holds }
 
 pub const max_side = 65_535
 pub const max_zoom = 30
@@ -27,45 +26,25 @@ pub type Screen {
   pub readonly width: Side,
   pub readonly height: Side,
   pub readonly panels: List<Rect>,
-  // Many markers share an icon, so its clear spots are worked out only once.
-  known_spots: Map<Icon, List<Rect>>,
-  // The same spots, row by row. It's empty unless round or slanted panels make those quicker.
-  pub readonly stencils: Map<Icon, Stencil>,
 }
-  claim every icon, stencil in @stencils { is_stencil_of(stencil, @width, @height, @panels, icon) }
-  claim every icon, spots in @known_spots { are_clear_spots(spots, @width, @height, @panels, icon) }
+
+pub fn Screen.new(width: Side, height: Side, panels: [Rect]) -> Screen {
+  claim result.width == width and result.height == height and result.panels == panels
+
+  Screen { width, height, panels }
+}
 
 // With its anchor at (x, y), the icon is all on the screen and shares no pixel with a panel.
-pub spec fn is_clear(width: Int, height: Int, panels: [Rect], icon: Icon, x: Int, y: Int) -> Bool {
+pub spec fn is_clear(screen: Screen, icon: Icon, x: Int, y: Int) -> Bool {
   (left, top) = (x - icon.anchor_x, y - icon.anchor_y)
   (right, bottom) = (left + icon.width, top + icon.height)
-  0 <= left and right <= width and 0 <= top and bottom <= height and every panel in panels {
-    right <= panel.left or panel.right <= left or bottom <= panel.top or panel.bottom <= top
-  }
-}
-
-spec fn are_clear_spots(
-  spots: [Rect],
-  width: Int,
-  height: Int,
-  panels: [Rect],
-  icon: Icon,
-) -> Bool {
-  every p: AnyPoint {
-    depth(spots, p.x, p.y) == Int(is_clear(width, height, panels, icon, p.x, p.y))
-  }
-}
-
-spec fn is_stencil_of(
-  stencil: Stencil,
-  width: Int,
-  height: Int,
-  panels: [Rect],
-  icon: Icon,
-) -> Bool {
-  every p: AnyPoint {
-    depth_at(stencil, p.x, p.y) == Int(is_clear(width, height, panels, icon, p.x, p.y))
-  }
+  0 <= left
+    and right <= screen.width
+    and 0 <= top
+    and bottom <= screen.height
+    and every panel in screen.panels {
+      right <= panel.left or panel.right <= left or bottom <= panel.top or panel.bottom <= top
+    }
 }
 
 // The view with this zoom and center shows all of the marker.
@@ -88,9 +67,7 @@ pub spec fn is_copy_shown(
   y: Int,
 ) -> Bool {
   is_clear(
-    screen.width,
-    screen.height,
-    screen.panels,
+    screen,
     marker.icon,
     pixel(marker.x, zoom) + shift - x + screen.width / 2,
     pixel(marker.y, zoom) - y + screen.height / 2,
@@ -167,7 +144,7 @@ pub proof fn shift_follows_center(screen: Screen, marker: Marker, zoom: Zoom, x:
   claim shift_at(screen, marker, zoom, x - shift) == shift_at(screen, marker, zoom, x) - shift
 }
 
-fn Screen.shift(self, marker: Marker, zoom: Zoom, x: Int) -> Int {
+pub fn Screen.shift(self, marker: Marker, zoom: Zoom, x: Int) -> Int {
   claim result == shift_at(self, marker, zoom, x)
 
   // The world's size is a power of two, and a mask is much quicker than a division.
@@ -184,71 +161,19 @@ pub proof fn pixel_is_nearest(position: Fine, zoom: Zoom) {
   claim -size <= 2 * (position - pixel(position, zoom) * size) < size
 }
 
-// `icons` only makes later calls quicker. A marker may have any other icon too.
-pub fn Screen.new(width: Side, height: Side, panels: [Rect], icons: [Icon] = []) -> Screen {
-  claim result.width == width and result.height == height and result.panels == panels
-
-  var known_spots = Map<Icon, List<Rect>>()
-  for icon in icons {
-    if not known_spots.has(icon) { known_spots[icon] = clear_spots(width, height, panels, icon) }
-  }
-
-  var stencils = Map<Icon, Stencil>()
-  if are_ragged(known_spots) {
-    for icon, spots in known_spots {
-      invariant every done, stencil in stencils {
-        is_stencil_of(stencil, width, height, panels, done)
-      }
-
-      stencils[icon] = Stencil(icon.anchor_y, height, spots)
-    }
-  }
-
-  Screen { width, height, panels, known_spots, stencils }
-}
-
-// Piling up one rectangle takes about as long as going through this many of its rows.
-const rows_per_rect = 24
-
-fn are_ragged(known_spots: Map<Icon, List<Rect>>) -> Bool {
-  var count = 0, rows = 0
-  for _, spots in known_spots {
-    count += spots.size
-    rows += spots.sum(piece => piece.bottom - piece.top)
-  }
-
-  rows < count * rows_per_rect
-}
-
-// Where the anchor can be with the icon all on the screen.
-fn spots_inside(width: Side, height: Side, icon: Icon) -> Rect {
+// The screen's pixels where the anchor can be with the icon all on the screen.
+pub fn Screen.spots_inside(self, icon: Icon) -> Rect {
   Rect {
     left: icon.anchor_x,
     top: icon.anchor_y,
-    right: width - icon.width + icon.anchor_x + 1,
-    bottom: height - icon.height + icon.anchor_y + 1,
+    right: @width - icon.width + icon.anchor_x + 1,
+    bottom: @height - icon.height + icon.anchor_y + 1,
   }
-}
-
-// Where the anchor puts some of the icon under the panel.
-fn spots_under(panel: Rect, icon: Icon) -> Rect {
-  Rect {
-    left: panel.left - icon.width + icon.anchor_x + 1,
-    top: panel.top - icon.height + icon.anchor_y + 1,
-    right: panel.right + icon.anchor_x,
-    bottom: panel.bottom + icon.anchor_y,
-  }
-}
-
-fn clear_spots(width: Side, height: Side, panels: [Rect], icon: Icon) -> List<Rect> {
-  claim are_clear_spots(result, width, height, panels, icon)
-
-  rects.subtract(spots_inside(width, height, icon), panels.map(panel => spots_under(panel, icon)))
 }
 
 // The centers that put the copy's anchor on one of the spots. As the center goes one way, the
 // marker goes the other, so this is their mirror image.
-fn Screen.centers_for(self, spots: Rect, marker: Marker, zoom: Zoom, shift: Int) -> Rect {
+pub fn Screen.centers_for(self, spots: Rect, marker: Marker, zoom: Zoom, shift: Int) -> Rect {
   x = pixel(marker.x, zoom) + shift + @width / 2 + 1
   y = pixel(marker.y, zoom) + @height / 2 + 1
   Rect {
@@ -266,7 +191,7 @@ pub fn Screen.reach(self, marker: Marker, zoom: Zoom, shift: Int) -> Rect {
     if is_copy_shown(self, marker, zoom, shift, p.x, p.y) { holds(result, p.x, p.y) }
   }
 
-  @centers_for(spots_inside(@width, @height, marker.icon), marker, zoom, shift)
+  @centers_for(@spots_inside(marker.icon), marker, zoom, shift)
 }
 
 // The shifts of the copies that some center in the window keeps on the screen. The window is no
@@ -290,51 +215,6 @@ pub fn Screen.copies(self, marker: Marker, zoom: Zoom, window: Rect) -> List<Int
   if east != west and @reach(marker, zoom, east).overlaps(window) { shifts.push(east) }
 
   shifts
-}
-
-// Within the window, these are the centers that show all of the marker, as rectangles that don't
-// overlap.
-pub fn Screen.centers_showing(self, marker: Marker, zoom: Zoom, window: Rect) -> List<Rect> {
-  proved require window.right - window.left <= @width
-  claim every p: AnyPoint {
-    if holds(window, p.x, p.y) {
-      depth(result, p.x, p.y) == Int(is_shown(self, marker, zoom, p.x, p.y))
-    }
-  }
-
-  var centers = List<Rect>()
-  for shift in @copies(marker, zoom, window) { @push_centers(edit centers, marker, zoom, shift) }
-
-  centers
-}
-
-fn Screen.push_centers(self, edit centers: List<Rect>, marker: Marker, zoom: Zoom, shift: Int) {
-  claim every p: AnyPoint {
-    depth(centers, p.x, p.y)
-      == depth(old centers, p.x, p.y) + Int(is_copy_shown(self, marker, zoom, shift, p.x, p.y))
-  }
-
-  spots = @known_spots.get(marker.icon) else clear_spots(@width, @height, @panels, marker.icon)
-  spec x = pixel(marker.x, zoom) + shift + @width / 2
-  spec y = pixel(marker.y, zoom) + @height / 2
-  for at, piece in spots {
-    invariant every p: AnyPoint {
-      depth(centers, p.x, p.y)
-        == depth(old centers, p.x, p.y) + depth(spots[..at], x - p.x, y - p.y)
-    }
-
-    centers.push(@centers_for(piece, marker, zoom, shift))
-  }
-}
-
-pub fn Screen.shows(self, marker: Marker, view: View) -> Bool {
-  claim result == is_shown(self, marker, view.zoom, view.x, view.y)
-
-  x = pixel(marker.x, view.zoom) + @shift(marker, view.zoom, view.x) - view.x + @width / 2
-  y = pixel(marker.y, view.zoom) - view.y + @height / 2
-  if not spots_inside(@width, @height, marker.icon).has(x, y) { return false }
-  if @stencils.get(marker.icon) is some(stencil) { return stencil.has(x, y) }
-  @panels.all(panel => not spots_under(panel, marker.icon).has(x, y))
 }
 
 // The map's row where the marker's box starts.

@@ -180,7 +180,7 @@ fn best_in(scene: Scene, overlay: Overlay, wanted: Wanted, window: Rect) -> Rank
 
   prizes = prizes_in(scene, overlay, window)
   goal = Goal { zoom: overlay.zoom, window, required: overlay.markers, prizes, least: wanted.least }
-  peak = try centers.best_center(scene.screen, goal)
+  peak = try centers.best_center(scene.spots, goal)
   Ranked {
     scored: Scored {
       view: View { zoom: overlay.zoom, x: peak.x, y: peak.y },

@@ -1,5 +1,5 @@
 import random
-import ./declutter
+import ./crowding { Gap }
 import ./model
 import ./places { Weight }
 import ./samples { box, marker_at }
@@ -9,8 +9,8 @@ fn place_at(x: Int, y: Int, weight: Weight) -> Place {
   Place { name: "{x},{y}", marker: marker_at(x, y), weight }
 }
 
-fn scene_of(places: [Place], panels: [Rect] = [], zooms: [Zoom] = [10]) -> Scene {
-  Scene(Screen(20, 10, panels), zooms, places)
+fn scene_of(places: [Place], panels: [Rect] = [], zooms: [Zoom] = [10], gap: Gap? = none) -> Scene {
+  Scene(Screen(20, 10, panels), zooms, places, gap)
 }
 
 const car = marker_at(100, 100)
@@ -46,11 +46,10 @@ test "two light places together beat a heavier one" {
 }
 
 test "a heap earns only its leader's weight, so the view goes elsewhere" {
-  var scene = scene_of([place_at(85, 100, 5), place_at(117, 100, 3), place_at(118, 100, 3)])
-  expect best_view(scene, [car])?.score == 6
-
-  scene.groupings = declutter.group(scene.screen, scene.zooms, scene.places, 0)
-  expect best_view(scene, [car]) == Scored { view: View { zoom: 10, x: 95, y: 101 }, score: 5 }
+  places = [place_at(85, 100, 5), place_at(117, 100, 3), place_at(118, 100, 3)]
+  expect best_view(scene_of(places), [car])?.score == 6
+  expect best_view(scene_of(places, gap: 0), [car])
+    == Scored { view: View { zoom: 10, x: 95, y: 101 }, score: 5 }
 }
 
 test "a place that would lose one pixel earns nothing" {

@@ -24,7 +24,7 @@ pub fn shown_in(scene: Scene, overlay: Overlay, view: View) -> List<Size> {
     invariant shown
       == near[..nth].filter(done => counts(scene, overlay.markers, done, view.zoom, view.x, view.y))
 
-    if overlay.leaves_whole(scene.screen, scene.places[at].marker, view) { shown.push(at) }
+    if overlay.leaves_whole(scene.spots, scene.places[at].marker, view) { shown.push(at) }
   }
 
   shown
