@@ -5,8 +5,8 @@
 // the panels out, which gives each row a ceiling, and just the rows that might win are worked out.
 import ./places { Weight }
 import ./rects { AnyPoint, Rect, Span, depth, holds }
-import ./screens { Marker, Screen, Zoom, is_shown, pixel, shows_all }
-import ./spots { ClearSpots }
+import ./screens { Icon, Marker, Screen, Zoom, is_shown, pixel, shows_all }
+import ./spots { ClearSpots, are_stencils_of }
 import ./stencils { Stencil, depth_at, depth_in_row }
 import ./sweep { Line, Peak, Pile, height_at, height_on, outranks }
 
@@ -51,12 +51,25 @@ pub fn best_center(spots: ClearSpots, goal: Goal) -> Peak? {
 
   if goal.prizes.sum(prize => Int(prize.weight)) < goal.least { return none }
 
-  needs = one_each(spots.screen, goal.required, goal.zoom)
-  if stamps_of(spots, goal, needs) is some(need_stamps)
-      and stamps_of(spots, goal, goal.prizes) is some(prize_stamps) {
-    return best_by_rows(spots.screen, goal, need_stamps, prize_stamps)
+  if spots.known is :ragged(stencils) and has_every_icon(stencils, goal) {
+    best_by_rows(spots.screen, stencils, goal)
+  } else {
+    best_by_sweep(spots, goal)
   }
+}
 
+// It's true at each step that the scene was made for. The sweep can do without, though slowly.
+fn has_every_icon(stencils: Map<Icon, Stencil>, goal: Goal) -> Bool {
+  goal.required.all(marker => stencils.has(marker.icon))
+    and goal.prizes.all(prize => stencils.has(prize.marker.icon))
+}
+
+fn best_by_sweep(spots: ClearSpots, goal: Goal) -> Peak? {
+  proved require is_searchable(spots.screen, goal.window)
+  claim result is not some(peak) or meets(spots.screen, goal, peak)
+  claim every p: AnyPoint { is_ruled_out(spots.screen, goal, result, p.x, p.y) }
+
+  needs = one_each(spots.screen, goal.required, goal.zoom)
   var blocks = pile_of(spots, goal, needs)
   blocks.add(goal.window, -needs.size)
   peak = try sweep.highest_free_point(pile_of(spots, goal, goal.prizes), blocks)
@@ -109,14 +122,16 @@ spec fn stamped(stamps: [Stamp], x: Int, y: Int) -> Int {
   stamps.sum(stamp => stamp.weight * depth_at(stamp.stencil, stamp.x - x, stamp.y - y))
 }
 
-// Returns none unless the screen has a stencil for each of the prizes.
-fn stamps_of(spots: ClearSpots, goal: Goal, prizes: [Prize]) -> List<Stamp>? {
-  proved require is_searchable(spots.screen, goal.window)
-  claim if result is some(stamps) {
-    every p: AnyPoint {
-      if holds(goal.window, p.x, p.y) {
-        stamped(stamps, p.x, p.y) == winnings(spots.screen, prizes, goal.zoom, p.x, p.y)
-      }
+fn stamps_of(
+  screen: Screen,
+  stencils: Map<Icon, Stencil>,
+  goal: Goal,
+  prizes: [Prize],
+) -> List<Stamp> {
+  proved require is_searchable(screen, goal.window), are_stencils_of(stencils, screen)
+  claim every p: AnyPoint {
+    if holds(goal.window, p.x, p.y) {
+      stamped(result, p.x, p.y) == winnings(screen, prizes, goal.zoom, p.x, p.y)
     }
   }
 
@@ -124,14 +139,14 @@ fn stamps_of(spots: ClearSpots, goal: Goal, prizes: [Prize]) -> List<Stamp>? {
   for at, prize in prizes {
     invariant every p: AnyPoint {
       if holds(goal.window, p.x, p.y) {
-        stamped(stamps, p.x, p.y) == winnings(spots.screen, prizes[..at], goal.zoom, p.x, p.y)
+        stamped(stamps, p.x, p.y) == winnings(screen, prizes[..at], goal.zoom, p.x, p.y)
       }
     }
 
-    stencil = try spots.stencils.get(prize.marker.icon)
-    x = pixel(prize.marker.x, goal.zoom) + spots.screen.width / 2
-    y = pixel(prize.marker.y, goal.zoom) + spots.screen.height / 2
-    for shift in spots.screen.copies(prize.marker, goal.zoom, goal.window) {
+    stencil = stencils.get(prize.marker.icon) else panic("every icon has a stencil")
+    x = pixel(prize.marker.x, goal.zoom) + screen.width / 2
+    y = pixel(prize.marker.y, goal.zoom) + screen.height / 2
+    for shift in screen.copies(prize.marker, goal.zoom, goal.window) {
       stamps.push(Stamp { stencil, x: x + shift, y, weight: prize.weight })
     }
   }
@@ -141,17 +156,14 @@ fn stamps_of(spots: ClearSpots, goal: Goal, prizes: [Prize]) -> List<Stamp>? {
   stamps
 }
 
-fn best_by_rows(screen: Screen, goal: Goal, needs: [Stamp], prizes: [Stamp]) -> Peak? {
-  proved require is_searchable(screen, goal.window)
-  proved require every p: AnyPoint {
-    if holds(goal.window, p.x, p.y) {
-      (stamped(needs, p.x, p.y) == goal.required.size) == fits(screen, goal, p.x, p.y)
-        and stamped(prizes, p.x, p.y) == winnings(screen, goal.prizes, goal.zoom, p.x, p.y)
-    }
-  }
-
+fn best_by_rows(screen: Screen, stencils: Map<Icon, Stencil>, goal: Goal) -> Peak? {
+  proved require is_searchable(screen, goal.window), are_stencils_of(stencils, screen)
+  proved require has_every_icon(stencils, goal)
   claim result is not some(peak) or meets(screen, goal, peak)
   claim every p: AnyPoint { is_ruled_out(screen, goal, result, p.x, p.y) }
+
+  needs = stamps_of(screen, stencils, goal, one_each(screen, goal.required, goal.zoom))
+  prizes = stamps_of(screen, stencils, goal, goal.prizes)
 
   // The most promising rows come first, so that they rule out the most.
   window = goal.window

@@ -18,12 +18,13 @@ test "going by rows finds the center that the sweep does, ties included" (seed: 
   icons = (required + prizes.map(prize => prize.marker)).map(marker => marker.icon)
   screen = Screen(width, height, panels)
   (by_rows, swept) = (ClearSpots(screen, icons), ClearSpots(screen))
-  expect not by_rows.stencils.is_empty() and swept.stencils.is_empty()
+  expect by_rows.known is :ragged(_) and swept.known is :simple(_)
 
   window = screen.reach(required[0], 10, 0)
   goal = Goal { zoom: 10, window, required, prizes, least: 0 }
   best = best_center(swept, goal)
   expect best_center(by_rows, goal) == best
+  expect best_center(ClearSpots(screen, icons.first_items(1)), goal) == best
 
   most = best?.height else 0
   for spots in [by_rows, swept] {

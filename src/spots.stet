@@ -4,14 +4,15 @@ import ./rects { AnyPoint, Rect, depth, holds }
 import ./screens { Icon, Marker, Screen, View, Zoom, is_clear, is_copy_shown, is_shown, pixel }
 import ./stencils { Stencil, depth_at }
 
-pub type ClearSpots {
-  pub readonly screen: Screen,
-  known_spots: Map<Icon, List<Rect>>,
-  // The same spots, row by row. It's empty unless round or slanted panels make those quicker.
-  pub readonly stencils: Map<Icon, Stencil>,
-}
-  claim every icon, stencil in @stencils { is_stencil_of(stencil, @screen, icon) }
-  claim every icon, spots in @known_spots { are_clear_spots(spots, @screen, icon) }
+pub type ClearSpots { pub readonly screen: Screen, pub readonly known: Known }
+  claim match @known {
+    :simple(pieces) => every icon, spots in pieces { are_clear_spots(spots, @screen, icon) }
+    :ragged(stencils) => are_stencils_of(stencils, @screen)
+  }
+
+// Each icon's spots, in the form that's quicker to search. Round or slanted panels make them
+// ragged: they would take a thousand rectangles or more, so they're kept row by row.
+pub type Known = simple(Map<Icon, List<Rect>>) | ragged(Map<Icon, Stencil>)
 
 spec fn are_clear_spots(spots: [Rect], screen: Screen, icon: Icon) -> Bool {
   every p: AnyPoint {
@@ -19,9 +20,11 @@ spec fn are_clear_spots(spots: [Rect], screen: Screen, icon: Icon) -> Bool {
   }
 }
 
-spec fn is_stencil_of(stencil: Stencil, screen: Screen, icon: Icon) -> Bool {
-  every p: AnyPoint {
-    depth_at(stencil, p.x, p.y) == Int(is_clear(screen, icon, p.x, p.y))
+pub spec fn are_stencils_of(stencils: Map<Icon, Stencil>, screen: Screen) -> Bool {
+  every icon, stencil in stencils {
+    every p: AnyPoint {
+      depth_at(stencil, p.x, p.y) == Int(is_clear(screen, icon, p.x, p.y))
+    }
   }
 }
 
@@ -29,29 +32,29 @@ spec fn is_stencil_of(stencil: Stencil, screen: Screen, icon: Icon) -> Bool {
 pub fn ClearSpots.new(screen: Screen, icons: [Icon] = []) -> ClearSpots {
   claim result.screen == screen
 
-  var known_spots = Map<Icon, List<Rect>>()
+  var pieces = Map<Icon, List<Rect>>()
   for icon in icons {
-    if not known_spots.has(icon) { known_spots[icon] = clear_spots(screen, icon) }
+    if not pieces.has(icon) { pieces[icon] = clear_spots(screen, icon) }
   }
+
+  if not are_ragged(pieces) { return ClearSpots { screen, known: :simple(pieces) } }
 
   var stencils = Map<Icon, Stencil>()
-  if are_ragged(known_spots) {
-    for icon, spots in known_spots {
-      invariant every done, stencil in stencils { is_stencil_of(stencil, screen, done) }
+  for icon, spots in pieces {
+    invariant are_stencils_of(stencils, screen)
 
-      stencils[icon] = Stencil(icon.anchor_y, screen.height, spots)
-    }
+    stencils[icon] = Stencil(icon.anchor_y, screen.height, spots)
   }
 
-  ClearSpots { screen, known_spots, stencils }
+  ClearSpots { screen, known: :ragged(stencils) }
 }
 
 // Piling up one rectangle takes about as long as going through this many of its rows.
 const rows_per_rect = 24
 
-fn are_ragged(known_spots: Map<Icon, List<Rect>>) -> Bool {
+fn are_ragged(pieces: Map<Icon, List<Rect>>) -> Bool {
   var count = 0, rows = 0
-  for _, spots in known_spots {
+  for _, spots in pieces {
     count += spots.size
     rows += spots.sum(piece => piece.bottom - piece.top)
   }
@@ -82,7 +85,10 @@ pub fn ClearSpots.shows(self, marker: Marker, view: View) -> Bool {
   x = pixel(marker.x, view.zoom) + shift - view.x + @screen.width / 2
   y = pixel(marker.y, view.zoom) - view.y + @screen.height / 2
   if not @screen.spots_inside(marker.icon).has(x, y) { return false }
-  if @stencils.get(marker.icon) is some(stencil) { return stencil.has(x, y) }
+  if @known is :ragged(stencils) and stencils.get(marker.icon) is some(stencil) {
+    return stencil.has(x, y)
+  }
+
   @screen.panels.all(panel => not spots_under(panel, marker.icon).has(x, y))
 }
 
@@ -98,27 +104,38 @@ pub fn ClearSpots.centers_showing(self, marker: Marker, zoom: Zoom, window: Rect
 
   var centers = List<Rect>()
   for shift in @screen.copies(marker, zoom, window) {
-    @push_centers(edit centers, marker, zoom, shift)
+    if @known is :simple(pieces) and pieces.get(marker.icon) is some(spots) {
+      push_centers(edit centers, @screen, spots, marker, zoom, shift)
+    } else {
+      push_centers(edit centers, @screen, clear_spots(@screen, marker.icon), marker, zoom, shift)
+    }
   }
 
   centers
 }
 
-fn ClearSpots.push_centers(self, edit centers: List<Rect>, marker: Marker, zoom: Zoom, shift: Int) {
+fn push_centers(
+  edit centers: List<Rect>,
+  screen: Screen,
+  spots: [Rect],
+  marker: Marker,
+  zoom: Zoom,
+  shift: Int,
+) {
+  proved require are_clear_spots(spots, screen, marker.icon)
   claim every p: AnyPoint {
     depth(centers, p.x, p.y)
-      == depth(old centers, p.x, p.y) + Int(is_copy_shown(@screen, marker, zoom, shift, p.x, p.y))
+      == depth(old centers, p.x, p.y) + Int(is_copy_shown(screen, marker, zoom, shift, p.x, p.y))
   }
 
-  spots = @known_spots.get(marker.icon) else clear_spots(@screen, marker.icon)
-  spec x = pixel(marker.x, zoom) + shift + @screen.width / 2
-  spec y = pixel(marker.y, zoom) + @screen.height / 2
+  spec x = pixel(marker.x, zoom) + shift + screen.width / 2
+  spec y = pixel(marker.y, zoom) + screen.height / 2
   for at, piece in spots {
     invariant every p: AnyPoint {
       depth(centers, p.x, p.y)
         == depth(old centers, p.x, p.y) + depth(spots[..at], x - p.x, y - p.y)
     }
 
-    centers.push(@screen.centers_for(piece, marker, zoom, shift))
+    centers.push(screen.centers_for(piece, marker, zoom, shift))
   }
 }

@@ -26,8 +26,14 @@ test "a pin stands above its position" {
 test "each center that shows a marker is in just one rectangle" {
   marker = marker_at(100, 50, 3, 2)
   icons: List<Icon> = if each(true, false) { [marker.icon] } else { [] }
-  spots = ClearSpots(Screen(21, 10, [box(-2, -2, 8, 5), box(4, 1, 5, 5), box(15, 8, 6, 2)]), icons)
-  window = box(each(85, 94), 40, 21, 20)
+
+  // The short screen counts as ragged, and the tall one doesn't.
+  height = each(10, 400)
+  panels = [box(-2, -2, 8, 5), box(4, 1, 5, 5), box(15, 8, 6, 2)]
+  spots = ClearSpots(Screen(21, height, panels), icons)
+  expect (spots.known is :ragged(_)) == (height == 10 and not icons.is_empty())
+
+  window = box(each(85, 94), 35 + height / 2, 21, 20)
   centers = spots.centers_showing(marker, 10, window)
   for y in window.top..window.bottom {
     for x in window.left..window.right {
@@ -39,11 +45,11 @@ test "each center that shows a marker is in just one rectangle" {
 
 test "only a screen with ragged panels has stencils, and they show the same markers" {
   marker = marker_at(100, 50, 3, 2)
-  expect ClearSpots(Screen(800, 480, [box(0, 0, 200, 90)]), [marker.icon]).stencils.is_empty()
+  expect ClearSpots(Screen(800, 480, [box(0, 0, 200, 90)]), [marker.icon]).known is :simple(_)
 
   slope = Screen(40, 30, List.filled_by(30, y => box(0, y, y + 1, 1)))
   (quick, plain) = (ClearSpots(slope, [marker.icon]), ClearSpots(slope))
-  expect quick.stencils.has(marker.icon)
+  expect quick.known is :ragged(stencils) and stencils.has(marker.icon)
   for y in 30..70 {
     for x in 75..125 {
       view = View { zoom: 10, x, y }
