@@ -20,6 +20,13 @@ pub spec fn winnings(screen: Screen, prizes: [Prize], zoom: Zoom, x: Int, y: Int
   prizes.sum(prize => if is_shown(screen, prize.marker, zoom, x, y) { prize.weight } else { 0 })
 }
 
+// How many of the required markers this center hides some part of.
+spec fn hidden_count(screen: Screen, required: [Marker], zoom: Zoom, x: Int, y: Int) -> Int {
+  claim (result == 0) == shows_all(screen, required, zoom, x, y)
+
+  required.count(marker => not is_shown(screen, marker, zoom, x, y))
+}
+
 spec fn fits(screen: Screen, goal: Goal, x: Int, y: Int) -> Bool {
   holds(goal.window, x, y) and shows_all(screen, goal.required, goal.zoom, x, y)
 }
@@ -69,36 +76,43 @@ fn best_by_sweep(spots: ClearSpots, goal: Goal) -> Peak? {
   claim result is not some(peak) or meets(spots.screen, goal, peak)
   claim every p: AnyPoint { is_ruled_out(spots.screen, goal, result, p.x, p.y) }
 
-  needs = one_each(spots.screen, goal.required, goal.zoom)
-  var blocks = pile_of(spots, goal, needs)
-  blocks.add(goal.window, -needs.size)
-  peak = try sweep.highest_free_point(pile_of(spots, goal, goal.prizes), blocks)
+  peak = try sweep.highest_free_point(pile_of_winnings(spots, goal), pile_of_hidden(spots, goal))
   if peak.height >= goal.least { peak } else { none }
 }
 
-// A view wins the number of these markers only if it shows them all.
-fn one_each(screen: Screen, markers: [Marker], zoom: Zoom) -> List<Prize> {
-  claim every p: AnyPoint {
-    (winnings(screen, result, zoom, p.x, p.y) == markers.size)
-      == shows_all(screen, markers, zoom, p.x, p.y)
-  }
-
-  markers.map(marker => Prize { marker, weight: 1 })
-}
-
 // A pile whose height at each center is what it wins.
-fn pile_of(spots: ClearSpots, goal: Goal, prizes: [Prize]) -> Pile {
+fn pile_of_winnings(spots: ClearSpots, goal: Goal) -> Pile {
   proved require is_searchable(spots.screen, goal.window)
   claim result.window == goal.window
   claim every p: AnyPoint {
     if holds(goal.window, p.x, p.y) {
-      height_at(result, p.x, p.y) == winnings(spots.screen, prizes, goal.zoom, p.x, p.y)
+      height_at(result, p.x, p.y) == winnings(spots.screen, goal.prizes, goal.zoom, p.x, p.y)
     }
   }
 
   var pile = Pile(goal.window)
-  for prize in prizes {
+  for prize in goal.prizes {
     add_all(edit pile, spots.centers_showing(prize.marker, goal.zoom, goal.window), prize.weight)
+  }
+
+  pile
+}
+
+// A pile whose height at each center is how many of the required markers it hides.
+fn pile_of_hidden(spots: ClearSpots, goal: Goal) -> Pile {
+  proved require is_searchable(spots.screen, goal.window)
+  claim result.window == goal.window
+  claim every p: AnyPoint {
+    if holds(goal.window, p.x, p.y) {
+      height_at(result, p.x, p.y) == hidden_count(spots.screen, goal.required, goal.zoom, p.x, p.y)
+    }
+  }
+
+  // They all start as hidden, and each takes 1 off that count where it's shown.
+  var pile = Pile(goal.window)
+  pile.add(goal.window, goal.required.size)
+  for marker in goal.required {
+    add_all(edit pile, spots.centers_showing(marker, goal.zoom, goal.window), -1)
   }
 
   pile
@@ -115,45 +129,89 @@ fn add_all(edit pile: Pile, centers: [Rect], weight: Int) {
   for piece in centers { pile.add(piece, weight) }
 }
 
-// One copy of a prize. A center wins it if (x, y) less that center is in the stencil.
-data Stamp { stencil: read Stencil, x: Int, y: Int, weight: Weight }
+// One copy of a marker, which adds its weight to each center that shows it. A center does if (x, y)
+// less that center is in the stencil.
+data Stamp { stencil: read Stencil, x: Int, y: Int, weight: Int }
 
 spec fn stamped(stamps: [Stamp], x: Int, y: Int) -> Int {
   stamps.sum(stamp => stamp.weight * depth_at(stamp.stencil, stamp.x - x, stamp.y - y))
 }
 
-fn stamps_of(
-  screen: Screen,
-  stencils: Map<Icon, Stencil>,
-  goal: Goal,
-  prizes: [Prize],
-) -> List<Stamp> {
+fn prize_stamps(screen: Screen, stencils: Map<Icon, Stencil>, goal: Goal) -> List<Stamp> {
   proved require is_searchable(screen, goal.window), are_stencils_of(stencils, screen)
   claim every p: AnyPoint {
     if holds(goal.window, p.x, p.y) {
-      stamped(result, p.x, p.y) == winnings(screen, prizes, goal.zoom, p.x, p.y)
+      stamped(result, p.x, p.y) == winnings(screen, goal.prizes, goal.zoom, p.x, p.y)
     }
   }
 
   var stamps = List<Stamp>()
-  for at, prize in prizes {
+  for at, prize in goal.prizes {
     invariant every p: AnyPoint {
       if holds(goal.window, p.x, p.y) {
-        stamped(stamps, p.x, p.y) == winnings(screen, prizes[..at], goal.zoom, p.x, p.y)
+        stamped(stamps, p.x, p.y) == winnings(screen, goal.prizes[..at], goal.zoom, p.x, p.y)
       }
     }
 
-    stencil = stencils.get(prize.marker.icon) else panic("every icon has a stencil")
-    x = pixel(prize.marker.x, goal.zoom) + screen.width / 2
-    y = pixel(prize.marker.y, goal.zoom) + screen.height / 2
-    for shift in screen.copies(prize.marker, goal.zoom, goal.window) {
-      stamps.push(Stamp { stencil, x: x + shift, y, weight: prize.weight })
-    }
+    push_stamps(edit stamps, screen, stencils, goal, prize.marker, prize.weight)
   }
 
   // Neighbors then read the same rows, which is much quicker.
   stamps.sort_by_int(stamp => stamp.y)
   stamps
+}
+
+// All the required markers start as hidden, and each takes 1 off that count where it's shown.
+fn required_stamps(screen: Screen, stencils: Map<Icon, Stencil>, goal: Goal) -> List<Stamp> {
+  proved require is_searchable(screen, goal.window), are_stencils_of(stencils, screen)
+  claim every p: AnyPoint {
+    if holds(goal.window, p.x, p.y) {
+      goal.required.size + stamped(result, p.x, p.y)
+        == hidden_count(screen, goal.required, goal.zoom, p.x, p.y)
+    }
+  }
+
+  var stamps = List<Stamp>()
+  for at, marker in goal.required {
+    invariant every p: AnyPoint {
+      if holds(goal.window, p.x, p.y) {
+        at + stamped(stamps, p.x, p.y)
+          == hidden_count(screen, goal.required[..at], goal.zoom, p.x, p.y)
+      }
+    }
+
+    push_stamps(edit stamps, screen, stencils, goal, marker, -1)
+  }
+
+  stamps.sort_by_int(stamp => stamp.y)
+  stamps
+}
+
+fn push_stamps(
+  edit stamps: List<Stamp>,
+  screen: Screen,
+  stencils: Map<Icon, Stencil>,
+  goal: Goal,
+  marker: Marker,
+  weight: Int,
+) {
+  from stencils
+
+  proved require is_searchable(screen, goal.window), are_stencils_of(stencils, screen)
+  claim every p: AnyPoint {
+    if holds(goal.window, p.x, p.y) {
+      stamped(stamps, p.x, p.y)
+        == stamped(old stamps, p.x, p.y)
+          + if is_shown(screen, marker, goal.zoom, p.x, p.y) { weight } else { 0 }
+    }
+  }
+
+  stencil = stencils.get(marker.icon) else panic("every icon has a stencil")
+  x = pixel(marker.x, goal.zoom) + screen.width / 2
+  y = pixel(marker.y, goal.zoom) + screen.height / 2
+  for shift in screen.copies(marker, goal.zoom, goal.window) {
+    stamps.push(Stamp { stencil, x: x + shift, y, weight })
+  }
 }
 
 fn best_by_rows(screen: Screen, stencils: Map<Icon, Stencil>, goal: Goal) -> Peak? {
@@ -162,8 +220,8 @@ fn best_by_rows(screen: Screen, stencils: Map<Icon, Stencil>, goal: Goal) -> Pea
   claim result is not some(peak) or meets(screen, goal, peak)
   claim every p: AnyPoint { is_ruled_out(screen, goal, result, p.x, p.y) }
 
-  needs = stamps_of(screen, stencils, goal, one_each(screen, goal.required, goal.zoom))
-  prizes = stamps_of(screen, stencils, goal, goal.prizes)
+  prizes = prize_stamps(screen, stencils, goal)
+  required = required_stamps(screen, stencils, goal)
 
   // The most promising rows come first, so that they rule out the most.
   window = goal.window
@@ -182,9 +240,9 @@ fn best_by_rows(screen: Screen, stencils: Map<Icon, Stencil>, goal: Goal) -> Pea
     }
 
     if not is_better(ceiling, best, goal) { continue }
-    gains = line_of(prizes, window, ceiling.y, 0)
-    blocks = line_of(needs, window, ceiling.y, -goal.required.size)
-    found = sweep.highest_free_on(gains, blocks, ceiling.y) else continue
+    gains = line_of(prizes, window, ceiling.y, start: 0)
+    hidden = line_of(required, window, ceiling.y, start: goal.required.size)
+    found = sweep.highest_free_on(gains, hidden, ceiling.y) else continue
     if is_better(found, best, goal) { best = found }
   }
 
