@@ -1,6 +1,8 @@
 import random
+import ./goals { Prize }
 import ./model
 import ./samples { box }
+import ./screens { Screen }
 
 test "going by rows finds the center that the sweep does, ties included" (seed: u32) {
   var rng = random.new(seed)
@@ -17,17 +19,17 @@ test "going by rows finds the center that the sweep does, ties included" (seed: 
 
   icons = (required + prizes.map(prize => prize.marker)).map(marker => marker.icon)
   screen = Screen(width, height, panels)
-  (by_rows, swept) = (ClearSpots(screen, icons), ClearSpots(screen))
-  expect by_rows.known is :ragged(_) and swept.known is :simple(_)
+  (ragged, simple) = (ClearSpots(screen, icons), ClearSpots(screen))
+  expect ragged.known is :ragged(_) and simple.known is :simple(_)
 
   window = screen.reach(required[0], 10, 0)
   goal = Goal { zoom: 10, window, required, prizes, least: 0 }
-  best = best_center(swept, goal)
-  expect best_center(by_rows, goal) == best
+  best = best_center(simple, goal)
+  expect best_center(ragged, goal) == best
   expect best_center(ClearSpots(screen, icons.first_items(1)), goal) == best
 
   most = best?.height else 0
-  for spots in [by_rows, swept] {
+  for spots in [ragged, simple] {
     expect best_center(spots, Goal { ..goal, least: most }) == best
     expect best_center(spots, Goal { ..goal, least: most + 1 }) is none
   }

@@ -1,6 +1,7 @@
 // Searches the zooms for one step's best view, which rules.stet defines.
 import ./atlas { Views }
-import ./centers { Goal, Prize, winnings }
+import ./centers
+import ./goals { Goal, Prize, winnings }
 import ./indexes
 import ./overlay { Overlay }
 import ./places { Place }
