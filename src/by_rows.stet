@@ -13,6 +13,7 @@ pub fn has_every_icon(stencils: Map<Icon, Stencil>, goal: Goal) -> Bool {
     and goal.prizes.all(prize => stencils.has(prize.marker.icon))
 }
 
+// Returns none if no center will do.
 pub fn best_center(screen: Screen, stencils: Map<Icon, Stencil>, goal: Goal) -> Peak? {
   proved require is_searchable(screen, goal.window), are_stencils_of(stencils, screen)
   proved require has_every_icon(stencils, goal)
@@ -83,6 +84,7 @@ spec fn stamped(stamps: [Stamp], x: Int, y: Int) -> Int {
 
 fn prize_stamps(screen: Screen, stencils: Map<Icon, Stencil>, goal: Goal) -> List<Stamp> {
   proved require is_searchable(screen, goal.window), are_stencils_of(stencils, screen)
+  proved require has_every_icon(stencils, goal)
   claim every p: AnyPoint {
     if holds(goal.window, p.x, p.y) {
       stamped(result, p.x, p.y) == winnings(screen, goal.prizes, goal.zoom, p.x, p.y)
@@ -108,6 +110,7 @@ fn prize_stamps(screen: Screen, stencils: Map<Icon, Stencil>, goal: Goal) -> Lis
 // All the required markers start as hidden, and each takes 1 off that count where it's shown.
 fn required_stamps(screen: Screen, stencils: Map<Icon, Stencil>, goal: Goal) -> List<Stamp> {
   proved require is_searchable(screen, goal.window), are_stencils_of(stencils, screen)
+  proved require has_every_icon(stencils, goal)
   claim every p: AnyPoint {
     if holds(goal.window, p.x, p.y) {
       goal.required.size + stamped(result, p.x, p.y)
@@ -142,6 +145,7 @@ fn push_stamps(
   from stencils
 
   proved require is_searchable(screen, goal.window), are_stencils_of(stencils, screen)
+  proved require stencils.has(marker.icon)
   claim every p: AnyPoint {
     if holds(goal.window, p.x, p.y) {
       stamped(stamps, p.x, p.y)
@@ -150,7 +154,7 @@ fn push_stamps(
     }
   }
 
-  stencil = stencils.get(marker.icon) else panic("every icon has a stencil")
+  stencil = stencils.get(marker.icon) else panic("the callers prove that it has one")
   x = pixel(marker.x, goal.zoom) + screen.width / 2
   y = pixel(marker.y, goal.zoom) + screen.height / 2
   for shift in screen.copies(marker, goal.zoom, goal.window) {
@@ -158,7 +162,7 @@ fn push_stamps(
   }
 }
 
-// Row `y` of the window, whose height is `start` and what each center wins.
+// Row `y` of the window, whose height at each center is `start` plus the stamps' weights there.
 fn line_of(stamps: [Stamp], window: Rect, y: Int, start: Int) -> Line {
   require not window.is_empty()
   claim result.window == window

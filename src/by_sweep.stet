@@ -5,6 +5,7 @@ import ./rects { AnyPoint, Rect, depth, holds }
 import ./spots { ClearSpots }
 import ./sweep { Peak, Pile, height_at }
 
+// Returns none if no center will do.
 pub fn best_center(spots: ClearSpots, goal: Goal) -> Peak? {
   proved require is_searchable(spots.screen, goal.window)
   claim result is not some(peak) or meets(spots.screen, goal, peak)
@@ -45,7 +46,15 @@ fn pile_of_hidden(spots: ClearSpots, goal: Goal) -> Pile {
   // They all start as hidden, and each takes 1 off that count where it's shown.
   var pile = Pile(goal.window)
   pile.add(goal.window, goal.required.size)
-  for marker in goal.required {
+  for at, marker in goal.required {
+    invariant pile.window == goal.window and every p: AnyPoint {
+      if holds(goal.window, p.x, p.y) {
+        height_at(pile, p.x, p.y)
+          == hidden_count(spots.screen, goal.required[..at], goal.zoom, p.x, p.y)
+            + (goal.required.size - at)
+      }
+    }
+
     add_all(edit pile, spots.centers_showing(marker, goal.zoom, goal.window), -1)
   }
 
