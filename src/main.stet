@@ -7,7 +7,7 @@ import ./report
 import ./request { Input, Request }
 import ./rules { counted }
 import ./screens { Marker, View }
-import ./shapes
+import ./whole
 
 // Chooses the center and zoom of a dashboard map. It reads a request in JSON, and prints a line of
 // JSON for each step. It exits with 1 if a step has no possible view, and 2 if the request is
@@ -89,15 +89,15 @@ pub proof fn required_markers_are_whole(
   claim asked.steps[step].size == request.steps_in(input)[step].size
   claim if choices[step].scored() is some(scored) {
     every marker in asked.steps[step] {
-      shapes.is_whole(asked.scene.screen, input.panels else [], marker, scored.view)
+      whole.is_whole(asked.scene.screen, input.panels else [], marker, scored.view)
     }
   }
 
   if choices[step].scored() is some(scored) {
     prove every marker in asked.steps[step] {
-      shapes.is_whole(asked.scene.screen, input.panels else [], marker, scored.view)
+      whole.is_whole(asked.scene.screen, input.panels else [], marker, scored.view)
     } by {
-      shapes.shown_means_whole(asked.scene.screen, input.panels else [], marker, scored.view)
+      whole.shown_means_whole(asked.scene.screen, input.panels else [], marker, scored.view)
     }
   }
 }
