@@ -2,7 +2,8 @@
 // limits. It doesn't use the records in request.stet, so a field that's misnamed there fails a
 // test. A latitude always comes before a longitude.
 import json { Json, Tree }
-import ./shapes { Circle, Outline, Polygon, Rectangle, Shape }
+import ./polygons { Outline, Polygon }
+import ./shapes { Circle, Rectangle, Shape }
 
 // A field that's none is left out of the JSON.
 pub data Draft is Json {

@@ -6,8 +6,9 @@ import ./drafts {
   Declutter, Draft, Drive, Kind, Point, Sides, circle, place, point, polygon, rectangle,
 }
 import ./model
+import ./polygons { Corner }
 import ./scenes { Scene }
-import ./shapes { Corner, Shape }
+import ./shapes { Shape }
 import ./sketch { Sketch }
 
 fn with_tool(body: fn()) { scenarios.run(main, autostart: false, body) }

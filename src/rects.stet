@@ -17,6 +17,10 @@ pub spec fn any_holds(rects: [Rect], x: Int, y: Int) -> Bool {
   any rect in rects { holds(rect, x, y) }
 }
 
+pub spec fn any_span_has(spans: [Span], x: Int) -> Bool {
+  any span in spans { span.left <= x < span.right }
+}
+
 // How many of the rectangles hold the point.
 pub spec fn depth(rects: [Rect], x: Int, y: Int) -> Int { rects.count(rect => holds(rect, x, y)) }
 

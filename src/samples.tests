@@ -1,8 +1,8 @@
 // Builds small scenes for the tests.
 import random
+import ./polygons { Corner, Outline }
 import ./rects { Rect }
 import ./screens { Icon, Marker, Offset }
-import ./shapes { Corner, Outline }
 
 pub fn box(x: Int, y: Int, width: Int, height: Int) -> Rect {
   Rect { left: x, top: y, right: x + width, bottom: y + height }

@@ -2,8 +2,9 @@
 //
 // A shape's coordinates are the lines between pixels, so (0, 0) is the screen's top left corner.
 import json { Json }
-import ./rects { AnyPoint, Rect, Span, any_holds }
-import ./screens { Offset, Side, max_side }
+import ./polygons { Polygon, polygon_covers }
+import ./rects { AnyPoint, Rect, Span, any_holds, any_span_has }
+import ./screens { Offset, Side }
 
 pub type Shape = rectangle(Rectangle) | circle(Circle) | polygon(Polygon)
 
@@ -11,20 +12,6 @@ pub Shape is Json { tag = :member("shape") }
 
 pub data Rectangle { x: Offset, y: Offset, width: Side, height: Side }
 pub data Circle { x: Offset, y: Offset, radius: Side }
-pub data Polygon { points: Outline }
-pub type Corner = (Offset, Offset)
-pub type Outline = List<Corner> where it.size >= 3, "needs at least three points"
-
-// An edge's way through one row. `enters` and `leaves` are its x at the top and the bottom of the
-// row, times its height. Its direction is 1 if it goes down, and -1 if it goes up.
-data Passage { enters: Int, leaves: Int, height: Height, direction: Int }
-type Height = Int where 1 <= it <= 2 * max_side
-
-// A passage's line. Two passages have the same one only if they coincide.
-data Track { enters: i128, leaves: i128 }
-
-// The columns that a passage cuts, and its direction, which counts for all those after them.
-data Crossing { span: Span, direction: Int }
 
 // The shape covers some part of the pixel.
 pub spec fn covers_pixel(shape: Shape, x: Int, y: Int) -> Bool {
@@ -40,68 +27,6 @@ spec fn circle_covers(circle: Circle, x: Int, y: Int) -> Bool {
   across = max(0, max(x - circle.x, circle.x - (x + 1)))
   down = max(0, max(y - circle.y, circle.y - (y + 1)))
   across * across + down * down < circle.radius * circle.radius
-}
-
-// The outline winds around some part of the pixel that has area. Either a border cuts through the
-// pixel, and the outline winds around at least one side of that, or else the whole pixel is like
-// its middle. So where an outline crosses itself, all that it winds around is covered. That's the
-// safer of the two usual ways to fill it.
-spec fn polygon_covers(points: [Corner], x: Int, y: Int) -> Bool {
-  is_cut(points, points.size, x, y) or winding(points, points.size, x, y) != 0
-}
-
-// One of the first `count` edges cuts through the pixel, and is a border there. It's a seam instead
-// if the outline goes up its line as often as down, since both its sides are then alike.
-spec fn is_cut(points: [Corner], count: Int, x: Int, y: Int) -> Bool {
-  if not 0 < count <= points.size { return false }
-
-  (from, to) = (points[count - 1], points[count % points.size])
-  is_cut(points, count - 1, x, y)
-    or (cuts(from, to, x, y) and descents(points, points.size, from, to, y) != 0)
-}
-
-// How many more of the first `count` edges go down through row `y` than up, along this line.
-spec fn descents(points: [Corner], count: Int, from: Corner, to: Corner, y: Int) -> Int {
-  if not 0 < count <= points.size { return 0 }
-
-  (start, end) = (points[count - 1], points[count % points.size])
-  descents(points, count - 1, from, to, y)
-    + if are_on_line(from, to, start, end) { Int(end.1 > y) - Int(start.1 > y) } else { 0 }
-}
-
-spec fn are_on_line(from: Corner, to: Corner, a: Corner, b: Corner) -> Bool {
-  opaque
-  side(from, to, 2 * a.0, 2 * a.1) == 0 and side(from, to, 2 * b.0, 2 * b.1) == 0
-}
-
-// What the first `count` edges add to the winding number of the pixel's middle.
-spec fn winding(points: [Corner], count: Int, x: Int, y: Int) -> Int {
-  if not 0 < count <= points.size { return 0 }
-  winding(points, count - 1, x, y) + turn(points[count - 1], points[count % points.size], x, y)
-}
-
-// The edge goes through the pixel's row, and has corners of the pixel on both of its sides.
-spec fn cuts(from: Corner, to: Corner, x: Int, y: Int) -> Bool {
-  (a, b) = (side(from, to, 2 * x, 2 * y), side(from, to, 2 * x + 2, 2 * y))
-  (c, d) = (side(from, to, 2 * x, 2 * y + 2), side(from, to, 2 * x + 2, 2 * y + 2))
-  min(from.1, to.1) <= y < max(from.1, to.1)
-    and (a < 0 or b < 0 or c < 0 or d < 0)
-    and (a > 0 or b > 0 or c > 0 or d > 0)
-}
-
-// 1 if the edge goes down on the left of the pixel's middle, and -1 if it goes up there.
-spec fn turn(from: Corner, to: Corner, x: Int, y: Int) -> Int {
-  middle = side(from, to, 2 * x + 1, 2 * y + 1)
-  Int(from.1 <= y < to.1 and middle < 0) - Int(to.1 <= y < from.1 and middle > 0)
-}
-
-// Its sign says which side of the edge a point is on. The point is in half pixels.
-spec fn side(from: Corner, to: Corner, x: Int, y: Int) -> Int {
-  (to.0 - from.0) * (y - 2 * from.1) - (to.1 - from.1) * (x - 2 * from.0)
-}
-
-spec fn any_span_has(spans: [Span], x: Int) -> Bool {
-  any span in spans { span.left <= x < span.right }
 }
 
 // In the screen's rows, the rectangles hold just the pixels that the shapes cover.
@@ -214,239 +139,4 @@ fn Circle.spans(self, row: Int) -> List<Span> {
 
   half_width = (@radius * @radius - rise * rise - 1).isqrt() + 1
   [Span { left: @x - half_width, right: @x + half_width }]
-}
-
-fn Polygon.spans(self, row: Int) -> List<Span> {
-  claim every span in result { span.left < span.right }
-  claim every p: AnyPoint {
-    any_span_has(result, p.x) == polygon_covers(@points, p.x, row)
-  }
-
-  var crossings = @crossings(row)
-  crossings.sort_by(found => found.span.left)
-  fill(crossings)
-}
-
-// How many of the crossings cut through this column.
-spec fn cuts_at(crossings: [Crossing], x: Int) -> Int {
-  crossings.count(found => found.span.left <= x < found.span.right)
-}
-
-spec fn winding_at(crossings: [Crossing], x: Int) -> Int {
-  crossings.sum(found => if found.span.right <= x { found.direction } else { 0 })
-}
-
-spec fn is_filled(crossings: [Crossing], x: Int) -> Bool {
-  cuts_at(crossings, x) > 0 or winding_at(crossings, x) != 0
-}
-
-fn Polygon.crossings(self, row: Int) -> List<Crossing> {
-  claim every found in result { found.span.left <= found.span.right }
-  claim result.sum(found => found.direction) == 0
-  claim every p: AnyPoint { is_filled(result, p.x) == polygon_covers(@points, p.x, row) }
-
-  descents_along = @descents_along(row)
-  var crossings = List<Crossing>()
-  for at, from in @points {
-    invariant crossings.sum(found => found.direction)
-      == Int(@points[at % @points.size].1 > row) - Int(@points[0].1 > row)
-    invariant every p: AnyPoint {
-      (cuts_at(crossings, p.x) > 0) == is_cut(@points, at, p.x, row)
-    }
-
-    invariant every p: AnyPoint {
-      is_cut(@points, at, p.x, row) or winding_at(crossings, p.x) == winding(@points, at, p.x, row)
-    }
-
-    to = @corner_after(at)
-    way = passage(from, to, row) else continue
-    is_seam = (descents_along.get(way.track()) else 0) == 0
-    proof descents_are_on_track(@points, @points.size, from, to, row)
-    crossings.push(crossing(from, to, row, way, is_seam))
-  }
-
-  crossings
-}
-
-fn Polygon.corner_after(self, at: Size) -> Corner {
-  require at < @points.size
-  claim result == @points[(at + 1) % @points.size]
-
-  @points[if at + 1 == @points.size { 0 } else { at + 1 }]
-}
-
-// For each track, how many more edges go down it than up.
-fn Polygon.descents_along(self, row: Int) -> Map<Track, Int> {
-  claim every track: Track {
-    (result.get(track) else 0) == descents_on(@points, @points.size, track, row)
-  }
-
-  var counts = Map<Track, Int>()
-  for at, from in @points {
-    invariant every track: Track {
-      (counts.get(track) else 0) == descents_on(@points, at, track, row)
-    }
-
-    way = passage(from, @corner_after(at), row) else continue
-    counts.get_or_insert(way.track(), 0) += way.direction
-  }
-
-  counts
-}
-
-spec fn descents_on(points: [Corner], count: Int, track: Track, row: Int) -> Int {
-  if not 0 < count <= points.size { return 0 }
-
-  descents_on(points, count - 1, track, row)
-    + if passage(points[count - 1], points[count % points.size], row) is some(way)
-        and way.track() == track {
-          way.direction
-        } else {
-          0
-        }
-}
-
-proof fn descents_are_on_track(points: [Corner], count: Int, from: Corner, to: Corner, row: Int) {
-  claim if passage(from, to, row) is some(way) {
-    descents(points, count, from, to, row) == descents_on(points, count, way.track(), row)
-  }
-
-  if 0 < count <= points.size {
-    descents_are_on_track(points, count - 1, from, to, row)
-    same_track_is_same_line(from, to, points[count - 1], points[count % points.size], row)
-  }
-}
-
-proof fn same_track_is_same_line(from: Corner, to: Corner, start: Corner, end: Corner, row: Int) {
-  claim if passage(from, to, row) is some(a) and passage(start, end, row) is some(b) {
-    (a.track() == b.track()) == are_on_line(from, to, start, end)
-  }
-
-  if passage(from, to, row) is some(a) and passage(start, end, row) is some(b) {
-    fine_quotient_is_exact(a.enters, a.height, b.enters, b.height)
-    fine_quotient_is_exact(a.leaves, a.height, b.leaves, b.height)
-
-    // Each side of the claim says that the edges are parallel, and the second starts on the first's
-    // line. Where a passage enters and leaves says so by way of these two sums.
-    spec slant = (to.0 - from.0) * (end.1 - start.1) - (to.1 - from.1) * (end.0 - start.0)
-    spec aside = (to.0 - from.0) * (start.1 - from.1) - (to.1 - from.1) * (start.0 - from.0)
-    spec entering = aside * (end.1 - start.1) + slant * (row - start.1)
-    prove are_on_line(from, to, start, end) == (slant == 0 and aside == 0)
-    prove (a.enters * b.height == b.enters * a.height) == (entering == 0)
-    prove (a.leaves * b.height == b.leaves * a.height) == (entering + slant == 0)
-    prove (entering == 0 and entering + slant == 0) == (slant == 0 and aside == 0)
-  }
-}
-
-// Takes the crossings from left to right, and ends a span wherever their directions cancel out.
-fn fill(crossings: [Crossing]) -> List<Span> {
-  proved require every found in crossings { found.span.left <= found.span.right }
-  proved require every i in 0..crossings.size {
-    every j in i..crossings.size { crossings[i].span.left <= crossings[j].span.left }
-  }
-
-  proved require crossings.sum(found => found.direction) == 0
-  claim every span in result { span.left < span.right }
-  claim every p: AnyPoint { any_span_has(result, p.x) == is_filled(crossings, p.x) }
-
-  var spans = List<Span>(), open: Span? = none, turns = 0
-  for at, found in crossings {
-    invariant turns == crossings[..at].sum(found => found.direction)
-    invariant (open is none) == (turns == 0)
-
-    // An open span counts as going on forever.
-    invariant every p: AnyPoint {
-      is_filled(crossings[..at], p.x)
-        == (any_span_has(spans, p.x) or (open is some(run) and run.left <= p.x))
-    }
-
-    // No later crossing changes what's left of the latest one. From there on, a column is either
-    // cut or beyond all the crossings so far.
-    invariant every p: AnyPoint {
-      if at == 0 or crossings[at - 1].span.left <= p.x {
-        if cuts_at(crossings[..at], p.x) > 0 {
-          any_span_has(spans, p.x) or (open is some(run) and p.x < run.right)
-        } else {
-          not any_span_has(spans, p.x)
-            and (open is not some(run) or run.right <= p.x)
-            and winding_at(crossings[..at], p.x) == turns
-        }
-      }
-    }
-
-    so_far = open else found.span
-    span = Span { left: so_far.left, right: max(so_far.right, found.span.right) }
-    turns += found.direction
-    open = if turns == 0 { none } else { span }
-    if turns == 0 and span.left < span.right { spans.push(span) }
-  }
-
-  spans
-}
-
-// Corners are on the lines between rows, so an edge goes right through a row or stays out of it.
-fn passage(from: Corner, to: Corner, row: Int) -> Passage? {
-  if (from.1 <= row) == (to.1 <= row) { return none }
-
-  (upper, lower) = if from.1 < to.1 { (from, to) } else { (to, from) }
-  (width, height) = (lower.0 - upper.0, lower.1 - upper.1)
-  enters = upper.0 * height + width * (row - upper.1)
-  Passage { enters, leaves: enters + width, height, direction: (to.1 - from.1).sign() }
-}
-
-fn Passage.track(self) -> Track {
-  Track { enters: fine_quotient(@enters, @height), leaves: fine_quotient(@leaves, @height) }
-}
-
-// A height is under 2^17, so 34 more bits tell any two such fractions apart.
-fn fine_quotient(number: Int, height: Height) -> i128 {
-  (i128(number) * (1 << 34)).floor_div(height)
-}
-
-proof fn fine_quotient_is_exact(a: Int, a_height: Height, b: Int, b_height: Height) {
-  claim (fine_quotient(a, a_height) == fine_quotient(b, b_height)) == (a * b_height == b * a_height)
-
-  // If the quotients are equal, the cross products differ by less than 1.
-  spec a_rest = a * (1 << 34) - fine_quotient(a, a_height) * a_height
-  spec b_rest = b * (1 << 34) - fine_quotient(b, b_height) * b_height
-  prove 0 <= a_rest < a_height and 0 <= b_rest < b_height
-  prove 0 <= a_rest * b_height < 1 << 34 and 0 <= b_rest * a_height < 1 << 34
-}
-
-// A seam cuts no pixel. It still has to count in the winding of those whose middles are beyond it.
-fn crossing(from: Corner, to: Corner, row: Int, way: Passage, is_seam: Bool) -> Crossing {
-  proved require passage(from, to, row) == way
-  claim result.direction == Int(to.1 > row) - Int(from.1 > row)
-  claim result.span.left <= result.span.right
-  claim every p: AnyPoint {
-    (cuts(from, to, p.x, row) and not is_seam) == (result.span.left <= p.x < result.span.right)
-  }
-
-  claim every p: AnyPoint {
-    (cuts(from, to, p.x, row) and not is_seam)
-      or turn(from, to, p.x, row) == if result.span.right <= p.x { result.direction } else { 0 }
-  }
-
-  Passage { enters, leaves, height, direction } = way
-  if is_seam {
-    beyond = (enters + leaves + height).floor_div(2 * height)
-    prove every p: AnyPoint {
-      (beyond <= p.x) == (enters + leaves < (2 * p.x + 1) * height)
-    }
-
-    return Crossing { span: Span { left: beyond, right: beyond }, direction }
-  }
-
-  span = Span {
-    left: min(enters, leaves).floor_div(height),
-    right: max(enters, leaves).ceil_div(height),
-  }
-
-  // With the divisions multiplied out, the span's ends compare as `side` does.
-  prove every p: AnyPoint {
-    (span.left <= p.x) == (min(enters, leaves) < p.x * height + height)
-      and (p.x < span.right) == (p.x * height < max(enters, leaves))
-  }
-
-  Crossing { span, direction }
 }

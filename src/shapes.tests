@@ -1,5 +1,6 @@
 import random
 import ./drafts { polygon }
+import ./polygons { Outline }
 import ./samples { box }
 import ./shape_model { plain_covers }
 
