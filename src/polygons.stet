@@ -98,9 +98,10 @@ fn Polygon.crossings(self, row: Int) -> List<Crossing> {
 
     to = @corner_after(at)
     way = passage(from, to, row) else continue
-    is_seam = (descents_along.get(way.track()) else 0) == 0
+    proof passage_stands_for_edge(from, to, row)
     proof descents_are_on_track(@points, @points.size, from, to, row)
-    crossings.push(crossing(from, to, row, way, is_seam))
+    is_seam = (descents_along.get(way.track()) else 0) == 0
+    crossings.push(if is_seam { way.as_seam() } else { way.as_border() })
   }
 
   crossings
@@ -126,6 +127,26 @@ fn passage(from: Corner, to: Corner, row: Int) -> Passage? {
   (width, height) = (lower.0 - upper.0, lower.1 - upper.1)
   enters = upper.0 * height + width * (row - upper.1)
   Passage { enters, leaves: enters + width, height, direction: (to.1 - from.1).sign() }
+}
+
+spec fn cuts_column(way: Passage, x: Int) -> Bool {
+  min(way.enters, way.leaves) < x * way.height + way.height
+    and x * way.height < max(way.enters, way.leaves)
+}
+
+// It passes on the left of the column's middle.
+spec fn is_left_of(way: Passage, x: Int) -> Bool {
+  way.enters + way.leaves < (2 * x + 1) * way.height
+}
+
+// A passage has all that the rule asks of its edge in that row.
+proof fn passage_stands_for_edge(from: Corner, to: Corner, row: Int) {
+  claim if passage(from, to, row) is some(way) {
+    way.direction == Int(to.1 > row) - Int(from.1 > row) and every p: AnyPoint {
+      cuts(from, to, p.x, row) == cuts_column(way, p.x)
+        and turn(from, to, p.x, row) == if is_left_of(way, p.x) { way.direction } else { 0 }
+    }
+  }
 }
 
 // A passage's line. Two passages have the same one only if they coincide.
@@ -216,42 +237,29 @@ proof fn same_track_is_same_line(from: Corner, to: Corner, start: Corner, end: C
 // The columns that a passage cuts, and its direction, which counts for all those after them.
 data Crossing { span: Span, direction: Int }
 
-// A seam cuts no pixel. It still has to count in the winding of those whose middles are beyond it.
-fn crossing(from: Corner, to: Corner, row: Int, way: Passage, is_seam: Bool) -> Crossing {
-  proved require passage(from, to, row) == way
-  claim result.direction == Int(to.1 > row) - Int(from.1 > row)
-  claim result.span.left <= result.span.right
+// A border covers each column that it cuts, and counts in the winding of all those beyond.
+fn Passage.as_border(self) -> Crossing {
+  claim result.direction == @direction and result.span.left <= result.span.right
   claim every p: AnyPoint {
-    (cuts(from, to, p.x, row) and not is_seam) == (result.span.left <= p.x < result.span.right)
-  }
-
-  claim every p: AnyPoint {
-    (cuts(from, to, p.x, row) and not is_seam)
-      or turn(from, to, p.x, row) == if result.span.right <= p.x { result.direction } else { 0 }
-  }
-
-  Passage { enters, leaves, height, direction } = way
-  if is_seam {
-    beyond = (enters + leaves + height).floor_div(2 * height)
-    prove every p: AnyPoint {
-      (beyond <= p.x) == (enters + leaves < (2 * p.x + 1) * height)
-    }
-
-    return Crossing { span: Span { left: beyond, right: beyond }, direction }
+    cuts_column(self, p.x) == (result.span.left <= p.x < result.span.right)
+      and (cuts_column(self, p.x) or is_left_of(self, p.x) == (result.span.right <= p.x))
   }
 
   span = Span {
-    left: min(enters, leaves).floor_div(height),
-    right: max(enters, leaves).ceil_div(height),
+    left: min(@enters, @leaves).floor_div(@height),
+    right: max(@enters, @leaves).ceil_div(@height),
   }
 
-  // With the divisions multiplied out, the span's ends compare as `side` does.
-  prove every p: AnyPoint {
-    (span.left <= p.x) == (min(enters, leaves) < p.x * height + height)
-      and (p.x < span.right) == (p.x * height < max(enters, leaves))
-  }
+  Crossing { span, direction: @direction }
+}
 
-  Crossing { span, direction }
+// A seam covers no column. It still counts in the winding of those whose middles are beyond it.
+fn Passage.as_seam(self) -> Crossing {
+  claim result.direction == @direction and result.span.left == result.span.right
+  claim every p: AnyPoint { is_left_of(self, p.x) == (result.span.right <= p.x) }
+
+  beyond = (@enters + @leaves + @height).floor_div(2 * @height)
+  Crossing { span: Span { left: beyond, right: beyond }, direction: @direction }
 }
 
 // How many of the crossings cut through this column.
