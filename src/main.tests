@@ -68,6 +68,18 @@ test "one view, from a file or standard input" with scenarios {
   })
 }
 
+const readme: [u8] = embed "../README.md"
+const first_example: [u8] = embed "../examples/first.json"
+
+test "README.md shows its first example, and what that prints" with scenarios {
+  with_tool(() => {
+    scenarios.write_file("first.json", first_example)
+    run = run_command("first.json")
+    expect run == CommandResult { stdout: run.stdout } and run.stdout.lines().size == 1
+    expect readme.contains(first_example) and readme.contains("```json\n{run.stdout}```")
+  })
+}
+
 test "an impossible view is reported" with scenarios {
   expect_impossible(Draft { ..equator, required: dots([0, 92]) }, [impossible_line(1)], "step 1")
 }
