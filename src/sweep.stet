@@ -153,6 +153,11 @@ pub fn row_peaks(gains: Pile, blocks: Pile) -> List<Peak> {
     invariant are_steps_of(gain_steps, gains.rows[..row])
       and are_steps_of(block_steps, blocks.rows[..row])
     invariant row == 0 or is_row_peak(in_row, gain_steps, block_steps)
+    invariant every p: AnyPoint {
+      if holds(window, p.x, p.y) and p.y < window.top + row and height_at(blocks, p.x, p.y) == 0 {
+        any peak in peaks { peak.y == p.y and is_ahead(peak, gains, p.x, p.y) }
+      }
+    }
 
     if row == 0 or not gains.rows[row].is_empty() or not blocks.rows[row].is_empty() {
       add_corners(edit gain_steps, gains.rows[row])
