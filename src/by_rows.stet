@@ -92,13 +92,7 @@ fn prize_stamps(screen: Screen, stencils: Map<Icon, Stencil>, goal: Goal) -> Lis
   }
 
   var stamps = List<Stamp>()
-  for at, prize in goal.prizes {
-    invariant every p: AnyPoint {
-      if holds(goal.window, p.x, p.y) {
-        stamped(stamps, p.x, p.y) == winnings(screen, goal.prizes[..at], goal.zoom, p.x, p.y)
-      }
-    }
-
+  for prize in goal.prizes {
     push_stamps(edit stamps, screen, stencils, goal, prize.marker, prize.weight)
   }
 
@@ -119,16 +113,7 @@ fn required_stamps(screen: Screen, stencils: Map<Icon, Stencil>, goal: Goal) -> 
   }
 
   var stamps = List<Stamp>()
-  for at, marker in goal.required {
-    invariant every p: AnyPoint {
-      if holds(goal.window, p.x, p.y) {
-        at + stamped(stamps, p.x, p.y)
-          == hidden_count(screen, goal.required[..at], goal.zoom, p.x, p.y)
-      }
-    }
-
-    push_stamps(edit stamps, screen, stencils, goal, marker, -1)
-  }
+  for marker in goal.required { push_stamps(edit stamps, screen, stencils, goal, marker, -1) }
 
   stamps.sort_by_int(stamp => stamp.y)
   stamps

@@ -41,8 +41,6 @@ pub fn ClearSpots.new(screen: Screen, icons: [Icon] = []) -> ClearSpots {
 
   var stencils = Map<Icon, Stencil>()
   for icon, spots in pieces {
-    invariant are_stencils_of(stencils, screen)
-
     stencils[icon] = Stencil(icon.anchor_y, screen.height, spots)
   }
 

@@ -42,6 +42,7 @@ pub fn windows_for(screen: Screen, markers: [Marker], zoom: Zoom) -> List<Rect> 
   first = screen.reach(markers[0], zoom, 0)
   var windows: List<Rect> = if first.is_empty() { [] } else { [first] }
   for at in 1..markers.size {
+    // Each marker narrows the windows of those before it.
     invariant are_windows(windows, screen, markers[..at], zoom)
 
     windows = all_narrowed(windows, screen, markers[..at + 1], zoom)
